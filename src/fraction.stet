@@ -1,0 +1,166 @@
+// Exact fractions, so that nothing is rounded until a rule says so.
+
+// Always in lowest terms, so that `==` compares values.
+pub type Fraction { pub readonly numerator: Int, pub readonly denominator: Denominator }
+
+type Denominator = Int where it > 0
+
+pub table ArithmeticError | message: Str {
+  division_by_zero        | "divides by zero"
+  too_large               | "needs a number that doesn't fit in 64 bits"
+}
+
+pub table Rounding | meaning: Str {
+  down             | "to the whole number at or below it"
+  up               | "to the whole number at or above it"
+  toward_zero      | "by dropping its fraction"
+  away_from_zero   | "to the next whole number away from zero, unless it's whole"
+  half_up          | "to the nearest whole number, and a half to the one above"
+  half_down        | "to the nearest whole number, and a half to the one below"
+  half_away        | "to the nearest whole number, and a half away from zero"
+  half_even        | "to the nearest whole number, and a half to the even one"
+}
+
+pub fn whole(number: Int) -> Fraction { Fraction { numerator: number, denominator: 1 } }
+
+fn greatest_common_divisor(first: i128, second: i128) -> i128 {
+  require first >= 0 and second > 0
+  claim result > 0 and first % result == 0 and second % result == 0
+
+  rest = first % second
+  if rest == 0 { second } else { greatest_common_divisor(second, rest) }
+}
+
+fn reduced(numerator: i128, denominator: i128) -> Fraction {
+  require denominator > 0
+  claim if succeeds {
+    result.numerator * denominator == numerator * result.denominator
+  }
+
+  if denominator == 1 {
+    return whole(Int.of(numerator) else fail ArithmeticError.too_large)
+  }
+
+  divisor = greatest_common_divisor(numerator.abs(), denominator)
+  top = Int.of(numerator / divisor) else fail ArithmeticError.too_large
+  bottom = Int.of(denominator / divisor) else fail ArithmeticError.too_large
+  Fraction { numerator: top, denominator: bottom }
+}
+
+pub fn Fraction.plus(self, other: Fraction) -> Fraction {
+  claim if succeeds {
+    result.numerator * (@denominator * other.denominator)
+      == (@numerator * other.denominator + other.numerator * @denominator) * result.denominator
+  }
+
+  reduced(
+    i128(@numerator) * other.denominator + i128(other.numerator) * @denominator,
+    i128(@denominator) * other.denominator,
+  )
+}
+
+pub fn Fraction.minus(self, other: Fraction) -> Fraction {
+  claim if succeeds {
+    result.numerator * (@denominator * other.denominator)
+      == (@numerator * other.denominator - other.numerator * @denominator) * result.denominator
+  }
+
+  reduced(
+    i128(@numerator) * other.denominator - i128(other.numerator) * @denominator,
+    i128(@denominator) * other.denominator,
+  )
+}
+
+pub fn Fraction.times(self, other: Fraction) -> Fraction {
+  claim if succeeds {
+    result.numerator * (@denominator * other.denominator)
+      == @numerator * other.numerator * result.denominator
+  }
+
+  reduced(i128(@numerator) * other.numerator, i128(@denominator) * other.denominator)
+}
+
+pub fn Fraction.divided_by(self, other: Fraction) -> Fraction {
+  claim if succeeds {
+    other.numerator != 0
+      and result.numerator * (@denominator * other.numerator)
+        == @numerator * other.denominator * result.denominator
+  }
+
+  if other.numerator == 0 { fail ArithmeticError.division_by_zero }
+  top = i128(@numerator) * other.denominator
+  bottom = i128(@denominator) * other.numerator
+  if bottom < 0 { reduced(-top, -bottom) } else { reduced(top, bottom) }
+}
+
+pub fn Fraction.is_below(self, other: Fraction) -> Bool {
+  i128(@numerator) * other.denominator < i128(other.numerator) * @denominator
+}
+
+// Says what each way of rounding means, by how far it moves the value. The distance is counted in
+// parts of the denominator, so a whole point is `value.denominator`.
+spec fn is_rounded(value: Fraction, rounding: Rounding, to: Int) -> Bool {
+  point = value.denominator
+  moved = to * point - value.numerator
+  outward = if value.numerator < 0 { -moved } else { moved }
+  match rounding {
+    :down => -point < moved <= 0
+    :up => 0 <= moved < point
+    :toward_zero => -point < outward <= 0
+    :away_from_zero => 0 <= outward < point
+    :half_up => -point < 2 * moved <= point
+    :half_down => -point <= 2 * moved < point
+    :half_away => -point < 2 * outward <= point
+    :half_even => -point < 2 * moved < point or (-point <= 2 * moved <= point and to % 2 == 0)
+  }
+}
+
+pub fn Fraction.rounded(self, rounding: Rounding) -> Fraction {
+  claim result.denominator == 1 and is_rounded(self, rounding, result.numerator)
+
+  // Rounding never changes a score that's already whole.
+  claim if @denominator == 1 { result == self }
+
+  below = @numerator.floor_div(@denominator)
+  from_below = @numerator.floor_mod(@denominator)
+  if from_below == 0 { return whole(below) }
+
+  to_above = @denominator - from_below
+  goes_up = match rounding {
+    :down => false
+    :up => true
+    :toward_zero => @numerator < 0
+    :away_from_zero => @numerator > 0
+    :half_up => to_above <= from_below
+    :half_down => to_above < from_below
+    :half_away => to_above < from_below or (to_above == from_below and @numerator > 0)
+    :half_even => to_above < from_below or (to_above == from_below and below % 2 != 0)
+  }
+
+  whole(if goes_up { below + 1 } else { below })
+}
+
+// Gives a decimal such as 2.5 where three places are exact, and otherwise a fraction such as 7/3.
+pub Fraction is Shown {
+  fn text(self) -> Text {
+    if @denominator == 1 { return "{@numerator}" }
+    if 1000 % @denominator != 0 { return "{@numerator}/{@denominator}" }
+
+    sign = if @numerator < 0 { "-" } else { "" }
+    thousandths = (@numerator % @denominator).abs() * (1000 / @denominator)
+    places = thousandths.zero_pad(3)
+    "{sign}{(@numerator / @denominator).abs()}.{places}".without_trailing_zeros()
+  }
+}
+
+// Reads a number such as 3, -2.5 or 7/3. Returns none for anything else, or if it's too large.
+pub fn parse(text: Str) -> Fraction? {
+  if text.cut('/') is (top, some(bottom)) {
+    return whole(try top.to_int()).divided_by(whole(try bottom.to_int())) catch _ { none }
+  }
+
+  (units, some(places)) = text.cut('.') else return whole(try text.to_int())
+  _ = try places.parse_digits(10)
+  digits = try "{units}{places}".to_int()
+  reduced(digits, try 10.checked_pow(places.size)) catch _ { none }
+}
