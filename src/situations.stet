@@ -1,0 +1,71 @@
+// A formula's inputs, and all the game situations that they allow.
+
+// A yes/no input runs from 0 for no to 1 for yes.
+pub data Input { name: Text, low: Int, high: Int, is_yes_no: Bool = false, label: Text? = none }
+  where low <= high
+
+// A value for each input, in the order that the inputs are declared.
+pub type Situation = List<Int>
+
+pub spec fn is_in_range(inputs: [Input], situation: [Int]) -> Bool {
+  situation.size == inputs.size
+    and every at in 0..inputs.size { inputs[at].low <= situation[at] <= inputs[at].high }
+}
+
+// Returns none if there are more than a list can hold.
+pub fn count(inputs: [Input]) -> Size? {
+  var total: Size = 1
+  for input in inputs {
+    values = try Size.of(i128(input.high) - input.low + 1)
+    total = try Size.of(i128(total) * values)
+  }
+
+  total
+}
+
+fn combinations(inputs: [Input]) -> List<Situation> {
+  last = inputs.last() else return [[]]
+  var found = List<Situation>()
+  for start in combinations(inputs[..inputs.size - 1]) {
+    for value in last.low..=last.high { found.push(start + [value]) }
+  }
+
+  found
+}
+
+// The smaller situation has the lower total, ignoring signs. Between equal totals, it's the one
+// with fewer negative numbers, and then the one with fewer things in it.
+fn size(situation: [Int]) -> (i128, Int, Int) {
+  var total: i128 = 0
+  for value in situation { total += i128(value).abs() }
+  (total, situation.count(value => value < 0), situation.count(value => value != 0))
+}
+
+pub fn smallest_first(inputs: [Input]) -> List<Situation> {
+  var found = combinations(inputs)
+  found.sort_by(situation => size(situation))
+  found
+}
+
+pub fn Input.value_text(self, value: Int) -> Text {
+  if not @is_yes_no { "{value}" } else if value == 0 { "no" } else { "yes" }
+}
+
+pub fn Input.range_text(self) -> Text {
+  if @is_yes_no { "yes/no" } else { "{@low}..{@high}" }
+}
+
+// Returns none unless the text is one of this input's values.
+pub fn Input.parse_value(self, text: Str) -> Int? {
+  claim if result is some(value) { @low <= value <= @high }
+
+  value = try if @is_yes_no { ["no", "yes"].find(text) } else { text.to_int() }
+  if @low <= value <= @high { value } else { none }
+}
+
+// Gives text such as "fish=3 storm=no".
+pub fn describe(inputs: [Input], situation: [Int]) -> Text {
+  var parts = List<Text>()
+  for at, input in inputs { parts.push("{input.name}={input.value_text(situation[at])}") }
+  parts.join(" ")
+}
