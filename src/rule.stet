@@ -1,0 +1,114 @@
+// A rule with nothing left open: steps that change a running score, which starts at 0.
+import ./fraction { Fraction, Rounding }
+
+pub data Rule { steps: List<Step> }
+
+pub type Step =
+  | start(Expression)
+  | apply(Operator, Expression)
+  | halve
+  | double
+  | round(Rounding)
+  | when(Condition, List<Step>)
+
+pub type Expression =
+  | number(Fraction)
+  | input(Size)  // This is a position in the situation.
+  | score
+  | negated(Expression)
+  | binary(Operator, Expression, Expression)
+  | rounded(Expression, Rounding)
+
+pub type Condition =
+  | is_set(input: Size, to: Bool)
+  | compare(Comparison, Expression, Expression)
+  | both(Condition, Condition)
+  | either(Condition, Condition)
+
+// How each operator is written as a step, and in an expression.
+pub table Operator | verb: Str     | symbol: Str {
+  add              | "add"         | "+"
+  subtract         | "subtract"    | "-"
+  multiply         | "multiply by" | "*"
+  divide           | "divide by"   | "/"
+  min              | "at most"     | "min"
+  max              | "at least"    | "max"
+}
+
+pub table Comparison | symbol: Str {
+  below              | "<"
+  at_most            | "<="
+  equal              | "="
+  not_equal          | "!="
+  at_least           | ">="
+  above              | ">"
+}
+
+fn Operator.apply(self, left: Fraction, right: Fraction) -> Fraction {
+  match self {
+    :add => left.plus(right)
+    :subtract => left.minus(right)
+    :multiply => left.times(right)
+    :divide => left.divided_by(right)
+    :min => if right.is_below(left) { right } else { left }
+    :max => if left.is_below(right) { right } else { left }
+  }
+}
+
+fn Comparison.holds(self, left: Fraction, right: Fraction) -> Bool {
+  match self {
+    :below => left.is_below(right)
+    :at_most => not right.is_below(left)
+    :equal => left == right
+    :not_equal => left != right
+    :at_least => not left.is_below(right)
+    :above => right.is_below(left)
+  }
+}
+
+fn Expression.value(self, situation: [Int], score: Fraction) -> Fraction {
+  match self {
+    :number(number) => number
+    :input(at) => fraction.whole(situation[at])
+    :score => score
+    :negated(inner) => fraction.whole(0).minus(inner.value(situation, score))
+    :binary(operator, left, right) =>
+      operator.apply(left.value(situation, score), right.value(situation, score))
+    :rounded(inner, rounding) => inner.value(situation, score).rounded(rounding)
+  }
+}
+
+fn Condition.holds(self, situation: [Int], score: Fraction) -> Bool {
+  match self {
+    :is_set(input, to) => (situation[input] != 0) == to
+    :compare(comparison, left, right) =>
+      comparison.holds(left.value(situation, score), right.value(situation, score))
+    :both(first, second) => first.holds(situation, score) and second.holds(situation, score)
+    :either(first, second) => first.holds(situation, score) or second.holds(situation, score)
+  }
+}
+
+pub fn Step.score_after(self, situation: [Int], score: Fraction) -> Fraction {
+  match self {
+    :start(value) => value.value(situation, score)
+    :apply(operator, operand) => operator.apply(score, operand.value(situation, score))
+    :halve => score.divided_by(fraction.whole(2))
+    :double => score.times(fraction.whole(2))
+    :round(rounding) => score.rounded(rounding)
+    :when(condition, steps) => if condition.holds(situation, score) {
+      apply_all(steps, situation, score)
+    } else {
+      score
+    }
+  }
+}
+
+fn apply_all(steps: [Step], situation: [Int], start: Fraction) -> Fraction {
+  var score = start
+  for step in steps { score = step.score_after(situation, score) }
+  score
+}
+
+pub fn Rule.score(self, situation: [Int]) -> Fraction {
+  apply_all(@steps, situation, fraction.whole(0))
+}
