@@ -22,7 +22,7 @@ test "steps change the running score in order" {
   }
 
   expect wording.rule_text(inputs, rule)
-    == "start with fish, halve, \{if storm: round up, double}, at least (-1), at most 7"
+    == "start with fish, halve, \{if storm: round up, double}, at least -1, at most 7"
 
   expect score_text(rule, 3, 0) == "1.5" and score_text(rule, 3, 1) == "4"
   expect score_text(rule, -9, 0) == "-1" and score_text(rule, 9, 1) == "7"

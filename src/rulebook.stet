@@ -73,3 +73,139 @@ fn Reader.rounding(edit self) -> OpenRounding {
   known = Rounding.all.map(each => each.name).join(", ")
   @roundings.get(name) else fail @tokens.mistake("`{name}` isn't a way to round. They are {known}")
 }
+
+// Reads the steps of one line or one option, which have commas between them.
+fn Reader.steps(edit self) -> List<OpenStep> {
+  var steps = List<OpenStep>()
+  loop {
+    if not @tokens.eat("nothing") { steps.push(@step()) }
+    if not @tokens.eat(",") { return steps }
+  }
+}
+
+fn Reader.step(edit self) -> OpenStep {
+  if @tokens.eat("start with") { return :start(@expression()) }
+  if @tokens.eat("halve") { return :halve }
+  if @tokens.eat("double") { return :double }
+  if @tokens.eat("round") { return :round(@rounding()) }
+  if @tokens.eat("\{") { return :choice(@choice(reader => reader.steps())) }
+  if @tokens.eat("any order") { return :any_order(@lines_until_end()) }
+
+  for operator in Operator.all {
+    if @tokens.eat(operator.verb) { return :apply(operator, @expression()) }
+  }
+
+  if @tokens.eat("maybe") {
+    @tokens.need(":")
+    steps = @steps()
+    return :choice(@new_choice([[], steps]))
+  }
+
+  if @tokens.eat("if") {
+    condition = @condition()
+    @tokens.need(":")
+    return :when(condition, @steps())
+  }
+
+  fail @tokens.unexpected("a step, such as `add 1`, `halve` or `round ?`")
+}
+
+fn Reader.lines_until_end(edit self) -> List<List<OpenStep>> {
+  unclosed = @tokens.mistake("this `any order` has no `end`")
+  @tokens.need_line_end()
+  var lines = List<List<OpenStep>>()
+  while not @tokens.eat("end") {
+    if @is_at_formula_end() { fail unclosed }
+    lines.push(@steps())
+    @tokens.need_line_end()
+  }
+
+  lines
+}
+
+fn Reader.is_at_formula_end(self) -> Bool {
+  @tokens.next().kind == :file_end or @tokens.sees("formula")
+}
+
+// These words have a meaning where a name could stand.
+const reserved = "score not and or min max round halve double exact nearest"
+
+fn Reader.new_name(edit self) -> Text {
+  name = @tokens.need_kind(:word, "a name")
+  is_taken = reserved.words().has(name)
+    or Rounding.from_name(name) is not none
+    or @find_input(name) is not none
+    or @roundings.has(name)
+
+  if is_taken {
+    fail @tokens.mistake("`{name}` already means something, so choose another name")
+  }
+
+  name
+}
+
+fn Reader.range_end(edit self) -> Int {
+  digits = @tokens.need_signed("a range, such as `0..10` or `yes/no`")
+  digits.to_int() else fail @tokens.mistake("{digits} isn't a whole number that fits in 64 bits")
+}
+
+fn Reader.input(edit self) -> Input {
+  name = @new_name()
+  if @tokens.eat("yes / no") {
+    return Input { name, low: 0, high: 1, is_yes_no: true, label: @tokens.eat_kind(:quoted) }
+  }
+
+  low = @range_end()
+  @tokens.need("..")
+  high = @range_end()
+  if low > high { fail @tokens.mistake("the range {low}..{high} is empty") }
+  Input { name, low, high, label: @tokens.eat_kind(:quoted) }
+}
+
+// Reads the lines below `formula NAME`.
+fn Reader.formula(edit self, name: Str) -> Formula {
+  var quotes = List<Text>(), steps = List<OpenStep>()
+  while not @is_at_formula_end() {
+    if @tokens.eat("says") {
+      quotes.push(@tokens.need_kind(:quoted, "the rulebook's words, in quotes"))
+    } else if @tokens.eat("input") {
+      input = @input()
+      @inputs.push(input)
+    } else if @tokens.eat("rounding") {
+      rounding_name = @new_name()
+      @tokens.need("=")
+      rounding = @rounding()
+      @roundings[rounding_name] = rounding
+    } else {
+      steps.append(@steps())
+    }
+
+    @tokens.need_line_end()
+  }
+
+  Formula { name, quotes, inputs: @inputs, steps }
+}
+
+pub fn parse(text: Str) -> List<Formula> {
+  var rest = Tokens.new(text), formulas = List<Formula>()
+  loop {
+    line = rest.next().line
+    rest.need("formula")
+    name = rest.need_kind(:word, "the formula's name")
+    rest.need_line_end()
+    if formulas.any(earlier => earlier.name == name) {
+      fail Mistake { line, message: "there's already a formula named `{name}`" }
+    }
+
+    var reader = Reader { tokens: rest }
+    found = reader.formula(name)
+    rest = reader.tokens
+    if found.steps.is_empty() { fail Mistake { line, message: "`{name}` has no steps" } }
+    if situations.count(found.inputs) is none {
+      fail Mistake { line, message: "`{name}` has too many situations to list" }
+    }
+
+    formulas.push(found)
+    if rest.next().kind == :file_end { return formulas }
+  }
+}

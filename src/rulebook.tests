@@ -25,7 +25,7 @@ fn condition_readings(text: Str) -> List<Text> {
 test "arithmetic has the usual precedence, and groups from the left" {
   expect expression_readings("1 + (2 * a) - (3 - a)") == ["1 + 2 * a - (3 - a)"]
   expect expression_readings("((8 / 4) / 2) * (score / 1.50)") == ["8 / 4 / 2 * (score / 1.5)"]
-  expect expression_readings("halve(a + 1) + double(-a)") == ["(a + 1) / 2 + (-a) * 2"]
+  expect expression_readings("halve(a + 1) + double(-a)") == ["(a + 1) / 2 + -a * 2"]
   expect expression_readings("min(a, max(1, 2 + a))") == ["min(a, max(1, 2 + a))"]
 }
 
@@ -65,4 +65,79 @@ test "an expression that leaves something unsaid is refused" {
   ] {
     expect expression_readings(text) fails Mistake { .. }
   }
+}
+
+const harbor: [u8] = embed "../examples/harbor.rules"
+
+const header = "formula f\ninput a 0..9\ninput storm yes/no\n"
+
+fn readings_of(lines: Str) -> List<Text> {
+  parse(header + lines)[0].readings().map(reading => wording.rule_text(inputs, reading))
+}
+
+fn mistake_in(text: Str) -> Text {
+  _ = parse(text) catch e { return "{e.line}: {e.message}" }
+  "none"
+}
+
+test "the example rulebook" {
+  formulas = parse(harbor.utf8_lossy())
+  expect formulas.map(each => (each.name, each.readings().size))
+    == [("catch", 12), ("market", 12), ("festival", 2)]
+
+  expect formulas[0].inputs[0]
+    == Input { name: "fish", low: 0, high: 12, label: "fish in your hold" }
+  expect formulas[2].quotes == ["Each lantern doubles your tile's points."]
+}
+
+test "`if` and `maybe` cover the rest of their line or option" {
+  expect readings_of("maybe: halve, add 1\ndouble") == ["double", "halve, add 1, double"]
+  expect readings_of("\{if storm: halve, add 1 | maybe: double}, add 2")
+    == ["\{if storm: halve, add 1}, add 2", "add 2", "double, add 2"]
+}
+
+test "a choice may take several lines, and hold an `any order`" {
+  expect readings_of("\{\n nothing\n | any order\n halve\n add a\n end\n}")
+    == ["nothing", "halve, add a", "add a, halve"]
+}
+
+test "a named rounding is the same wherever it's used" {
+  expect readings_of("rounding r = \{up | down}\nadd round(a / 2, r), halve, round r")
+    == ["add round(a / 2, up), halve, round up", "add round(a / 2, down), halve, round down"]
+}
+
+test "every reading of the example reads back as itself" {
+  for each in parse(harbor.utf8_lossy()) {
+    declared = each.inputs.map(input => "input {input.name} {input.range_text()}\n").join("")
+    for reading in each.readings() {
+      expect parse("formula f\n{declared}{wording.rule_text(each.inputs, reading)}")[0].readings()
+        == [reading]
+    }
+  }
+}
+
+test "mistakes are reported with their line" {
+  expect mistake_in("") == "1: expected `formula`, but found the end of the file"
+  expect mistake_in(header) == "1: `f` has no steps"
+  expect mistake_in(header + "halve\nformula f") == "5: there's already a formula named `f`"
+  expect mistake_in(header + "any order\nhalve") == "4: this `any order` has no `end`"
+  expect mistake_in(header + "input b 3..-1") == "4: the range 3..-1 is empty"
+  expect mistake_in(header + "input a 0..1")
+    == "4: `a` already means something, so choose another name"
+  expect mistake_in(header + "double if storm") == "4: expected the end of the line, but found `if`"
+  expect mistake_in(header + "halve\nformula g\nadd a")
+    == "6: `a` isn't an input that's declared above"
+  expect mistake_in(header + "input b 0..9223372036854775807\nhalve")
+    == "1: `f` has too many situations to list"
+
+  expect mistake_in(header + "round")
+    == "4: expected a way to round, such as `down`, `\{down | up}` or `?`, but found the end of the line"
+}
+
+test "a damaged rulebook is read or refused" (position: u16, new_byte: u8?) {
+  var text = copy harbor
+  at = Int(position) % text.size
+  if new_byte is some(byte) { text[at] = byte } else { text.truncate(at) }
+  formulas = parse(text.utf8_lossy()) catch _ { return }
+  expect formulas.all(each => each.readings().size > 0)
 }

@@ -7,8 +7,8 @@ type Binding = sum | product | atom
 
 fn binding(expression: Expression) -> Binding {
   match expression {
-    :binary(:add | :subtract, _, _) | :negated(_) => :sum
-    :binary(:multiply | :divide, _, _) => :product
+    :binary(:add | :subtract, _, _) => :sum
+    :binary(:multiply | :divide, _, _) | :negated(_) => :product
     :number(number) if "{number}".contains("/") => :product
     :number(_) | :input(_) | :score | :binary(:min | :max, _, _) | :rounded(_, _) => :atom
   }
