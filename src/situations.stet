@@ -23,11 +23,35 @@ pub fn count(inputs: [Input]) -> Size? {
   total
 }
 
+fn continuations(start: [Int], input: Input) -> List<Situation> {
+  claim every value in input.low..=input.high { result.has(start + [value]) }
+  claim every situation in result {
+    any value in input.low..=input.high { situation == start + [value] }
+  }
+
+  List.filled_by(input.high - input.low + 1, offset => start + [input.low + offset])
+}
+
 fn combinations(inputs: [Input]) -> List<Situation> {
+  claim every situation: List<Int> { result.has(situation) == is_in_range(inputs, situation) }
+
   last = inputs.last() else return [[]]
+  starts = combinations(inputs[..inputs.size - 1])
   var found = List<Situation>()
-  for start in combinations(inputs[..inputs.size - 1]) {
-    for value in last.low..=last.high { found.push(start + [value]) }
+  for at, start in starts {
+    invariant every situation in found { is_in_range(inputs, situation) }
+    invariant every earlier in starts[..at] {
+      every value in last.low..=last.high { found.has(earlier + [value]) }
+    }
+
+    found.append(continuations(start, last))
+  }
+
+  prove every situation: List<Int> {
+    if is_in_range(inputs, situation) {
+      starts.has(situation[..inputs.size - 1])
+        and situation == situation[..inputs.size - 1] + [situation[inputs.size - 1]]
+    }
   }
 
   found
@@ -42,6 +66,8 @@ fn size(situation: [Int]) -> (i128, Int, Int) {
 }
 
 pub fn smallest_first(inputs: [Input]) -> List<Situation> {
+  claim every situation: List<Int> { result.has(situation) == is_in_range(inputs, situation) }
+
   var found = combinations(inputs)
   found.sort_by(situation => size(situation))
   found
