@@ -161,6 +161,9 @@ pub fn parse(text: Str) -> Fraction? {
 
   (units, some(places)) = text.cut('.') else return whole(try text.to_int())
   _ = try places.parse_digits(10)
-  digits = try "{units}{places}".to_int()
+
+  // Without its point, a number that fits may be too long for an Int.
+  digits = i128.parse("{units}{places}") catch _ { return none }
+  if digits == i128.min_value() { return none }
   reduced(digits, try 10.checked_pow(places.size)) catch _ { none }
 }

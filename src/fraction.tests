@@ -29,9 +29,13 @@ test "equal values are equal however they were reached" (top: i16, bottom: i16, 
   expect value.times(whole(factor)).divided_by(whole(factor)) == value
 }
 
-test "what's printed reads back" (top: i32, bottom: u8) {
+test "what's printed reads back" (top: Int, bottom: u8) {
   value = ratio(top, Int(bottom) + 1)
   expect parse("{value}") == value
+}
+
+test "a half that has more digits than an Int reads back" {
+  expect parse("925043488471208511.5") == ratio(1850086976942417023, 2)
 }
 
 test "numbers as people write them" {
