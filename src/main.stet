@@ -2,10 +2,13 @@
 import cli
 import io
 import system
+import ./answers { Answer }
 import ./formula { Formula }
+import ./narrowing { Inquiry }
 import ./report
 import ./rulebook
 import ./survey { Survey }
+import ./tokens { Mistake }
 
 // Finds the smallest game situations in which readings of a scoring rule disagree, and narrows the
 // readings from the designer's answers.
@@ -15,7 +18,7 @@ data Options {
 }
 
 type Command =
-  | readings(rulebook: cli.File)  // list the readings, with the equivalent ones merged
+  | readings(rulebook: cli.File, answers: List<cli.File>)  // list the readings in play, merged
 
 Options is cli.Cli { formula as "-f --formula NAME", command as "COMMAND" }
 
@@ -30,6 +33,10 @@ data Failure { exit: Exit, message: Text }
 
 fn bad_input(message: Str) -> Failure { Failure { exit: :bad_input, message } }
 
+fn bad_line(file: cli.File, mistake: Mistake) -> Failure {
+  bad_input("{file.text()}:{mistake.line}: {mistake.message}")
+}
+
 fn print(text: Str) {
   io.with_stdout(add => add(text)) catch e {
     fail Failure { exit: :write_failed, message: "the output is incomplete: {e.text()}" }
@@ -38,7 +45,12 @@ fn print(text: Str) {
 
 fn read_rulebook(file: cli.File) -> List<Formula> {
   text = io.read_text(file.path()) catch e { fail bad_input("{e.unquoted()}") }
-  rulebook.parse(text) catch e { fail bad_input("{file.text()}:{e.line}: {e.message}") }
+  rulebook.parse(text) catch e { fail bad_line(file, e) }
+}
+
+fn read_answers(file: cli.File, formulas: [Formula]) -> List<Answer> {
+  text = io.read_text(file.path()) catch e { fail bad_input("{e.unquoted()}") }
+  answers.parse(text, file.text(), formulas) catch e { fail bad_line(file, e) }
 }
 
 // Surveys the formula that `--formula` names, or else all of them.
@@ -59,11 +71,18 @@ fn survey_chosen(formulas: [Formula], name: Text?) -> List<Survey> {
   surveys
 }
 
+fn load(rulebook_file: cli.File, answer_files: [cli.File], name: Text?) -> List<Inquiry> {
+  formulas = read_rulebook(rulebook_file)
+  var given = List<Answer>()
+  for file in answer_files { given.append(read_answers(file, formulas)) }
+  survey_chosen(formulas, name).map(each => Inquiry.new(each, given))
+}
+
 fn run(options: Options) -> Exit {
   match options.command {
-    :readings(file) => {
-      surveys = survey_chosen(read_rulebook(file), options.formula)
-      print(surveys.map(each => report.readings(each)).join("\n"))
+    :readings(rulebook_file, answer_files) => {
+      inquiries = load(rulebook_file, answer_files, options.formula)
+      print(inquiries.map(each => report.readings(each)).join("\n"))
       :done
     }
   }

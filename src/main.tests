@@ -74,3 +74,19 @@ test "a reader that goes away ends the tool with 141" with scenarios {
     expect process.wait_for_exit(1m) == 141
   })
 }
+
+test "answers from several files narrow the readings" with scenarios {
+  with_tool(() => {
+    write_file("ann", "income: fish=1 boat=no => 1\ntax: coins=2 => 4")
+    write_file("bob", "income: fish=1 boat=yes => 2")
+    expect run_command("readings game ann bob -f income") == printed("""
+      income: 6 readings, 1 in play, 1 distinct over 12 situations
+         1. start with fish, halve, round up, \{if boat: add 1}
+      """)
+
+    write_file("bad", "\nincome: fish=6 boat=no => 3")
+    expect run_command("readings game ann bad")
+      == refused("bad:2: fish=6 is outside its range, 0..5")
+    expect run_command("readings game cat") == refused("cat: no such file or folder")
+  })
+}

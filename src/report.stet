@@ -1,15 +1,18 @@
 // The text that the commands print.
 import ./merging { Unscorable }
+import ./narrowing { Inquiry }
 import ./situations { Input }
-import ./survey { Survey }
 import ./wording
 
-pub fn readings(survey: Survey) -> Text {
-  groups = survey.groups()
-  var text = "{survey.formula.name}: {survey.readings.size.with_noun("reading", "readings")}, "
-    + "{groups.size} distinct over {survey.situation_count().with_noun("situation", "situations")}\n"
+pub fn readings(inquiry: Inquiry) -> Text {
+  Inquiry { survey, standing, .. } = inquiry
+  total = survey.readings.size
+  left = if standing.in_play.size < total { "{standing.in_play.size} in play, " } else { "" }
+  situation_count = survey.situation_count().with_noun("situation", "situations")
+  var text = "{survey.formula.name}: {total.with_noun("reading", "readings")}, {left}"
+    + "{standing.groups.size} distinct over {situation_count}\n"
 
-  for at, group in groups {
+  for at, group in standing.groups {
     for member, reading in group {
       marker = if member == 0 { "{at + 1}." } else { "=" }
       text.add("{marker.pad_start(5)} {wording.rule_text(survey.formula.inputs, reading)}\n")

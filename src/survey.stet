@@ -33,13 +33,3 @@ pub fn Survey.new(take formula: Formula) -> Survey {
 pub fn Survey.situation_count(self) -> Size {
   situations.count(@formula.inputs) else panic("they've all been listed")
 }
-
-// Readings that agree in every situation. The first one stands for them all.
-pub type Group = List<Rule>
-
-pub fn Survey.groups(self) -> List<Group> {
-  merged = merging.merge(@readings, @telling) catch _ { panic("the survey has scored these") }
-  var by_leader = Map<Size, Group>()
-  for at, leader in merged.leaders { by_leader.get_or_insert(leader, []).push(@readings[at]) }
-  by_leader.values()
-}

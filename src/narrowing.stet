@@ -1,0 +1,126 @@
+// Narrows a formula's readings by the answers, and works out what's left to ask.
+import ./answers { Answer }
+import ./merging { agree, outcome, separates }
+import ./rule { Rule }
+import ./situations { Situation, is_in_range }
+import ./survey { Survey, agree_in_range }
+
+pub spec fn fits_all(reading: Rule, answers: [Answer]) -> Bool {
+  every answer in answers { outcome(reading, answer.situation) == :points(answer.score) }
+}
+
+pub fn fits(reading: Rule, answer: Answer) -> Bool {
+  outcome(reading, answer.situation) == :points(answer.score)
+}
+
+// Readings that agree in every situation. The first one stands for them all.
+pub type Group = List<Rule>
+
+pub type Verdict = contradicted | open | settled(Rule)
+
+pub data Standing {
+  verdict: Verdict,
+  in_play: List<Rule>,
+  groups: List<Group>,         // These divide up the readings in play.
+  questions: List<Situation>,  // The smallest comes first.
+}
+
+spec fn is_led_by(readings: [Rule], leaders: [Size], leader: Size, reading: Rule) -> Bool {
+  any at in 0..readings.size { readings[at] == reading and leaders[at] == leader }
+}
+
+fn groups_of(readings: [Rule], leaders: [Size]) -> List<Group> {
+  require readings.size == leaders.size
+  claim every group in result {
+    any leader in leaders {
+      every reading in group { is_led_by(readings, leaders, leader, reading) }
+    }
+  }
+
+  var by_leader = Map<Size, Group>()
+  for at, leader in leaders {
+    invariant every key, group in by_leader {
+      leaders.has(key) and every reading in group { is_led_by(readings, leaders, key, reading) }
+    }
+
+    by_leader.get_or_insert(leader, []).push(readings[at])
+  }
+
+  by_leader.values()
+}
+
+// The answers have to be about the survey's formula.
+pub fn narrow(survey: Survey, answers: [Answer]) -> Standing {
+  spec inputs = survey.formula.inputs
+
+  // A reading is in play exactly when it fits every answer.
+  claim every reading in result.in_play {
+    survey.readings.has(reading) and fits_all(reading, answers)
+  }
+
+  claim every reading in survey.readings {
+    if fits_all(reading, answers) { result.in_play.has(reading) }
+  }
+
+  // Every question can come up in a game, and separates two readings in play.
+  claim every question in result.questions {
+    is_in_range(inputs, question) and separates(result.in_play, question)
+  }
+
+  // The designer is never asked something that they've answered.
+  claim every answer in answers { not result.questions.has(answer.situation) }
+
+  // The questions leave nothing open: readings that they can't tell apart are the same.
+  claim every first in result.in_play {
+    every second in result.in_play {
+      if merging.always_agree(first, second, result.questions) {
+        agree_in_range(inputs, first, second)
+      }
+    }
+  }
+
+  // Readings are only merged if they agree on every input in range.
+  claim every group in result.groups {
+    every first in group {
+      every second in group { agree_in_range(inputs, first, second) }
+    }
+  }
+
+  // Nothing is guessed. The answers are contradicted exactly when no reading fits them all, and a
+  // rule is only settled if it fits them all and every other reading that does is the same rule.
+  claim (result.verdict == :contradicted)
+    == every reading in survey.readings { not fits_all(reading, answers) }
+  claim (result.verdict == :open) == (result.questions.size > 0)
+  claim if result.verdict is :settled(rule) {
+    survey.readings.has(rule) and fits_all(rule, answers) and every other in survey.readings {
+      if fits_all(other, answers) { agree_in_range(inputs, rule, other) }
+    }
+  }
+
+  in_play = survey.readings.filter(reading => answers.all(answer => fits(reading, answer)))
+  merged = merging.merge(in_play, survey.telling) catch _ { panic("the survey has scored these") }
+  verdict: Verdict = match in_play.first() {
+    none => :contradicted
+    some(first) => if merged.telling.is_empty() { :settled(first) } else { :open }
+  }
+
+  Standing {
+    verdict,
+    in_play,
+    groups: groups_of(in_play, merged.leaders),
+    questions: merged.telling,
+  }
+}
+
+// One formula, the answers about it, and where they leave it.
+pub type Inquiry {
+  pub readonly survey: Survey,
+  pub readonly answers: List<Answer>,
+  pub readonly standing: Standing,
+}
+
+// Takes the answers that are about the survey's formula, and ignores the others.
+pub fn Inquiry.new(take survey: Survey, all_answers: [Answer]) -> Inquiry {
+  answers = all_answers.filter(answer => answer.formula == survey.formula.name)
+  Inquiry { standing: narrow(survey, answers), survey, answers }
+}
