@@ -9,6 +9,12 @@ pub type Conflict =
   // No reading fits all of these, though some reading does once any one of them is left out.
   | no_reading(List<Answer>)
 
+pub fn Conflict.answers(self) -> List<Answer> {
+  match self {
+    :same_situation(answers) | :no_reading(answers) => answers
+  }
+}
+
 // The positions of the answers that some reading fits.
 type Fitted = Set<Size>
 

@@ -27,12 +27,6 @@ fn answers_of(given: [(Value, Score)]) -> List<Answer> {
   })
 }
 
-fn Conflict.answers(self) -> List<Answer> {
-  match self {
-    :same_situation(answers) | :no_reading(answers) => answers
-  }
-}
-
 fn sources(given: [(Value, Score)]) -> List<Text> {
   find(readings(), answers_of(given))
     .map(each => each.answers().map(answer => answer.source).join(" "))

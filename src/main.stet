@@ -24,6 +24,7 @@ Options is cli.Cli { formula as "-f --formula NAME", command as "COMMAND" }
 
 table Exit     | code: u8 {
   done         | 0
+  contradicted | 1
   bad_input    | 2
   write_failed | 4
 }
@@ -78,12 +79,25 @@ fn load(rulebook_file: cli.File, answer_files: [cli.File], name: Text?) -> List<
   survey_chosen(formulas, name).map(each => Inquiry.new(each, given))
 }
 
+// These go to standard error, so that they're seen even when the output goes to a file.
+fn show_contradictions(inquiries: [Inquiry]) -> Exit {
+  var exit = Exit.done
+  for inquiry in inquiries {
+    if inquiry.standing.verdict == :contradicted {
+      io.print_error(report.contradiction(inquiry))
+      exit = :contradicted
+    }
+  }
+
+  exit
+}
+
 fn run(options: Options) -> Exit {
   match options.command {
     :readings(rulebook_file, answer_files) => {
       inquiries = load(rulebook_file, answer_files, options.formula)
       print(inquiries.map(each => report.readings(each)).join("\n"))
-      :done
+      show_contradictions(inquiries)
     }
   }
 }

@@ -90,3 +90,24 @@ test "answers from several files narrow the readings" with scenarios {
     expect run_command("readings game cat") == refused("cat: no such file or folder")
   })
 }
+
+test "contradictory answers are shown together, with where each is written" with scenarios {
+  with_tool(() => {
+    write_file("ann", "income: fish=1 boat=no => 0\nincome: fish=2 boat=no => 1\ntax: coins=1 => 2")
+    write_file("bob", "income: fish=3 boat=no => 2\ntax: coins=1 => 3\ntax: coins=2 => 4.5")
+    result = run_command("readings game ann bob")
+    expect result.exit_code == 1 and result.stderr == """
+      income: no reading gives all of these answers together:
+        ann:1  income: fish=1 boat=no => 0  (the readings give 0 or 1)
+        bob:1  income: fish=3 boat=no => 2  (the readings give 1 or 2)
+      Ask the designer, and then correct an answer, or add the reading that the formula lacks.
+      tax: these answers give different scores for the same situation:
+        ann:3  tax: coins=1 => 2  (the readings give 2)
+        bob:2  tax: coins=1 => 3  (the readings give 2)
+      tax: no reading gives this answer:
+        bob:3  tax: coins=2 => 4.5  (the readings give 4)
+      Ask the designer, and then correct an answer, or add the reading that the formula lacks.
+
+      """
+  })
+}
