@@ -18,7 +18,8 @@ data Options {
 }
 
 type Command =
-  | readings(rulebook: cli.File, answers: List<cli.File>)  // list the readings in play, merged
+  | readings(rulebook: cli.File, answers: List<cli.File>)   // list the readings in play, merged
+  | questions(rulebook: cli.File, answers: List<cli.File>)  // print a sheet for the designer
 
 Options is cli.Cli { formula as "-f --formula NAME", command as "COMMAND" }
 
@@ -97,6 +98,11 @@ fn run(options: Options) -> Exit {
     :readings(rulebook_file, answer_files) => {
       inquiries = load(rulebook_file, answer_files, options.formula)
       print(inquiries.map(each => report.readings(each)).join("\n"))
+      show_contradictions(inquiries)
+    }
+    :questions(rulebook_file, answer_files) => {
+      inquiries = load(rulebook_file, answer_files, options.formula)
+      print(report.sheet(inquiries))
       show_contradictions(inquiries)
     }
   }

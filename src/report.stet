@@ -78,3 +78,68 @@ pub fn contradiction(inquiry: Inquiry) -> Text {
   found.map(conflict => conflict_text(inquiry.survey, conflict)).join("")
     + "Ask the designer, and then correct an answer, or add the reading that the formula lacks."
 }
+
+// Shows the running score after each step. An `if` that changes nothing is left out.
+fn working(inputs: [Input], reading: Rule, situation: [Int]) -> Text {
+  var score = fraction.whole(0), parts = List<Text>()
+  for step in reading.steps {
+    next = step.score_after(situation, score) catch _ { panic("the survey has scored this") }
+    if next != score or step is not :when(_, _) {
+      parts.push("{wording.inline_step_text(inputs, step)} → {next}")
+    }
+
+    score = next
+  }
+
+  if parts.is_empty() { "nothing is scored" } else { parts.join(", ") }
+}
+
+// Says where a formula stands, above its questions.
+pub fn introduction(inquiry: Inquiry) -> Text {
+  formula = inquiry.survey.formula
+  match inquiry.standing.verdict {
+    :contradicted => "{formula.name}: the answers so far contradict each other.\n"
+    :settled(_) => "{formula.name}: settled, with nothing to ask.\n"
+    :open => "{formula.name}: {inquiry.standing.groups.size} distinct readings are in play.\n"
+      + formula.quotes.map(quote => "The rulebook says: \"{quote}\"\n").join("")
+  }
+}
+
+// Puts a situation to the designer, with one way of reaching each score that's still possible.
+pub fn question(inquiry: Inquiry, situation: [Int]) -> Text {
+  inputs = inquiry.survey.formula.inputs
+  var facts = List<List<Text>>()
+  for at, input in inputs {
+    facts.push(["  {input.label else input.name}:", input.value_text(situation[at])])
+  }
+
+  options: List<List<Text>> = possible_scores(inquiry.standing.in_play, situation)
+    .map(((score, reading)) => ["  {score}", working(inputs, reading, situation)])
+
+  "What is the score{if inputs.is_empty() { "" } else { " in this situation" }}?\n"
+    + "{unicode.format_table(facts, [])}It could be:\n{unicode.format_table(options, [])}"
+}
+
+fn commented(text: Str) -> Text { text.lines().map(line => "# {line}\n").join("") }
+
+// Once it's filled in, the sheet is a file of answers.
+pub fn sheet(inquiries: [Inquiry]) -> Text {
+  var paragraphs = List<Text>(), number = 0
+  for inquiry in inquiries {
+    paragraphs.push(commented(introduction(inquiry)))
+    for situation in inquiry.standing.questions {
+      number += 1
+      blank = answers.line_text(inquiry.survey.formula, situation, none)
+      paragraphs.push("{commented("{number}. {question(inquiry, situation)}")}{blank}\n")
+    }
+  }
+
+  if number > 0 {
+    paragraphs.insert(
+      0,
+      "# Replace the ? after each => with the score, even if it isn't listed, or leave it if unsure.\n",
+    )
+  }
+
+  paragraphs.join("\n")
+}
