@@ -7,6 +7,7 @@ import ./formula { Formula }
 import ./narrowing { Inquiry }
 import ./report
 import ./rulebook
+import ./ruling
 import ./survey { Survey }
 import ./tokens { Mistake }
 
@@ -18,8 +19,9 @@ data Options {
 }
 
 type Command =
-  | readings(rulebook: cli.File, answers: List<cli.File>)   // list the readings in play, merged
+  | readings(rulebook: cli.File, answers: List<cli.File>)  // list the readings in play, merged
   | questions(rulebook: cli.File, answers: List<cli.File>)  // print a sheet for the designer
+  | rule(rulebook: cli.File, answers: List<cli.File>)  // print the settled rules and test cases
 
 Options is cli.Cli { formula as "-f --formula NAME", command as "COMMAND" }
 
@@ -27,6 +29,7 @@ table Exit     | code: u8 {
   done         | 0
   contradicted | 1
   bad_input    | 2
+  unsettled    | 3
   write_failed | 4
 }
 
@@ -93,6 +96,20 @@ fn show_contradictions(inquiries: [Inquiry]) -> Exit {
   exit
 }
 
+// Prints the rules that are settled, and says on standard error why the others aren't.
+fn print_rules(inquiries: [Inquiry]) -> Exit {
+  var texts = List<Text>()
+  for inquiry in inquiries {
+    if inquiry.standing.verdict is :settled(rule) { texts.push(ruling.text(inquiry, rule)) }
+  }
+
+  print(texts.join("\n"))
+  open = inquiries.filter(inquiry => inquiry.standing.verdict == :open)
+  for inquiry in open { io.print_error(report.unsettled(inquiry)) }
+  exit = show_contradictions(inquiries)
+  if exit == :done and not open.is_empty() { :unsettled } else { exit }
+}
+
 fn run(options: Options) -> Exit {
   match options.command {
     :readings(rulebook_file, answer_files) => {
@@ -105,6 +122,8 @@ fn run(options: Options) -> Exit {
       print(report.sheet(inquiries))
       show_contradictions(inquiries)
     }
+    :rule(rulebook_file, answer_files) =>
+      print_rules(load(rulebook_file, answer_files, options.formula))
   }
 }
 

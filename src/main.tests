@@ -164,3 +164,45 @@ test "a sheet that's partly filled in leaves only the questions that still matte
     expect result.exit_code == 1 and not result.stdout.contains("=> ?")
   })
 }
+
+test "rule prints a settled rule and its test cases" with scenarios {
+  with_tool(() => {
+    write_file("ann", "income: fish=1 boat=no => 0\nincome: fish=2 boat=yes => 1")
+    expect run_command("rule game ann -f income") == printed("""
+      income, for fish 0..5, boat yes/no
+        The score begins at 0, and keeps its exact fraction unless a step rounds it.
+          1. start with fish
+          2. if boat: add 1
+          3. halve
+          4. round down
+        `down` rounds a number to the whole number at or below it.
+        This equals 1 other reading in these ranges. Check again if they grow.
+
+        Test cases:
+          fish  boat  score  why
+             1    no      0  answered at ann:1
+             2   yes      1  answered at ann:2
+             0   yes      0  readings differ here
+             1   yes      1  readings differ here
+             0    no      0  ends of the ranges
+             5    no      2  ends of the ranges
+             5   yes      3  ends of the ranges
+      """)
+  })
+}
+
+test "rule prints nothing for a formula that's open or contradicted" with scenarios {
+  with_tool(() => {
+    tax = run_command("rule game -f tax").stdout
+    expect run_command("rule game") == CommandResult {
+      exit_code: 3,
+      stdout: tax,
+      stderr: "income: no rule yet, as 4 distinct readings are in play. The smallest open question is:\n  income: fish=0 boat=yes => ?\n",
+    }
+
+    // The first answer would settle it, and the last mustn't be ignored.
+    write_file("ann", "income: fish=1 boat=yes => 2\nincome: fish=1 boat=no => 0")
+    result = run_command("rule game ann")
+    expect result.exit_code == 1 and result.stdout == tax
+  })
+}

@@ -13,6 +13,14 @@ pub fn outcome(reading: Rule, situation: [Int]) -> Outcome {
   :points(reading.score(situation) catch error { return :failed(error) })
 }
 
+// This is for a reading and a situation that a merge has already been through.
+pub fn known_score(reading: Rule, situation: [Int]) -> Fraction {
+  claim outcome(reading, situation) == :points(result)
+
+  :points(score) = outcome(reading, situation) else panic("a merge has scored this")
+  score
+}
+
 pub spec fn agree(first: Rule, second: Rule, situation: [Int]) -> Bool {
   outcome(first, situation) == outcome(second, situation)
 }

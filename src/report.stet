@@ -38,16 +38,11 @@ pub fn unscorable(inputs: [Input], problem: Unscorable) -> Text {
   "the reading `{wording.rule_text(inputs, problem.reading)}` {problem.error.message}{place}"
 }
 
-// Only a reading from a survey may be passed, with a situation in range.
-fn score_of(reading: Rule, situation: [Int]) -> Fraction {
-  reading.score(situation) catch _ { panic("the survey has scored this") }
-}
-
 // Gives each score that these readings lead to, lowest first, with the first reading that does.
 fn possible_scores(readings: [Rule], situation: [Int]) -> List<(Fraction, Rule)> {
   var first_with = Map<Fraction, Rule>()
   for reading in readings {
-    score = score_of(reading, situation)
+    score = merging.known_score(reading, situation)
     if not first_with.has(score) { first_with[score] = reading }
   }
 
@@ -142,4 +137,10 @@ pub fn sheet(inquiries: [Inquiry]) -> Text {
   }
 
   paragraphs.join("\n")
+}
+
+pub fn unsettled(inquiry: Inquiry) -> Text {
+  first = answers.line_text(inquiry.survey.formula, inquiry.standing.questions[0], none)
+  "{inquiry.survey.formula.name}: no rule yet, as {inquiry.standing.groups.size} distinct readings "
+    + "are in play. The smallest open question is:\n  {first}"
 }

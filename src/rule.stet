@@ -112,3 +112,35 @@ fn apply_all(steps: [Step], situation: [Int], start: Fraction) -> Fraction {
 pub fn Rule.score(self, situation: [Int]) -> Fraction {
   apply_all(@steps, situation, fraction.whole(0))
 }
+
+fn Expression.has_rounding(self, wanted: Rounding) -> Bool {
+  match self {
+    :number(_) | :input(_) | :score => false
+    :negated(inner) => inner.has_rounding(wanted)
+    :binary(_, left, right) => left.has_rounding(wanted) or right.has_rounding(wanted)
+    :rounded(inner, rounding) => rounding == wanted or inner.has_rounding(wanted)
+  }
+}
+
+fn Condition.has_rounding(self, wanted: Rounding) -> Bool {
+  match self {
+    :is_set(_, _) => false
+    :compare(_, left, right) => left.has_rounding(wanted) or right.has_rounding(wanted)
+    :both(first, second) | :either(first, second) =>
+      first.has_rounding(wanted) or second.has_rounding(wanted)
+  }
+}
+
+fn Step.has_rounding(self, wanted: Rounding) -> Bool {
+  match self {
+    :halve | :double => false
+    :start(value) | :apply(_, value) => value.has_rounding(wanted)
+    :round(rounding) => rounding == wanted
+    :when(condition, steps) =>
+      condition.has_rounding(wanted) or steps.any(step => step.has_rounding(wanted))
+  }
+}
+
+pub fn Rule.has_rounding(self, wanted: Rounding) -> Bool {
+  @steps.any(step => step.has_rounding(wanted))
+}

@@ -1,0 +1,91 @@
+// A settled rule and its test cases.
+import unicode
+import ./answers { Answer }
+import ./fraction { Fraction, Rounding }
+import ./merging { outcome }
+import ./narrowing { Inquiry }
+import ./rule { Rule }
+import ./situations { Input, Situation }
+import ./survey { Survey, agree_in_range }
+import ./wording
+
+pub data TestCase { situation: Situation, score: Fraction }
+
+// Everything at its lowest, each input alone at its highest, and everything at its highest.
+fn extremes(inputs: [Input]) -> List<Situation> {
+  lowest = inputs.map(input => input.low)
+  var found = [lowest] + List.filled(inputs.size, lowest) + [inputs.map(input => input.high)]
+  for at, input in inputs { found[at + 1][at] = input.high }
+  found
+}
+
+spec fn passes(reading: Rule, cases: [TestCase]) -> Bool {
+  every case in cases { outcome(reading, case.situation) == :points(case.score) }
+}
+
+pub fn test_cases(survey: Survey, answers: [Answer], rule: Rule) -> List<TestCase> {
+  claim passes(rule, result)
+
+  // A developer who builds any other reading will see a test fail.
+  claim every other in survey.readings {
+    if survey.readings.has(rule) and passes(other, result) {
+      agree_in_range(survey.formula.inputs, rule, other)
+    }
+  }
+
+  var chosen = Set.of(answers.map(answer => answer.situation))
+  chosen.extend(survey.telling)
+  chosen.extend(extremes(survey.formula.inputs))
+  chosen.keys()
+    .map(situation => TestCase { situation, score: merging.known_score(rule, situation) })
+}
+
+fn reason_for(inquiry: Inquiry, situation: Situation) -> Text {
+  sources = inquiry.answers.filter(each => each.situation == situation).map(each => each.source)
+  if not sources.is_empty() { return "answered at {sources.join(", ")}" }
+  if inquiry.survey.telling.has(situation) { "readings differ here" } else { "ends of the ranges" }
+}
+
+// Explains each way of rounding that the rule uses.
+fn definitions(rule: Rule) -> List<Text> {
+  Rounding.all
+    .filter(rounding => rule.has_rounding(rounding))
+    .map(rounding => "`{rounding.name}` rounds a number {rounding.meaning}.")
+}
+
+fn cases_table(inquiry: Inquiry, rule: Rule) -> Text {
+  inputs = inquiry.survey.formula.inputs
+  var rows: List<List<Text>> = [inputs.map(input => input.name) + ["score", "why"]]
+  for case in test_cases(inquiry.survey, inquiry.answers, rule) {
+    values = List.filled_by(inputs.size, at => inputs[at].value_text(case.situation[at]))
+    rows.push(values + ["{case.score}", reason_for(inquiry, case.situation)])
+  }
+
+  unicode.format_table(rows, List.filled(inputs.size + 1, unicode.Align.right))
+}
+
+pub fn text(inquiry: Inquiry, rule: Rule) -> Text {
+  inputs = inquiry.survey.formula.inputs
+  ranges = inputs.map(input => "{input.name} {input.range_text()}").join(", ")
+  var lines: List<Text> = [
+    "{inquiry.survey.formula.name}{if inputs.is_empty() { "" } else { ", for {ranges}" }}",
+    "  The score begins at 0, and keeps its exact fraction unless a step rounds it.",
+  ]
+
+  for at, step in rule.steps {
+    lines.push("    {at + 1}. {wording.step_text(inputs, step)}")
+  }
+
+  for definition in definitions(rule) { lines.push("  {definition}") }
+
+  twins = inquiry.standing.in_play.size - 1
+  if twins > 0 {
+    lines.push(
+      "  This equals {twins.with_noun("other reading", "other readings")} in these ranges. Check again if they grow."
+    )
+  }
+
+  lines.push("\n  Test cases:")
+  for row in cases_table(inquiry, rule).lines() { lines.push("    {row}") }
+  lines.join("\n") + "\n"
+}
