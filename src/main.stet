@@ -1,11 +1,13 @@
 // The command line, and all that it reads and writes.
 import cli
 import io
+import json
 import system
 import ./answers { Answer }
 import ./formula { Formula }
 import ./narrowing { Inquiry }
 import ./report
+import ./rule { Rule }
 import ./rulebook
 import ./ruling
 import ./survey { Survey }
@@ -19,10 +21,16 @@ data Options {
 }
 
 type Command =
-  | readings(rulebook: cli.File, answers: List<cli.File>)  // list the readings in play, merged
+  | readings(rulebook: cli.File, answers: List<cli.File>)   // list the readings in play, merged
   | questions(rulebook: cli.File, answers: List<cli.File>)  // print a sheet for the designer
-  | rule(rulebook: cli.File, answers: List<cli.File>)  // print the settled rules and test cases
+  // print the settled rules and test cases
+  | rule(rulebook: cli.File, answers: List<cli.File>, RuleOptions)
 
+data RuleOptions {
+  json: Bool,  // print JSON, for a test suite to read
+}
+
+RuleOptions is cli.Cli
 Options is cli.Cli { formula as "-f --formula NAME", command as "COMMAND" }
 
 table Exit     | code: u8 {
@@ -97,13 +105,19 @@ fn show_contradictions(inquiries: [Inquiry]) -> Exit {
 }
 
 // Prints the rules that are settled, and says on standard error why the others aren't.
-fn print_rules(inquiries: [Inquiry]) -> Exit {
-  var texts = List<Text>()
+fn print_rules(inquiries: [Inquiry], is_json: Bool) -> Exit {
+  var settled = List<(Inquiry, Rule)>()
   for inquiry in inquiries {
-    if inquiry.standing.verdict is :settled(rule) { texts.push(ruling.text(inquiry, rule)) }
+    if inquiry.standing.verdict is :settled(rule) { settled.push((inquiry, rule)) }
   }
 
-  print(texts.join("\n"))
+  if is_json {
+    exported = settled.map(((inquiry, rule)) => ruling.exported(inquiry, rule))
+    print("{json.pretty(json.encode(exported))}\n")
+  } else {
+    print(settled.map(((inquiry, rule)) => ruling.text(inquiry, rule)).join("\n"))
+  }
+
   open = inquiries.filter(inquiry => inquiry.standing.verdict == :open)
   for inquiry in open { io.print_error(report.unsettled(inquiry)) }
   exit = show_contradictions(inquiries)
@@ -122,8 +136,8 @@ fn run(options: Options) -> Exit {
       print(report.sheet(inquiries))
       show_contradictions(inquiries)
     }
-    :rule(rulebook_file, answer_files) =>
-      print_rules(load(rulebook_file, answer_files, options.formula))
+    :rule(rulebook_file, answer_files, format) =>
+      print_rules(load(rulebook_file, answer_files, options.formula), format.json)
   }
 }
 

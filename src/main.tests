@@ -206,3 +206,20 @@ test "rule prints nothing for a formula that's open or contradicted" with scenar
     expect result.exit_code == 1 and result.stdout == tax
   })
 }
+
+test "rule --json gives the same rule and cases to a test suite" with scenarios {
+  with_tool(() => {
+    write_file("third", "formula f\ninput a 1..3\ninput b yes/no\nstart with a + b, divide by 3")
+    result = run_command("rule third --json")
+    expect result.exit_code == 0
+      and result.stdout
+        == json.pretty(
+          `[{"formula":"f","steps":["start with a + b","divide by 3"],"tests":[`
+            + `{"inputs":{"a":1,"b":0},"score":"1/3"},{"inputs":{"a":3,"b":0},"score":"1"},`
+            + `{"inputs":{"a":1,"b":1},"score":"2/3"},{"inputs":{"a":3,"b":1},"score":"4/3"}]}]`
+        ) + "\n"
+
+    open = run_command("rule game -f income --json")
+    expect open.exit_code == 3 and open.stdout == "[]\n"
+  })
+}

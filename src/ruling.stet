@@ -1,4 +1,5 @@
 // A settled rule and its test cases.
+import json { Json }
 import unicode
 import ./answers { Answer }
 import ./fraction { Fraction, Rounding }
@@ -88,4 +89,22 @@ pub fn text(inquiry: Inquiry, rule: Rule) -> Text {
   lines.push("\n  Test cases:")
   for row in cases_table(inquiry, rule).lines() { lines.push("    {row}") }
   lines.join("\n") + "\n"
+}
+
+// A score is text, such as "2.5" or "7/3", since a JSON number can't hold every one exactly.
+data ExportedCase { inputs: Map<Text, Int>, score: Text }
+pub data Exported { formula: Text, steps: List<Text>, tests: List<ExportedCase> }
+pub Exported is Json
+
+pub fn exported(inquiry: Inquiry, rule: Rule) -> Exported {
+  inputs = inquiry.survey.formula.inputs
+  var tests = List<ExportedCase>()
+  for case in test_cases(inquiry.survey, inquiry.answers, rule) {
+    var values = Map<Text, Int>()
+    for at, input in inputs { values[input.name] = case.situation[at] }
+    tests.push(ExportedCase { inputs: values, score: "{case.score}" })
+  }
+
+  steps = rule.steps.map(step => wording.step_text(inputs, step))
+  Exported { formula: inquiry.survey.formula.name, steps, tests }
 }
