@@ -5,13 +5,18 @@ import json
 import system
 import ./answers { Answer }
 import ./formula { Formula }
+import ./fraction { Fraction }
+import ./merging
 import ./narrowing { Inquiry }
 import ./report
 import ./rule { Rule }
 import ./rulebook
 import ./ruling
+import ./situations { Situation }
 import ./survey { Survey }
 import ./tokens { Mistake }
+
+part interview
 
 // Finds the smallest game situations in which readings of a scoring rule disagree, and narrows the
 // readings from the designer's answers.
@@ -21,15 +26,24 @@ data Options {
 }
 
 type Command =
-  | readings(rulebook: cli.File, answers: List<cli.File>)   // list the readings in play, merged
-  | questions(rulebook: cli.File, answers: List<cli.File>)  // print a sheet for the designer
-  // print the settled rules and test cases
+  // list the readings in play, merging the equivalent ones
+  | readings(rulebook: cli.File, answers: List<cli.File>)
+  // print a sheet of questions for the designer to fill in
+  | questions(rulebook: cli.File, answers: List<cli.File>)
+  // ask the designer one question at a time
+  | ask(rulebook: cli.File, answers: List<cli.File>, AskOptions)
+  // print the settled rules and their test cases
   | rule(rulebook: cli.File, answers: List<cli.File>, RuleOptions)
+
+data AskOptions {
+  save: cli.File,  // read answers from this file too, and add the new ones to it
+}
 
 data RuleOptions {
   json: Bool,  // print JSON, for a test suite to read
 }
 
+AskOptions is cli.Cli { save as "--save FILE" }
 RuleOptions is cli.Cli
 Options is cli.Cli { formula as "-f --formula NAME", command as "COMMAND" }
 
@@ -46,8 +60,8 @@ data Failure { exit: Exit, message: Text }
 
 fn bad_input(message: Str) -> Failure { Failure { exit: :bad_input, message } }
 
-fn bad_line(file: cli.File, mistake: Mistake) -> Failure {
-  bad_input("{file.text()}:{mistake.line}: {mistake.message}")
+fn bad_line(file_name: Str, mistake: Mistake) -> Failure {
+  bad_input("{file_name}:{mistake.line}: {mistake.message}")
 }
 
 fn print(text: Str) {
@@ -58,12 +72,16 @@ fn print(text: Str) {
 
 fn read_rulebook(file: cli.File) -> List<Formula> {
   text = io.read_text(file.path()) catch e { fail bad_input("{e.unquoted()}") }
-  rulebook.parse(text) catch e { fail bad_line(file, e) }
+  rulebook.parse(text) catch e { fail bad_line(file.text(), e) }
 }
 
-fn read_answers(file: cli.File, formulas: [Formula]) -> List<Answer> {
-  text = io.read_text(file.path()) catch e { fail bad_input("{e.unquoted()}") }
-  answers.parse(text, file.text(), formulas) catch e { fail bad_line(file, e) }
+fn read_answers(path: Path, file_name: Str, formulas: [Formula]) -> List<Answer> {
+  text = io.read_text(path) catch e { fail bad_input("{e.unquoted()}") }
+  answers.parse(text, file_name, formulas) catch e { fail bad_line(file_name, e) }
+}
+
+fn read_all_answers(files: [cli.File], formulas: [Formula]) -> List<Answer> {
+  files.flat_map(file => read_answers(file.path(), file.text(), formulas))
 }
 
 // Surveys the formula that `--formula` names, or else all of them.
@@ -86,8 +104,7 @@ fn survey_chosen(formulas: [Formula], name: Text?) -> List<Survey> {
 
 fn load(rulebook_file: cli.File, answer_files: [cli.File], name: Text?) -> List<Inquiry> {
   formulas = read_rulebook(rulebook_file)
-  var given = List<Answer>()
-  for file in answer_files { given.append(read_answers(file, formulas)) }
+  given = read_all_answers(answer_files, formulas)
   survey_chosen(formulas, name).map(each => Inquiry.new(each, given))
 }
 
@@ -104,7 +121,14 @@ fn show_contradictions(inquiries: [Inquiry]) -> Exit {
   exit
 }
 
-// Prints the rules that are settled, and says on standard error why the others aren't.
+// Says on standard error why each formula that isn't settled has no rule yet.
+fn show_unfinished(inquiries: [Inquiry]) -> Exit {
+  open = inquiries.filter(inquiry => inquiry.standing.verdict == :open)
+  for inquiry in open { io.print_error(report.unsettled(inquiry)) }
+  exit = show_contradictions(inquiries)
+  if exit == :done and not open.is_empty() { :unsettled } else { exit }
+}
+
 fn print_rules(inquiries: [Inquiry], is_json: Bool) -> Exit {
   var settled = List<(Inquiry, Rule)>()
   for inquiry in inquiries {
@@ -118,10 +142,7 @@ fn print_rules(inquiries: [Inquiry], is_json: Bool) -> Exit {
     print(settled.map(((inquiry, rule)) => ruling.text(inquiry, rule)).join("\n"))
   }
 
-  open = inquiries.filter(inquiry => inquiry.standing.verdict == :open)
-  for inquiry in open { io.print_error(report.unsettled(inquiry)) }
-  exit = show_contradictions(inquiries)
-  if exit == :done and not open.is_empty() { :unsettled } else { exit }
+  show_unfinished(inquiries)
 }
 
 fn run(options: Options) -> Exit {
@@ -135,6 +156,14 @@ fn run(options: Options) -> Exit {
       inquiries = load(rulebook_file, answer_files, options.formula)
       print(report.sheet(inquiries))
       show_contradictions(inquiries)
+    }
+    :ask(rulebook_file, answer_files, ask) => {
+      formulas = read_rulebook(rulebook_file)
+      earlier = read_all_answers(answer_files, formulas)
+      surveys = survey_chosen(formulas, options.formula)
+      Interview { formulas, earlier, save_path: ask.save.path(), save_name: ask.save.text() }.run(
+        surveys
+      )
     }
     :rule(rulebook_file, answer_files, format) =>
       print_rules(load(rulebook_file, answer_files, options.formula), format.json)

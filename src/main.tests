@@ -1,5 +1,8 @@
 // These tests run the real main on a simulated machine.
-import server/scenarios { CommandResult, run_command, start_command, write_file }
+import server/scenarios {
+  CommandResult, becomes_true, check_all_or_nothing, read_file, run_command, start_command,
+  write_file,
+}
 
 const game = """
   formula income
@@ -221,5 +224,71 @@ test "rule --json gives the same rule and cases to a test suite" with scenarios 
 
     open = run_command("rule game -f income --json")
     expect open.exit_code == 3 and open.stdout == "[]\n"
+  })
+}
+
+test "ask chooses each question by the answers so far, and saves them" with scenarios {
+  with_tool(() => {
+    result = run_command("ask game --save ann", input: "1\n 0 \n")
+    expect result.exit_code == 0 and result.stdout.count("What is the score") == 2
+    expect result.stdout.ends_with(
+      "income: settled, with nothing to ask.\n\ntax: settled, with nothing to ask.\n\n"
+    )
+
+    expect read_file("ann") == "income: fish=0 boat=yes => 1\nincome: fish=1 boat=no => 0\n"
+    expect run_command("rule game ann").exit_code == 0
+  })
+}
+
+test "ask can skip, stop and carry on, and keeps what the file had" with scenarios {
+  with_tool(() => {
+    write_file("ann", "# no line end")
+    expect run_command("ask game --save ann", input: "one\n\nSkip\n0\nquit\n1\n").exit_code == 3
+    expect read_file("ann") == "# no line end\nincome: fish=1 boat=no => 0\n"
+    expect run_command("ask game --save ann", input: "").exit_code == 3
+    expect run_command("ask game --save ann", input: "skip\n").exit_code == 3
+    expect run_command("ask game ann --save bob", input: "0\n").exit_code == 0
+    expect read_file("bob") == "income: fish=0 boat=yes => 0\n"
+  })
+}
+
+test "ask saves a score that no reading gives only if it's confirmed" with scenarios {
+  with_tool(() => {
+    expect run_command("ask game --save ann", input: "7\nno\n7\n").exit_code == 3
+    expect read_file("ann") is none
+
+    result = run_command("ask game --save ann", input: "7\nyes\n")
+    expect result.exit_code == 1 and result.stderr.contains("ann:1  income: fish=0 boat=yes => 7")
+  })
+}
+
+test "ask never adds to a file that doesn't hold answers" with scenarios {
+  with_tool(() => {
+    expect run_command("ask game --save game", input: "1\n")
+      == refused("game:1: expected a formula's name and `:`, but found `formula`")
+
+    expect read_file("game") == game
+  })
+}
+
+test "two designers who answer at once are both heard" with scenarios {
+  with_tool(() => {
+    runs = [
+      start_command("ask game --save both", has_terminal: true),
+      start_command("ask game --save both", has_terminal: true),
+    ]
+    expect becomes_true(1m, () => runs.all(each => each.terminal_output().contains("or quit:")))
+    runs[0].type_text("0\nquit\n")
+    runs[1].type_text("1\nquit\n")
+    expect runs.map(each => each.wait_for_exit(1m)).has(1)
+    expect (read_file("both") else "").lines().sorted()
+      == ["income: fish=0 boat=yes => 0", "income: fish=0 boat=yes => 1"]
+  })
+}
+
+test "whatever fails, an answer is saved whole or not at all" with scenarios {
+  with_tool(() => {
+    write_file("ann", "income: fish=1 boat=no => 0\n")
+    check_all_or_nothing("ask game --save ann", input: "1\n", reads: ["rule game ann"])
   })
 }

@@ -1,0 +1,94 @@
+// The ask command, which puts one question at a time to the designer.
+part of main
+
+type Reply = score(Fraction) | skip | quit
+
+// Returns none if the input has ended.
+fn prompt(text: Str) -> Text? {
+  print(text)
+  line = io.read_stdin_line(Size.max_items()) catch e { fail bad_input("{e.unquoted()}") }
+  (try line).utf8_lossy().trim().lower_ascii()
+}
+
+// A score that no reading in play gives may be a slip of the finger, or may be the truth. So the
+// designer is asked which.
+fn read_reply(inquiry: Inquiry, situation: [Int]) -> Reply {
+  loop {
+    typed = prompt("Score, skip or quit: ") else return :quit
+    if typed == "skip" { return :skip }
+    if typed == "quit" { return :quit }
+    score = fraction.parse(typed) else {
+      print("Write a number, such as 3, 2.5 or 7/3.\n")
+      continue
+    }
+
+    if inquiry.standing.in_play.any(each => merging.known_score(each, situation) == score) {
+      return :score(score)
+    }
+
+    sure = prompt("No reading in play gives {score}. Save it anyway? (yes/no) ") else return :quit
+    if sure == "yes" or sure == "y" { return :score(score) }
+  }
+}
+
+// This replaces the whole file and doesn't append to it, since an append that a crash cut short
+// could turn a score of 12 into 1.
+fn save_answer(path: Path, line: Str) {
+  io.update(path, had => {
+    earlier = had else []
+    gap = if earlier.is_empty() or earlier.ends_with("\n") { "" } else { "\n" }
+    concat([earlier, "{gap}{line}\n"])
+  }) catch e {
+    fail Failure { exit: :write_failed, message: "couldn't save `{line}`: {e.unquoted()}" }
+  }
+}
+
+type Interview { formulas: List<Formula>, earlier: List<Answer>, save_path: Path, save_name: Text }
+
+// The file is read each time, so answers that another run has saved there count at once.
+fn Interview.answers(self) -> List<Answer> {
+  exists = io.exists(@save_path) catch e { fail bad_input("{e.unquoted()}") }
+  if exists { @earlier + read_answers(@save_path, @save_name, @formulas) } else { @earlier }
+}
+
+// Asks about one formula until there's nothing left to ask. Returns false if the designer quits.
+fn Interview.ask_about(self, survey: Survey) -> Bool {
+  var skipped = Set<Situation>()
+  loop {
+    inquiry = Inquiry.new(copy survey, @answers())
+    situation = inquiry.standing.questions.first_where(each => not skipped.has(each)) else {
+      if inquiry.standing.verdict != :open { print("{report.introduction(inquiry)}\n") }
+      return true
+    }
+
+    print(report.introduction(inquiry) + report.question(inquiry, situation))
+    reply = read_reply(inquiry, situation)
+    if reply is :score(score) {
+      save_answer(@save_path, answers.line_text(survey.formula, situation, score))
+    }
+
+    print("\n")
+    if reply == :quit { return false }
+    if reply == :skip { skipped.add(situation) }
+  }
+}
+
+// An earlier run may have failed to get its last answer onto the disk, and this one won't ask
+// again.
+fn sync_if_present(path: Path) {
+  {
+    if io.exists(path) { io.update(path, had => copy (had else [])) }
+  } catch e {
+    fail Failure { exit: :write_failed, message: "can't save answers: {e.unquoted()}" }
+  }
+}
+
+fn Interview.run(self, surveys: [Survey]) -> Exit {
+  sync_if_present(@save_path)
+  for survey in surveys {
+    if not @ask_about(survey) { break }
+  }
+
+  given = @answers()
+  show_unfinished(surveys.map(survey => Inquiry.new(survey, given)))
+}
