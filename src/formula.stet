@@ -143,3 +143,22 @@ pub fn Formula.readings(self) -> List<Rule> {
     if not picker.advance() { return found.keys() }
   }
 }
+
+// Says whether listing and scoring the readings may take more than a few seconds, as it will after
+// a slip in a range or with a long `any order`. This stops counting as soon as it knows.
+pub fn Formula.is_large(self) -> Bool {
+  situation_count = situations.count(@inputs) else return true
+  var picker = Picker {}, reading_count = 0
+  loop {
+    _ = picker.steps(@steps)
+    reading_count += 1
+    if reading_count > many_readings or situation_count > many_scores / reading_count {
+      return true
+    }
+
+    if not picker.advance() { return false }
+  }
+}
+
+const many_readings = 100_000
+const many_scores = 50_000_000

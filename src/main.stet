@@ -94,6 +94,12 @@ fn survey_chosen(formulas: [Formula], name: Text?) -> List<Survey> {
   var surveys = List<Survey>()
   for each in formulas {
     if name is some(wanted) and each.name != wanted { continue }
+    if each.is_large() {
+      io.print_error(
+        "{each.name}: this may take a long time. Smaller ranges or fewer choices would shorten it."
+      )
+    }
+
     surveys.push(Survey.new(each) catch e {
       fail bad_input("{each.name}: {report.unscorable(each.inputs, e)}")
     })
