@@ -38,10 +38,11 @@ fn can_hold_together(best: [Fitted], chosen: [Size]) -> Bool {
   best.any(fitted => chosen.all(at => fitted.has(at)))
 }
 
-// Drops each answer that the clash doesn't need.
+// Drops each answer that the clash doesn't need. Later ones go first, since a sheet begins with its
+// smallest situations, and those are the easiest to check.
 fn trimmed(best: [Fitted], clash: [Size]) -> List<Size> {
   var needed = copy clash
-  for dropped in clash {
+  for dropped in reverse clash {
     others = needed.filter(at => at != dropped)
     if not can_hold_together(best, others) { needed = others }
   }

@@ -76,3 +76,8 @@ test "conflicts agree with a search of every subset" (given: Given) {
     }
   }
 }
+
+test "a late answer is shown with the earliest one that it contradicts" {
+  expect sources([(0, 0), (0, 0), (3, 1)]) == ["0 2", "1 2"]
+  expect trimmed([Set.of([0, 1]), Set.of([2])], [0, 1, 2]) == [0, 2]
+}

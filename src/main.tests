@@ -292,3 +292,12 @@ test "whatever fails, an answer is saved whole or not at all" with scenarios {
     check_all_or_nothing("ask game --save ann", input: "1\n", reads: ["rule game ann"])
   })
 }
+
+test "a contradiction sums up a long list of possible scores" with scenarios {
+  with_tool(() => {
+    write_file("many", "formula f\nstart with \{6 | 2 | 3 | 4 | 5 | 0.5}")
+    write_file("ann", "f: => 9")
+    expect run_command("rule many ann").stderr
+      .contains("(the readings give 6 scores from 0.5 to 6)")
+  })
+}

@@ -51,6 +51,11 @@ fn possible_scores(readings: [Rule], situation: [Int]) -> List<(Fraction, Rule)>
   found
 }
 
+fn scores_text(scores: [Text]) -> Text {
+  if scores.size <= 5 { return scores.join(" or ") }
+  "{scores.size} scores from {scores[0]} to {scores[scores.size - 1]}"
+}
+
 fn conflict_text(survey: Survey, conflict: Conflict) -> Text {
   heading = match conflict {
     :same_situation(_) => "these answers give different scores for the same situation"
@@ -62,7 +67,7 @@ fn conflict_text(survey: Survey, conflict: Conflict) -> Text {
   for answer in conflict.answers() {
     scores = possible_scores(survey.readings, answer.situation).map(((score, _)) => "{score}")
     line = answers.line_text(survey.formula, answer.situation, answer.score)
-    rows.push(["  {answer.source}", line, "(the readings give {scores.join(" or ")})"])
+    rows.push(["  {answer.source}", line, "(the readings give {scores_text(scores)})"])
   }
 
   "{survey.formula.name}: {heading}:\n{unicode.format_table(rows, [])}"
