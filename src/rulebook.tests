@@ -141,3 +141,8 @@ test "a damaged rulebook is read or refused" (position: u16, new_byte: u8?) {
   formulas = parse(text.utf8_lossy()) catch _ { return }
   expect formulas.all(each => each.readings().size > 0)
 }
+
+test "a step's operand is printed so that it can't be taken for a second step" {
+  expect readings_of("multiply by a + 1, divide by a * 2, subtract a - 1, divide by 3")
+    == ["multiply by (a + 1), divide by (a * 2), subtract (a - 1), divide by 3"]
+}

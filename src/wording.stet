@@ -1,5 +1,5 @@
 // Writes rules in the words of a rulebook file, so that what's printed can be read back.
-import ./rule { Condition, Expression, Rule, Step }
+import ./rule { Condition, Expression, Operator, Rule, Step }
 import ./situations { Input }
 
 // How tightly an expression holds together, loosest first.
@@ -57,7 +57,8 @@ pub fn step_text(inputs: [Input], step: Step) -> Text {
   match step {
     :start(value) => "start with {expression_text(inputs, value)}"
 
-    // Parentheses keep "multiply by (a + 1)" from being read as two steps.
+    // Parentheses keep "multiply by (a + 1)" or "divide by (a * 2)" from being read as two steps.
+    :apply(:divide, operand) => "{Operator.divide.verb} {operand_text(inputs, operand, :atom)}"
     :apply(operator, operand) => "{operator.verb} {operand_text(inputs, operand, :product)}"
     :halve => "halve"
     :double => "double"
