@@ -20,3 +20,21 @@ SPEC.md is a short brief, so these were decided here.
 5. Nothing is rounded unless a step says so, and then just as the step says.
 6. Every reading that was rejected fails at least one of the printed test cases.
 7. An answer that was given is never lost or changed.
+
+## Other rules that a user would notice
+- Between situations with equal totals, the one with fewer negative inputs comes first, then the one
+  with fewer inputs that aren't 0, and then the one whose earlier inputs are lower.
+- Of readings that were merged, the printed rule is the one whose options were written first. It
+  comes with a note that the others may differ outside the ranges.
+- Readings that come out as the very same steps count as one.
+- An answer that's out of range, or about a formula that the rulebook doesn't have, is refused and
+  not skipped, even under `--formula`.
+- Every answer that takes part in a contradiction is shown. A majority or a later answer never wins.
+- Contradictions and open formulas are reported on standard error, and the other formulas' results
+  are still printed. A contradiction's exit code wins over an open formula's.
+- `ask` saves a score that no reading in play gives only after the designer confirms it. A skipped
+  question comes back in the next run. The end of input counts as `quit`.
+- The test cases are the answered situations, the smallest situation where each two readings differ,
+  and the ends of the ranges.
+- `round` needs a way to round, and `nearest` isn't one. A condition can't mix `and` with `or`.
+- Names are ASCII letters, digits and `_`, and have to be declared above their use.
