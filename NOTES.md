@@ -9,6 +9,8 @@ SPEC.md is a short brief, so these were decided here.
   for income and another way for scoring, so assuming otherwise would be a guess.
 - **May a score be a fraction?** Yes, since some games have half points. A formula whose score has to
   be whole ends with a `round` step.
+- **How small is a "small input range"?** The spec gives no number, so there's no limit, only a
+  warning before a large formula. A slip such as `0..999999999` can therefore use up the memory.
 - **What if only some readings divide by zero?** The formula is refused, with the reading and the
   situation. Dropping those readings would be a guess.
 
