@@ -1,9 +1,45 @@
 // Exact fractions, so that nothing is rounded until a rule says so.
+part proofs/fraction
 
 // Always in lowest terms, so that `==` compares values.
 pub type Fraction { pub readonly numerator: Int, pub readonly denominator: Denominator }
+  claim common_factor(@numerator, @denominator) == 1
 
 type Denominator = Int where it > 0
+
+// The greatest whole number that divides both, by Euclid's algorithm.
+spec fn common_factor(top: Int, bottom: Int) -> Int {
+  decreases max(bottom, 0)
+
+  size = if top < 0 { -top } else { top }
+  if bottom <= 0 { size } else { common_factor(bottom, size % bottom) }
+}
+
+// Says whether the fraction's value is `top / bottom`.
+spec fn has_value(value: Fraction, top: Int, bottom: Int) -> Bool {
+  value.numerator * bottom == top * value.denominator
+}
+
+// Says that no Fraction can hold `top / bottom`, which is the only reason to refuse a value.
+spec fn is_too_large(top: Int, bottom: Int) -> Bool {
+  every value: Fraction { not has_value(value, top, bottom) }
+}
+
+// This is `first - second` times a positive number, so its sign says how the two compare.
+pub spec fn gap(first: Fraction, second: Fraction) -> Int {
+  first.numerator * second.denominator - second.numerator * first.denominator
+}
+
+// Merging, questions and answers all compare scores by `==`, and rely on this.
+pub proof fn equal_values_are_equal(first: Fraction, second: Fraction) {
+  claim (first == second) == (gap(first, second) == 0)
+
+  if gap(first, second) == 0 {
+    is_multiple_of_lowest_terms(
+      second.numerator, second.denominator, first.numerator, first.denominator,
+    )
+  }
+}
 
 pub table ArithmeticError | message: Str {
   division_by_zero        | "divides by zero"
@@ -26,6 +62,7 @@ pub fn whole(number: Int) -> Fraction { Fraction { numerator: number, denominato
 fn greatest_common_divisor(first: i128, second: i128) -> i128 {
   require first >= 0 and second > 0
   claim result > 0 and first % result == 0 and second % result == 0
+  claim result == common_factor(first, second)
 
   rest = first % second
   if rest == 0 { second } else { greatest_common_divisor(second, rest) }
@@ -37,11 +74,22 @@ fn reduced(numerator: i128, denominator: i128) -> Fraction {
     result.numerator * denominator == numerator * result.denominator
   }
 
+  claim if fails { is_too_large(numerator, denominator) }
+
   if denominator == 1 {
     return whole(Int.of(numerator) else fail ArithmeticError.too_large)
   }
 
   divisor = greatest_common_divisor(numerator.abs(), denominator)
+  proof dividing_gives_lowest_terms(numerator, denominator, divisor)
+  prove every value: Fraction {
+    if has_value(value, numerator, denominator) {
+      value.numerator == numerator / divisor and value.denominator == denominator / divisor
+    }
+  } by {
+    lowest_terms_are_unique(numerator, denominator, divisor, value.numerator, value.denominator)
+  }
+
   top = Int.of(numerator / divisor) else fail ArithmeticError.too_large
   bottom = Int.of(denominator / divisor) else fail ArithmeticError.too_large
   Fraction { numerator: top, denominator: bottom }
@@ -51,6 +99,13 @@ pub fn Fraction.plus(self, other: Fraction) -> Fraction {
   claim if succeeds {
     result.numerator * (@denominator * other.denominator)
       == (@numerator * other.denominator + other.numerator * @denominator) * result.denominator
+  }
+
+  claim if fails {
+    is_too_large(
+      @numerator * other.denominator + other.numerator * @denominator,
+      @denominator * other.denominator,
+    )
   }
 
   reduced(
@@ -65,6 +120,13 @@ pub fn Fraction.minus(self, other: Fraction) -> Fraction {
       == (@numerator * other.denominator - other.numerator * @denominator) * result.denominator
   }
 
+  claim if fails {
+    is_too_large(
+      @numerator * other.denominator - other.numerator * @denominator,
+      @denominator * other.denominator,
+    )
+  }
+
   reduced(
     i128(@numerator) * other.denominator - i128(other.numerator) * @denominator,
     i128(@denominator) * other.denominator,
@@ -77,6 +139,10 @@ pub fn Fraction.times(self, other: Fraction) -> Fraction {
       == @numerator * other.numerator * result.denominator
   }
 
+  claim if fails {
+    is_too_large(@numerator * other.numerator, @denominator * other.denominator)
+  }
+
   reduced(i128(@numerator) * other.numerator, i128(@denominator) * other.denominator)
 }
 
@@ -87,6 +153,11 @@ pub fn Fraction.divided_by(self, other: Fraction) -> Fraction {
         == @numerator * other.denominator * result.denominator
   }
 
+  claim if fails {
+    other.numerator == 0
+      or is_too_large(@numerator * other.denominator, @denominator * other.numerator)
+  }
+
   if other.numerator == 0 { fail ArithmeticError.division_by_zero }
   top = i128(@numerator) * other.denominator
   bottom = i128(@denominator) * other.numerator
@@ -94,6 +165,8 @@ pub fn Fraction.divided_by(self, other: Fraction) -> Fraction {
 }
 
 pub fn Fraction.is_below(self, other: Fraction) -> Bool {
+  claim result == (gap(self, other) < 0)
+
   i128(@numerator) * other.denominator < i128(other.numerator) * @denominator
 }
 

@@ -1,5 +1,5 @@
 // A rule with nothing left open: steps that change a running score, which starts at 0.
-import ./fraction { Fraction, Rounding }
+import ./fraction { Fraction, Rounding, gap }
 
 pub data Rule { steps: List<Step> }
 
@@ -45,6 +45,10 @@ pub table Comparison | symbol: Str {
 }
 
 fn Operator.apply(self, left: Fraction, right: Fraction) -> Fraction {
+  claim if self is :min | :max { succeeds and (result == left or result == right) }
+  claim if succeeds and self == :min { gap(result, left) <= 0 and gap(result, right) <= 0 }
+  claim if succeeds and self == :max { gap(result, left) >= 0 and gap(result, right) >= 0 }
+
   match self {
     :add => left.plus(right)
     :subtract => left.minus(right)
@@ -56,6 +60,16 @@ fn Operator.apply(self, left: Fraction, right: Fraction) -> Fraction {
 }
 
 fn Comparison.holds(self, left: Fraction, right: Fraction) -> Bool {
+  claim result == match self {
+    :below => gap(left, right) < 0
+    :at_most => gap(left, right) <= 0
+    :equal => gap(left, right) == 0
+    :not_equal => gap(left, right) != 0
+    :at_least => gap(left, right) >= 0
+    :above => gap(left, right) > 0
+  }
+
+  proof fraction.equal_values_are_equal(left, right)
   match self {
     :below => left.is_below(right)
     :at_most => not right.is_below(left)
