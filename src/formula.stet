@@ -137,6 +137,8 @@ fn Picker.steps(edit self, open: [OpenStep]) -> List<Step> {
 // Lists every reading, with the options and orders that were written first at the front. Readings
 // that come out as the very same steps are listed once.
 pub fn Formula.readings(self) -> List<Rule> {
+  claim result.size > 0
+
   var picker = Picker {}, found = Set<Rule>()
   loop {
     found.add(Rule { steps: picker.steps(@steps) })

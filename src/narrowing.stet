@@ -29,6 +29,14 @@ spec fn is_led_by(readings: [Rule], leaders: [Size], leader: Size, reading: Rule
   any at in 0..readings.size { readings[at] == reading and leaders[at] == leader }
 }
 
+spec fn are_led_apart(readings: [Rule], leaders: [Size], first: Rule, second: Rule) -> Bool {
+  any a in 0..readings.size {
+    any b in 0..readings.size {
+      readings[a] == first and readings[b] == second and leaders[a] != leaders[b]
+    }
+  }
+}
+
 fn groups_of(readings: [Rule], leaders: [Size]) -> List<Group> {
   require readings.size == leaders.size
   claim every group in result {
@@ -37,11 +45,32 @@ fn groups_of(readings: [Rule], leaders: [Size]) -> List<Group> {
     }
   }
 
+  claim every group in result { group.size > 0 }
+  claim every reading in readings {
+    any group in result { group.has(reading) }
+  }
+
+  claim result.sum(group => group.size) == readings.size
+  claim every a in 0..result.size {
+    every b in 0..a {
+      every first in result[a] {
+        every second in result[b] { are_led_apart(readings, leaders, first, second) }
+      }
+    }
+  }
+
   var by_leader = Map<Size, Group>()
   for at, leader in leaders {
     invariant every key, group in by_leader {
       leaders.has(key) and every reading in group { is_led_by(readings, leaders, key, reading) }
     }
+
+    invariant every _, group in by_leader { group.size > 0 }
+    invariant every a in 0..at {
+      by_leader.get(leaders[a]) is some(group) and group.has(readings[a])
+    }
+
+    invariant by_leader.values().sum(group => group.size) == at
 
     by_leader.get_or_insert(leader, []).push(readings[at])
   }
@@ -86,6 +115,28 @@ pub fn narrow(survey: Survey, answers: [Answer]) -> Standing {
     }
   }
 
+  // The groups hold every reading in play, once each, and nothing else.
+  claim every reading in result.in_play {
+    any group in result.groups { group.has(reading) }
+  }
+
+  claim every group in result.groups {
+    group.size > 0 and every reading in group { result.in_play.has(reading) }
+  }
+
+  claim result.groups.sum(group => group.size) == result.in_play.size
+
+  // Two groups really differ, and one of the questions shows it.
+  claim every a in 0..result.groups.size {
+    every b in 0..a {
+      every first in result.groups[a] {
+        every second in result.groups[b] {
+          not merging.always_agree(first, second, result.questions)
+        }
+      }
+    }
+  }
+
   // Nothing is guessed. The answers are contradicted exactly when no reading fits them all, and a
   // rule is only settled if it fits them all and every other reading that does is the same rule.
   claim (result.verdict == :contradicted)
@@ -118,9 +169,16 @@ pub type Inquiry {
   pub readonly answers: List<Answer>,
   pub readonly standing: Standing,
 }
+  claim @standing == narrow(@survey, @answers)
 
 // Takes the answers that are about the survey's formula, and ignores the others.
 pub fn Inquiry.new(take survey: Survey, all_answers: [Answer]) -> Inquiry {
+  claim result.survey == old survey
+  claim every answer: Answer {
+    result.answers.has(answer)
+      == (all_answers.has(answer) and answer.formula == result.survey.formula.name)
+  }
+
   answers = all_answers.filter(answer => answer.formula == survey.formula.name)
   Inquiry { standing: narrow(survey, answers), survey, answers }
 }

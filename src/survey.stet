@@ -16,6 +16,7 @@ pub type Survey {
   pub readonly readings: List<Rule>,
   pub readonly telling: List<Situation>,
 }
+  claim @readings.size > 0
   claim every situation in @telling { is_in_range(@formula.inputs, situation) }
   claim every first in @readings {
     every second in @readings {
@@ -25,6 +26,10 @@ pub type Survey {
 
 // Fails if any reading has no score somewhere in range.
 pub fn Survey.new(take formula: Formula) -> Survey {
+  claim if succeeds {
+    result.formula == old formula and result.readings == result.formula.readings()
+  }
+
   readings = formula.readings()
   merged = merging.merge(readings, situations.smallest_first(formula.inputs))
   Survey { formula, readings, telling: merged.telling }
