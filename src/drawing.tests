@@ -1,0 +1,248 @@
+// Draws rulebooks that use every part of the format, and works out their readings by README.md
+// alone. It shares no code with the program: a reading is just the text with its choices filled in.
+import random
+
+// `picks` has the position that this reading takes for each named choice that it comes to.
+data Reading { words: Text, picks: Map<Text, Int> = Map() }
+
+// Part of a formula: how a rulebook writes it, and each way of reading it.
+data Piece { text: Text, readings: List<Reading> }
+
+// The tests stay quick by drawing again when there are more readings than this.
+const most_readings = 64
+
+type TooManyReadings {}
+
+fn plain(text: Str) -> Piece { Piece { text, readings: [Reading { words: text }] } }
+
+// This is text that only the rulebook has, or words that only its readings have.
+fn written(text: Str, words: Str) -> Piece { Piece { text, readings: [Reading { words }] } }
+
+// Takes a reading of each piece, in every way that doesn't decide one name in two ways.
+fn joined(pieces: [Piece]) -> Piece {
+  var all = plain("")
+  for piece in pieces {
+    var readings = List<Reading>()
+    for left in all.readings {
+      for right in piece.readings {
+        if right.picks.any((name, at) => (left.picks.get(name) else at) != at) { continue }
+        var picks = copy left.picks
+        for name, at in right.picks { picks[name] = at }
+        readings.push(Reading { words: left.words + right.words, picks })
+      }
+    }
+
+    if readings.size > most_readings { fail TooManyReadings {} }
+    all = Piece { text: all.text + piece.text, readings }
+  }
+
+  all
+}
+
+fn between(before: Str, piece: Piece, after: Str) -> Piece {
+  joined([plain(before), piece, plain(after)])
+}
+
+fn separated(pieces: [Piece], separator: Piece) -> Piece {
+  joined(pieces.flat_map(piece => [separator, piece])[1..])
+}
+
+fn picking(name: Str, at: Int) -> Piece {
+  Piece { text: "", readings: [Reading { words: "", picks: Map.of_pairs([(copy name, at)]) }] }
+}
+
+fn one_of(text: Str, name: Text?, options: [Piece]) -> Piece {
+  var readings = List<Reading>()
+  for at, option in options {
+    taken = if name is some(link) { joined([picking(link, at), option]) } else { option }
+    readings.extend(taken.readings)
+  }
+
+  Piece { text, readings }
+}
+
+fn orders(lines: [Piece]) -> List<Piece> {
+  if lines.size <= 1 { return lines }
+  var found = List<Piece>()
+  for at, line in lines {
+    for rest in orders(lines[..at] + lines[at + 1..]) {
+      found.push(joined([line, plain(", "), rest]))
+    }
+  }
+
+  found
+}
+
+pub const roundings = "down up toward_zero away_from_zero half_up half_down half_away half_even"
+
+type Kind = steps | expression | divisor | rounding
+
+type Drawer { rng: random.Rng, usual: Piece }
+
+fn Drawer.word(edit self, words: Str) -> Text {
+  all = words.split('|').list()
+  all[@rng.below(all.size)]
+}
+
+// There are only two names, so that choices are often linked, even across kinds and when nested.
+fn Drawer.choice(edit self, kind: Kind, depth: Int) -> Piece {
+  (name, count): (Text?, Int) = match @rng.below(5) {
+    0 | 1 => ("x", 2)
+    2 => ("y", 3)
+    else => (none, @rng.between(1, 3))
+  }
+
+  options = List.filled_by(count, _ => match kind {
+    :steps => @line(depth)
+    :expression => @expression(depth)
+    :divisor => @divisor(depth)
+    :rounding => @rounding(depth)
+  })
+
+  label = if name is some(link) { "{link}: " } else { "" }
+  listed = options.map(option => option.text).join(if @rng.chance(0.1) { "\n| " } else { " | " })
+  choice = one_of("\{{label}{listed}}", name, options)
+  if kind is :steps | :rounding {
+    choice
+  } else {
+    joined([written("", "("), choice, written("", ")")])
+  }
+}
+
+fn Drawer.rounding(edit self, depth: Int) -> Piece {
+  ways = roundings.words().map(way => plain(way))
+  match @rng.below(12) {
+    0 => one_of("?", none, ways)
+    1 => plain("exact")
+    2..=4 => @usual
+    5..=8 if depth > 0 => @choice(:rounding, depth - 1)
+    else => ways[@rng.below(ways.size)]
+  }
+}
+
+// A sixteenth is printed as 1/16, which needs parentheses where 0.0625 doesn't.
+fn Drawer.number(edit self) -> Piece { plain(@word("1|2|2|3|3|5|0.5|1.50|0.0625")) }
+
+// This is never 0.
+fn Drawer.divisor(edit self, depth: Int) -> Piece {
+  if depth <= 0 { return @number() }
+  match @rng.below(8) {
+    0 => plain(@word("b|(b + 1)|(1 - 2 * b)"))
+    1 => between("-", @divisor(depth - 1), "")
+    2 => between("(", separated([@divisor(depth - 1), plain("b")], plain(@word(" * | / "))), ")")
+    3 => @choice(:divisor, depth - 1)
+    else => @number()
+  }
+}
+
+fn Drawer.atom(edit self, depth: Int) -> Piece {
+  inner = depth - 1
+  match if depth > 0 { @rng.below(14) } else { @rng.between(8, 13) } {
+    0 | 1 => @choice(:expression, inner)
+    2 | 3 => between(@word("(|(|halve(|double("), @expression(inner), ")")
+    4 => between("-", @atom(inner), "")
+    5 => between(@word("min(|max("), separated([@expression(inner), @atom(0)], plain(", ")), ")")
+    6 | 7 => between("round(", separated([@expression(inner), @rounding(depth)], plain(", ")), ")")
+    8 | 9 => @number()
+    else => plain(@word("a|a|a|b|storm|score"))
+  }
+}
+
+// Operators are strung together with no parentheses, so their precedence matters.
+fn Drawer.expression(edit self, depth: Int) -> Piece {
+  var pieces = [@atom(depth)] + List<Piece>()
+  while @rng.chance(0.45) and pieces.size < 5 {
+    operator = @word(" + | - | * | / ")
+    pieces.push(plain(operator))
+    pieces.push(if operator == " / " { @divisor(depth) } else { @atom(depth) })
+  }
+
+  joined(pieces)
+}
+
+fn Drawer.condition(edit self, depth: Int) -> Piece {
+  parts = List.filled_by(@rng.between(1, 3), _ => if @rng.chance(0.4) {
+    plain(@word("storm|not storm"))
+  } else {
+    separated([@expression(depth), @atom(depth)], plain(@word(" < | <= | = | != | >= | > ")))
+  })
+
+  separated(parts, plain(@word(" and | or ")))
+}
+
+fn Drawer.step(edit self, depth: Int) -> Piece {
+  match @rng.below(16) {
+    0..=2 => plain(@word("halve|halve|double|nothing"))
+    3 | 4 => between("round ", @rounding(depth + 1), "")
+    5 => between("divide by ", @divisor(depth), "")
+    6..=8 if depth > 0 => @choice(:steps, depth - 1)
+    9 | 10 if depth > 0 => {
+      lines = List.filled_by(@rng.between(2, 3), _ => @line(depth - 1))
+      one_of("any order\n{lines.map(line => "{line.text}\n").join("")}end", none, orders(lines))
+    }
+
+    // This is the one place where a reading can divide by zero.
+    11 if @rng.chance(0.2) => between("divide by ", @expression(depth), "")
+    else => {
+      verb = @word("start with |add |add |subtract |multiply by |at least |at most ")
+      between(verb, @expression(depth), "")
+    }
+  }
+}
+
+// `if` and `maybe` cover the rest of the line, so a reading puts braces where an `if` ends.
+fn Drawer.line(edit self, depth: Int) -> Piece {
+  match @rng.below(10) {
+    0 | 1 => joined([@step(depth), plain(", "), @line(depth - 1)])
+    2 if depth >= 0 => {
+      rest = @line(depth - 1)
+      one_of("maybe: {rest.text}", none, [plain("nothing"), rest])
+    }
+    3 | 4 if depth >= 0 => joined([
+      written("if ", "\{if "),
+      @condition(min(depth, 1)),
+      plain(": "),
+      @line(depth - 1),
+      written("", "}"),
+    ])
+    else => @step(depth)
+  }
+}
+
+pub const header = "formula f\ninput a -2..3\ninput b 1..2\ninput storm yes/no\n"
+
+// Each reading is one line of steps, with no choices in it.
+pub data Drawn { text: Text, readings: List<Text> }
+
+fn Drawer.formula(edit self) -> Drawn {
+  @usual = plain("down")
+  declared = @rounding(2)
+  ways = declared.readings.map(way => Piece { text: "", readings: [way] })
+  @usual = one_of("usual", "usual", ways)
+
+  first = plain(@word("start with a|start with a / 2|add a / 3 + b"))
+  lines = List.filled_by(@rng.between(1, 3), _ => @line(2))
+  all = separated([first] + lines, written("\n", ", "))
+  Drawn {
+    text: "{header}rounding usual = {declared.text}\n{all.text}\n",
+    readings: all.readings.map(reading => reading.words),
+  }
+}
+
+pub fn draw(edit rng: random.Rng) -> Drawn {
+  loop {
+    var drawer = Drawer { rng: random.new(rng.next()), usual: plain("down") }
+    drawn = drawer.formula() catch TooManyReadings {} { continue }
+    if drawn.readings.size > 1 { return drawn }
+  }
+}
+
+test "the draws often have each kind of choice" {
+  var rng = random.new(1)
+  texts = List.filled_by(200, _ => draw(edit rng).text)
+  expect texts.count(text => text.count("\{x:") > 1) >= 10
+  expect texts.count(text => text.count("usual") > 2) >= 10
+  for part in ["any order", "maybe: ", "?", " | \{", " * \{", "if \{", "round \{"] {
+    expect texts.count(text => text.contains(part)) >= 10
+  }
+}
