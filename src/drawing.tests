@@ -1,6 +1,7 @@
 // Draws rulebooks that use every part of the format, and works out their readings by README.md
 // alone. It shares no code with the program: a reading is just the text with its choices filled in.
 import random
+import ./by_hand { Ratio }
 
 // `picks` has the position that this reading takes for each named choice that it comes to.
 data Reading { words: Text, picks: Map<Text, Int> = Map() }
@@ -211,8 +212,29 @@ fn Drawer.line(edit self, depth: Int) -> Piece {
 
 pub const header = "formula f\ninput a -2..3\ninput b 1..2\ninput storm yes/no\n"
 
+// Lists the situations in the order that NOTES.md gives, smallest first.
+pub fn everywhere() -> List<List<Int>> {
+  var found = List<List<Int>>()
+  for a in -2..=3 {
+    for b in 1..=2 {
+      for storm in 0..=1 { found.push([a, b, storm]) }
+    }
+  }
+
+  found.sorted_by(each => (each.sum(n => n.abs()), each[0] < 0, each.count(n => n != 0)))
+}
+
 // Each reading is one line of steps, with no choices in it.
 pub data Drawn { text: Text, readings: List<Text> }
+
+// A reading's score in each situation of `everywhere`.
+pub type Row = List<Ratio>
+
+// Readings that always agree have just one row between them.
+pub fn Drawn.rows(self) -> List<Row> {
+  situations = everywhere()
+  Set.of(Set.of(@readings).map(words => by_hand.scores(words, situations))).keys()
+}
 
 fn Drawer.formula(edit self) -> Drawn {
   @usual = plain("down")
@@ -234,6 +256,15 @@ pub fn draw(edit rng: random.Rng) -> Drawn {
     var drawer = Drawer { rng: random.new(rng.next()), usual: plain("down") }
     drawn = drawer.formula() catch TooManyReadings {} { continue }
     if drawn.readings.size > 1 { return drawn }
+  }
+}
+
+// Draws until the model has a score for every reading in every situation.
+pub fn draw_scored(edit rng: random.Rng) -> (Drawn, List<Row>) {
+  loop {
+    drawn = draw(edit rng)
+    rows = drawn.rows() catch _ { continue }
+    return (drawn, rows)
   }
 }
 

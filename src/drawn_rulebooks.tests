@@ -1,9 +1,13 @@
 // Compares the program with a plain model, on drawn rulebooks. Each `expect` has the rulebook's
 // text on both sides, so that a failure shows it.
 import random
-import ./drawing
+import ./by_hand
+import ./drawing { Row, everywhere }
 import ./formula { Formula }
 import ./rulebook
+import ./survey { Survey }
+import ./merging { Unscorable }
+import ./rule { Rule }
 
 fn formula_of(text: Str) -> Formula { rulebook.parse(text)[0] }
 
@@ -16,4 +20,26 @@ test "the readings listed are exactly the ways of filling in the choices" (seed:
       Set.of(drawn.readings.flat_map(words => formula_of(drawing.header + words).readings()))
     expect (drawn.text, Set.of(listed), listed.size) == (drawn.text, expected, expected.size)
   }
+}
+
+fn row_of(reading: Rule) -> Row {
+  everywhere().map(situation => by_hand.number("{reading.score(situation)}"))
+}
+
+test "each reading scores as its words say, and only a division by zero is refused" (seed: u64) {
+  var rng = random.new(seed)
+  drawn = drawing.draw(edit rng)
+  for words in Set.of(drawn.readings) {
+    expected = by_hand.scores(words, everywhere()) catch e {
+      if e == :divides_by_zero {
+        expect Survey.new(formula_of(drawn.text)) fails Unscorable { .. }
+      }
+
+      return
+    }
+
+    expect (words, row_of(formula_of(drawing.header + words).readings()[0])) == (words, expected)
+  }
+
+  expect Survey.new(formula_of(drawn.text)) succeeds
 }
