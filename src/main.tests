@@ -20,7 +20,7 @@ const game = """
     start with coins, \{double | add coins}
   """
 
-fn with_tool(scene: fn()) {
+pub fn with_tool(scene: fn()) {
   scenarios.run(main, autostart: false, files: [("game", game)], scene)
 }
 

@@ -1,0 +1,126 @@
+// Runs the real commands on drawn rulebooks, and reads what they print as a person would. Nothing
+// here uses the program's own parser or arithmetic.
+import json { Json }
+import random
+import server/scenarios { run_command, write_file }
+import ./by_hand { Ratio }
+import ./drawing { Row, everywhere }
+import ./main { with_tool }
+
+fn situation_text(at: Size) -> Text {
+  [a, b, storm] = everywhere()[at] else panic("there are three inputs")
+  "f: a={a} b={b} storm={["no", "yes"][storm]}"
+}
+
+fn answer_line(at: Size, score: Ratio) -> Text {
+  "{situation_text(at)} => {score.top}/{score.bottom}\n"
+}
+
+fn output_of(command: Str) -> Text {
+  result = run_command(command)
+  expect result.stderr == "" and result.exit_code == 0
+  result.stdout
+}
+
+// Returns the text after the number, if the line is like "  12. halve".
+fn numbered(line: Str) -> Text? {
+  (number, rest) = line.trim_start().cut_text(". ")
+  _ = try number.to_int()
+  try rest
+}
+
+test "the listed readings give the model's scores, and are grouped by them" (seed: u64)
+    with scenarios {
+  var rng = random.new(seed)
+  (drawn, rows) = drawing.draw_scored(edit rng)
+  with_tool(() => {
+    write_file("drawn", drawn.text)
+    var groups = List<Row>()
+    for line in output_of("readings drawn").lines()[1..] {
+      if numbered(line) is some(words) {
+        groups.push(by_hand.scores(words, everywhere()))
+      } else {
+        twin = by_hand.scores(line.trim_start().trim_prefix("= "), everywhere())
+        expect (line, twin) == (line, groups[groups.size - 1])
+      }
+    }
+
+    expect (drawn.text, Set.of(groups), groups.size) == (drawn.text, Set.of(rows), rows.size)
+  })
+}
+
+// A test case, as a position in `everywhere` and a score.
+type Case = (Size, Ratio)
+
+fn case_of(values: List<Int>, score: Str) -> Case {
+  (everywhere().find(values) else panic("{values} is out of range"), by_hand.number(score))
+}
+
+data PrintedRule { steps: List<Text> = [], cases: List<Case> = [] }
+
+fn read_rule(text: Str) -> PrintedRule {
+  (rule, some(cases)) = text.cut_text("  Test cases:\n") else panic("there are no test cases")
+  var found = PrintedRule { steps: rule.lines().filter_map(numbered) }
+  for line in cases.lines()[1..] {
+    [a, b, storm, score, ..] = line.words().list() else panic("`{line}` isn't a test case")
+    values = [a.to_int(), b.to_int(), ["no", "yes"].find(storm)]
+    found.cases.push(
+      case_of(values.map(each => each else panic("`{line}` has a bad value")), score)
+    )
+  }
+
+  found
+}
+
+data JsonCase { inputs: Map<Text, Int>, score: Text }
+data JsonRule { formula: Text, steps: List<Text>, tests: List<JsonCase> }
+JsonRule is Json
+
+fn read_json_rule(text: Str) -> PrintedRule {
+  [rule] = json.decode<List<JsonRule>>(text) else panic("there's one formula")
+  cases =
+    rule.tests.map(case => case_of(["a", "b", "storm"].map(name => case.inputs[name]), case.score))
+  PrintedRule { steps: rule.steps, cases }
+}
+
+test "a developer who builds from the printed rule gets the designer's scores" (seed: u64)
+    with scenarios {
+  var rng = random.new(seed)
+  (drawn, rows) = drawing.draw_scored(edit rng)
+  secret = rows[rng.below(rows.size)]
+  with_tool(() => {
+    write_file("drawn", drawn.text)
+    var sheet = output_of("questions drawn")
+    for at, score in secret {
+      sheet = sheet.replace("{situation_text(at)} => ?\n", answer_line(at, score))
+    }
+
+    write_file("sheet", sheet)
+    text = output_of("rule drawn sheet")
+    rule = read_rule(text)
+    expect (text, by_hand.scores(rule.steps.join("\n"), everywhere())) == (text, secret)
+    expect rows.filter(row => rule.cases.all(((at, score)) => row[at] == score)) == [secret]
+    expect read_json_rule(output_of("rule drawn sheet --json")) == rule
+
+    // Just the ways of rounding that the rule uses are explained.
+    used = rule.steps.join(" ").split_in(ascii_set(" ,)}")).list()
+    expect drawing.roundings.words().filter(way => text.contains("`{way}` rounds"))
+      == drawing.roundings.words().filter(way => used.has(way))
+  })
+}
+
+test "each way of rounding is explained in the words that it's proved to follow" with scenarios {
+  with_tool(() => {
+    write_file("all", "formula f\n{drawing.roundings.words().map(way => "round {way}\n").join("")}")
+    expect output_of("rule all").lines().filter(line => line.contains("` rounds")) == [
+      "  `down` rounds a number to the whole number at or below it.",
+      "  `up` rounds a number to the whole number at or above it.",
+      "  `toward_zero` rounds a number by dropping its fraction.",
+      "  `away_from_zero` rounds a number to the next whole number away from zero, unless it's whole.",
+      "  `half_up` rounds a number to the nearest whole number, and a half to the one above.",
+      "  `half_down` rounds a number to the nearest whole number, and a half to the one below.",
+      "  `half_away` rounds a number to the nearest whole number, and a half away from zero.",
+      "  `half_even` rounds a number to the nearest whole number, and a half to the even one.",
+    ]
+  })
+}
