@@ -2,18 +2,18 @@
 // here uses the program's own parser or arithmetic.
 import json { Json }
 import random
-import server/scenarios { run_command, write_file }
+import server/scenarios { read_file, run_command, write_file }
 import ./by_hand { Ratio }
 import ./drawing { Row, everywhere }
 import ./main { with_tool }
 
-fn situation_text(at: Size) -> Text {
-  [a, b, storm] = everywhere()[at] else panic("there are three inputs")
+fn situation_text(situation: [Int]) -> Text {
+  [a, b, storm] = situation else panic("there are three inputs")
   "f: a={a} b={b} storm={["no", "yes"][storm]}"
 }
 
 fn answer_line(at: Size, score: Ratio) -> Text {
-  "{situation_text(at)} => {score.top}/{score.bottom}\n"
+  "{situation_text(everywhere()[at])} => {score.top}/{score.bottom}\n"
 }
 
 fn output_of(command: Str) -> Text {
@@ -92,7 +92,7 @@ test "a developer who builds from the printed rule gets the designer's scores" (
     write_file("drawn", drawn.text)
     var sheet = output_of("questions drawn")
     for at, score in secret {
-      sheet = sheet.replace("{situation_text(at)} => ?\n", answer_line(at, score))
+      sheet = sheet.replace("{situation_text(everywhere()[at])} => ?\n", answer_line(at, score))
     }
 
     write_file("sheet", sheet)
@@ -122,5 +122,75 @@ test "each way of rounding is explained in the words that it's proved to follow"
       "  `half_away` rounds a number to the nearest whole number, and a half away from zero.",
       "  `half_even` rounds a number to the nearest whole number, and a half to the even one.",
     ]
+  })
+}
+
+// For each two rows, this takes the first place where they differ.
+fn smallest_questions(rows: [Row]) -> List<Size> {
+  positions: List<Size> = List.filled_by(everywhere().size, at => at)
+  var places = Set<Size>()
+  for first in rows {
+    for second in rows {
+      if positions.first_where(each => first[each] != second[each]) is some(at) { places.add(at) }
+    }
+  }
+
+  places.keys().sorted()
+}
+
+fn scores_at(rows: [Row], at: Size) -> List<Ratio> {
+  var scores = Set.of(rows.map(row => row[at])).keys()
+  scores.sort_with((left, right) => by_hand.compare(left, right) < 0)
+  scores
+}
+
+test "a sheet has the smallest questions, and the scores that are still possible" (seed: u64)
+    with scenarios {
+  var rng = random.new(seed)
+  (drawn, all_rows) = drawing.draw_scored(edit rng)
+  known = rng.below(everywhere().size)
+  score = all_rows[rng.below(all_rows.size)][known]
+  rows = all_rows.filter(row => row[known] == score)
+  with_tool(() => {
+    write_file("drawn", drawn.text)
+    write_file("ann", answer_line(known, score))
+    var questions = List<(Text, List<Ratio>)>()
+    for question in output_of("questions drawn ann").split_text("# It could be:\n").list()[1..] {
+      lines = question.cut_text(" => ?").0.lines()
+      offered = lines[..lines.size - 1].map(line => by_hand.number(line.words().list()[1]))
+      questions.push((lines[lines.size - 1], offered))
+    }
+
+    expected =
+      smallest_questions(rows).map(at => (situation_text(everywhere()[at]), scores_at(rows, at)))
+    expect (drawn.text, questions) == (drawn.text, expected)
+    expect run_command("rule drawn ann").exit_code == if rows.size == 1 { 0 } else { 3 }
+  })
+}
+
+// Reads a line such as "f: a=1 b=2 storm=no => 3", wherever in the line it is.
+fn case_in(line: Str) -> Case {
+  at = everywhere().find_where(each => line.contains("{situation_text(each)} => "))
+    else panic("`{line}` has no answer")
+
+  (at, by_hand.number((line.cut_text(" => ").1 else "").cut(' ').0))
+}
+
+test "ask puts the smallest open question each time, and saves each reply" (seed: u64)
+    with scenarios {
+  var rng = random.new(seed)
+  (drawn, all_rows) = drawing.draw_scored(edit rng)
+  secret = all_rows[rng.below(all_rows.size)]
+  var rows = copy all_rows, replies = List<Case>()
+  while smallest_questions(rows).first() is some(at) {
+    replies.push((at, secret[at]))
+    rows.retain(row => row[at] == secret[at])
+  }
+
+  with_tool(() => {
+    write_file("drawn", drawn.text)
+    input = replies.map(((_, score)) => "{score.top}/{score.bottom}\n").join("")
+    expect run_command("ask drawn --save ann", input: input).exit_code == 0
+    expect (drawn.text, (read_file("ann") else "").lines().map(case_in)) == (drawn.text, replies)
   })
 }
