@@ -194,3 +194,105 @@ test "ask puts the smallest open question each time, and saves each reply" (seed
     expect (drawn.text, (read_file("ann") else "").lines().map(case_in)) == (drawn.text, replies)
   })
 }
+
+fn is_possible(rows: [Row], cases: [Case]) -> Bool {
+  rows.any(row => cases.all(((at, score)) => row[at] == score))
+}
+
+fn is_minimal_clash(rows: [Row], cases: [Case]) -> Bool {
+  not is_possible(rows, cases)
+    and every at in 0..cases.size { is_possible(rows, cases[..at] + cases[at + 1..]) }
+}
+
+fn subsets(items: [Size]) -> List<List<Size>> {
+  last = items.last() else return [[]]
+  without = subsets(items[..items.size - 1])
+  without + without.map(subset => subset + [last])
+}
+
+// Most answers are what some reading gives, and a few fit none.
+fn draw_answer(edit rng: random.Rng, rows: [Row]) -> Case {
+  at: Size = rng.below(rows[0].size)
+  (at, if rng.chance(0.03) { by_hand.ratio(1, 7) } else { rows[rng.below(rows.size)][at] })
+}
+
+// Answers that are drawn blindly nearly always clash in pairs, so this first looks for three that
+// only clash together.
+fn draw_answers(edit rng: random.Rng, rows: [Row]) -> List<Case> {
+  var given = List.filled_by(rng.between(1, 4), _ => draw_answer(edit rng, rows))
+  for _ in 0..1000 {
+    three = List.filled_by(3, _ => draw_answer(edit rng, rows))
+    if is_minimal_clash(rows, three) {
+      given.append(three)
+      break
+    }
+  }
+
+  rng.shuffle(edit given)
+  given
+}
+
+// `lines` are positions in the file of answers.
+data PrintedConflict { is_same_situation: Bool, lines: List<Size> = [] }
+
+fn read_conflicts(text: Str, given: [Case]) -> List<PrintedConflict> {
+  var found = List<PrintedConflict>()
+  for line in text.lines() {
+    if line.starts_with("f: ") and line.contains(" answer") {
+      found.push(PrintedConflict { is_same_situation: line.ends_with("the same situation:") })
+    } else if line.strip_prefix("  ann:") is some(rest) {
+      at = (rest.cut(' ').0.to_int() else panic("`{line}` has no line number")) - 1
+      expect case_in(line) == given[at]
+      found[found.size - 1].lines.push(at)
+    }
+  }
+
+  found
+}
+
+test "the contradictions printed agree with a search of every subset" (seed: u64) with scenarios {
+  var rng = random.new(seed)
+  (drawn, rows) = drawing.draw_scored(edit rng)
+  given = draw_answers(edit rng, rows)
+  positions: List<Size> = List.filled_by(given.size, at => at)
+  with_tool(() => {
+    // Another formula has the same inputs, and its answers have to be kept apart.
+    write_file("drawn", "{drawn.text}{drawing.header.replace("formula f", "formula g")}add 99")
+    answers = given.map(((at, score)) => answer_line(at, score)).join("")
+    write_file("ann", "{answers}g: a=0 b=1 storm=no => 99")
+    result = run_command("rule drawn ann")
+    expect (drawn.text, answers, result.exit_code == 1)
+      == (drawn.text, answers, not is_possible(rows, given))
+    if result.exit_code == 1 { expect result.stdout == output_of("rule drawn ann -f g") }
+
+    found = read_conflicts(result.stderr, given)
+    for conflict in found {
+      cases = conflict.lines.map(at => given[at])
+      if conflict.is_same_situation {
+        expect conflict.lines == positions.filter(at => given[at].0 == cases[0].0)
+        expect cases.any(case => case != cases[0])
+      } else {
+        expect is_minimal_clash(rows, cases)
+      }
+    }
+
+    for subset in subsets(positions) {
+      if is_minimal_clash(rows, subset.map(at => given[at])) {
+        expect subset.all(at => found.any(conflict => conflict.lines.has(at)))
+      }
+    }
+  })
+}
+
+test "the drawn answers often fit, and sometimes clash only three at a time" {
+  var rng = random.new(1), fitting = 0, three_way = 0
+  for _ in 0..200 {
+    (_, rows) = drawing.draw_scored(edit rng)
+    given = draw_answers(edit rng, rows)
+    if is_possible(rows, given) { fitting += 1 }
+    triples = subsets(List.filled_by(given.size, at => at)).filter(subset => subset.size == 3)
+    if triples.any(triple => is_minimal_clash(rows, triple.map(at => given[at]))) { three_way += 1 }
+  }
+
+  expect fitting >= 40 and three_way >= 10
+}
