@@ -31,14 +31,19 @@ fn read_reply(inquiry: Inquiry, situation: [Int]) -> Reply {
   }
 }
 
+fn with_line(earlier: [u8], line: Str) -> List<u8> {
+  // All that was saved is kept, and the new line can't run on from the last one.
+  claim result == earlier + line.bytes + ['\n'] or result == earlier + ['\n'] + line.bytes + ['\n']
+  claim earlier.size == 0 or result[result.size - line.size - 2] == '\n'
+
+  gap = if earlier.is_empty() or earlier.ends_with("\n") { "" } else { "\n" }
+  concat([earlier, "{gap}{line}\n"])
+}
+
 // This replaces the whole file and doesn't append to it, since an append that a crash cut short
 // could turn a score of 12 into 1.
 fn save_answer(path: Path, line: Str) {
-  io.update(path, had => {
-    earlier = had else []
-    gap = if earlier.is_empty() or earlier.ends_with("\n") { "" } else { "\n" }
-    concat([earlier, "{gap}{line}\n"])
-  }) catch e {
+  io.update(path, had => with_line(had else [], line)) catch e {
     fail Failure { exit: :write_failed, message: "couldn't save `{line}`: {e.unquoted()}" }
   }
 }

@@ -18,6 +18,9 @@ import ./tokens { Mistake }
 
 part interview
 
+// Nothing else can change a file, and these two keep all that it held.
+claim never uses files except [files.read, save_answer, sync_if_present]
+
 // Finds the smallest game situations in which readings of a scoring rule disagree, and narrows the
 // readings from the designer's answers.
 data Options {

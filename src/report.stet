@@ -107,6 +107,8 @@ pub fn introduction(inquiry: Inquiry) -> Text {
 
 // Puts a situation to the designer, with one way of reaching each score that's still possible.
 pub fn question(inquiry: Inquiry, situation: [Int]) -> Text {
+  proved require any open in inquiry.standing.questions { open == situation }
+
   inputs = inquiry.survey.formula.inputs
   var facts = List<List<Text>>()
   for at, input in inputs {

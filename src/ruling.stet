@@ -66,6 +66,8 @@ fn cases_table(inquiry: Inquiry, rule: Rule) -> Text {
 }
 
 pub fn text(inquiry: Inquiry, rule: Rule) -> Text {
+  proved require inquiry.standing.verdict == :settled(rule)
+
   inputs = inquiry.survey.formula.inputs
   ranges = inputs.map(input => "{input.name} {input.range_text()}").join(", ")
   var lines: List<Text> = [
@@ -97,6 +99,8 @@ pub data Exported { formula: Text, steps: List<Text>, tests: List<ExportedCase> 
 pub Exported is Json
 
 pub fn exported(inquiry: Inquiry, rule: Rule) -> Exported {
+  proved require inquiry.standing.verdict == :settled(rule)
+
   inputs = inquiry.survey.formula.inputs
   var tests = List<ExportedCase>()
   for case in test_cases(inquiry.survey, inquiry.answers, rule) {
