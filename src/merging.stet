@@ -1,7 +1,7 @@
 // Merges the readings that always agree, and finds the situations that tell the others apart.
 import ./fraction { ArithmeticError, Fraction }
 import ./rule { Rule }
-import ./situations { Situation }
+import ./situations { Situation, is_smallest_first, magnitude }
 
 // A reading has no score in some situation.
 pub data Unscorable { reading: Rule, situation: Situation, error: ArithmeticError }
@@ -33,6 +33,18 @@ pub spec fn always_agree(first: Rule, second: Rule, situations: [Situation]) -> 
 pub spec fn separates(readings: [Rule], situation: [Int]) -> Bool {
   any first in readings {
     any second in readings { not agree(first, second, situation) }
+  }
+}
+
+// Says that if the situation tells these readings apart, then so does a question that's no larger.
+pub spec fn is_covered(
+  first: Rule,
+  second: Rule,
+  situation: [Int],
+  questions: [Situation],
+) -> Bool {
+  agree(first, second, situation) or any question in questions {
+    not agree(first, second, question) and magnitude(question) <= magnitude(situation)
   }
 }
 
@@ -100,6 +112,7 @@ fn split(leaders: [Size], scores: [Fraction]) -> List<Size> {
 // All readings start in one group, which each situation in turn may split. That takes no table of
 // every score, and compares the scores themselves and not a hash of them.
 pub fn merge(readings: [Rule], situations: [Situation]) -> Merged {
+  proved require is_smallest_first(situations)
   claim if succeeds { result.leaders.size == readings.size }
   claim if succeeds {
     every a in 0..readings.size {
@@ -126,6 +139,16 @@ pub fn merge(readings: [Rule], situations: [Situation]) -> Merged {
     }
   }
 
+  // No smaller situation would do to tell any two readings apart.
+  claim if succeeds { is_smallest_first(result.telling) }
+  claim if succeeds {
+    every first in readings {
+      every second in readings {
+        every situation in situations { is_covered(first, second, situation, result.telling) }
+      }
+    }
+  }
+
   var leaders = List.filled(readings.size, Size(0)), telling = List<Situation>()
   for at, situation in situations {
     invariant leaders.size == readings.size
@@ -141,7 +164,14 @@ pub fn merge(readings: [Rule], situations: [Situation]) -> Merged {
     }
 
     invariant every each in telling { situations[..at].has(each) and separates(readings, each) }
+    invariant is_smallest_first(telling)
+    invariant every a in 0..readings.size {
+      every b in 0..readings.size {
+        every earlier in situations[..at] { is_covered(readings[a], readings[b], earlier, telling) }
+      }
+    }
 
+    prove every each in telling { magnitude(each) <= magnitude(situation) }
     scores = scores_in(readings, situation)
     if splits_a_group(leaders, scores) {
       leaders = split(leaders, scores)

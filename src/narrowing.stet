@@ -3,7 +3,7 @@ import ./answers { Answer }
 import ./merging { agree, outcome, separates }
 import ./rule { Rule }
 import ./situations { Situation, is_in_range }
-import ./survey { Survey, agree_in_range }
+import ./survey { Survey, agree_in_range, are_smallest, stay_smallest }
 
 pub spec fn fits_all(reading: Rule, answers: [Answer]) -> Bool {
   every answer in answers { outcome(reading, answer.situation) == :points(answer.score) }
@@ -96,6 +96,9 @@ pub fn narrow(survey: Survey, answers: [Answer]) -> Standing {
     is_in_range(inputs, question) and separates(result.in_play, question)
   }
 
+  // No two readings in play could be told apart by a smaller question.
+  claim are_smallest(inputs, result.in_play, result.questions)
+
   // The designer is never asked something that they've answered.
   claim every answer in answers { not result.questions.has(answer.situation) }
 
@@ -150,6 +153,9 @@ pub fn narrow(survey: Survey, answers: [Answer]) -> Standing {
 
   in_play = survey.readings.filter(reading => answers.all(answer => fits(reading, answer)))
   merged = merging.merge(in_play, survey.telling) catch _ { panic("the survey has scored these") }
+
+  // Without this step, the proof takes over a minute.
+  proof stay_smallest(inputs, survey.readings, survey.telling, in_play, merged.telling)
   verdict: Verdict = match in_play.first() {
     none => :contradicted
     some(first) => if merged.telling.is_empty() { :settled(first) } else { :open }

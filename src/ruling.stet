@@ -37,8 +37,15 @@ pub fn test_cases(survey: Survey, answers: [Answer], rule: Rule) -> List<TestCas
   var chosen = Set.of(answers.map(answer => answer.situation))
   chosen.extend(survey.telling)
   chosen.extend(extremes(survey.formula.inputs))
-  chosen.keys()
+  cases = chosen.keys()
     .map(situation => TestCase { situation, score: merging.known_score(rule, situation) })
+
+  // Without this step, the proof takes over a minute.
+  prove every other in survey.readings {
+    if passes(other, cases) { merging.always_agree(rule, other, survey.telling) }
+  }
+
+  cases
 }
 
 fn reason_for(inquiry: Inquiry, situation: Situation) -> Text {

@@ -57,9 +57,19 @@ fn combinations(inputs: [Input]) -> List<Situation> {
   found
 }
 
+pub spec fn magnitude(situation: [Int]) -> Int { situation.sum(value => max(value, -value)) }
+
+pub spec fn is_smallest_first(situations: [Situation]) -> Bool {
+  every b in 0..situations.size {
+    every a in 0..b { magnitude(situations[a]) <= magnitude(situations[b]) }
+  }
+}
+
 // The smaller situation has the lower total, ignoring signs. Between equal totals, it's the one
 // with fewer negative numbers, and then the one with fewer things in it.
 fn size(situation: [Int]) -> (i128, Int, Int) {
+  claim result.0 == magnitude(situation)
+
   var total: i128 = 0
   for value in situation { total += i128(value).abs() }
   (total, situation.count(value => value < 0), situation.count(value => value != 0))
@@ -67,6 +77,7 @@ fn size(situation: [Int]) -> (i128, Int, Int) {
 
 pub fn smallest_first(inputs: [Input]) -> List<Situation> {
   claim every situation: List<Int> { result.has(situation) == is_in_range(inputs, situation) }
+  claim is_smallest_first(result)
 
   var found = combinations(inputs)
   found.sort_by(situation => size(situation))

@@ -1,13 +1,43 @@
 // What trying every reading of a formula in every situation has shown.
 import ./formula { Formula }
-import ./merging { agree, always_agree }
+import ./merging { agree, always_agree, is_covered }
 import ./rule { Rule }
-import ./situations { Input, Situation, is_in_range }
+import ./situations { Input, Situation, is_in_range, is_smallest_first }
 
 pub spec fn agree_in_range(inputs: [Input], first: Rule, second: Rule) -> Bool {
   every situation: List<Int> {
     if is_in_range(inputs, situation) { agree(first, second, situation) }
   }
+}
+
+// Says that if a situation in range tells two readings apart, so does a question that's no larger.
+pub spec fn are_smallest(inputs: [Input], readings: [Rule], questions: [Situation]) -> Bool {
+  is_smallest_first(questions) and every first in readings {
+    every second in readings {
+      every situation: List<Int> {
+        if is_in_range(inputs, situation) { is_covered(first, second, situation, questions) }
+      }
+    }
+  }
+}
+
+// Questions that are picked from the smallest ones are still the smallest for fewer readings.
+pub proof fn stay_smallest(
+  inputs: [Input],
+  readings: [Rule],
+  telling: [Situation],
+  fewer: [Rule],
+  picked: [Situation],
+) {
+  require are_smallest(inputs, readings, telling), is_smallest_first(picked)
+  require every reading in fewer { readings.has(reading) }
+  require every first in fewer {
+    every second in fewer {
+      every situation in telling { is_covered(first, second, situation, picked) }
+    }
+  }
+
+  claim are_smallest(inputs, fewer, picked)
 }
 
 // Only the telling situations are kept, since they're enough to compare any two of the readings.
@@ -18,6 +48,7 @@ pub type Survey {
 }
   claim @readings.size > 0
   claim every situation in @telling { is_in_range(@formula.inputs, situation) }
+  claim are_smallest(@formula.inputs, @readings, @telling)
   claim every first in @readings {
     every second in @readings {
       if always_agree(first, second, @telling) { agree_in_range(@formula.inputs, first, second) }
