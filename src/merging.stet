@@ -13,6 +13,16 @@ pub fn outcome(reading: Rule, situation: [Int]) -> Outcome {
   :points(reading.score(situation) catch error { return :failed(error) })
 }
 
+// Says that one of these readings does fail in the way that the problem reports.
+pub spec fn is_true_of(problem: Unscorable, readings: [Rule]) -> Bool {
+  readings.has(problem.reading)
+    and outcome(problem.reading, problem.situation) == :failed(problem.error)
+}
+
+pub spec fn all_score(readings: [Rule], situation: [Int]) -> Bool {
+  every reading in readings { outcome(reading, situation) is :points(_) }
+}
+
 // This is for a reading and a situation that a merge has already been through.
 pub fn known_score(reading: Rule, situation: [Int]) -> Fraction {
   claim outcome(reading, situation) == :points(result)
@@ -60,6 +70,10 @@ fn scores_in(readings: [Rule], situation: [Int]) -> List<Fraction> {
   claim if succeeds {
     result.size == readings.size
       and every a in 0..readings.size { outcome(readings[a], situation) == :points(result[a]) }
+  }
+
+  claim if fails problem {
+    problem.situation == situation and is_true_of(problem, readings)
   }
 
   var scores = List<Fraction>()
@@ -149,6 +163,15 @@ pub fn merge(readings: [Rule], situations: [Situation]) -> Merged {
     }
   }
 
+  // It fails exactly when some reading has no score.
+  claim if succeeds {
+    every situation in situations { all_score(readings, situation) }
+  }
+
+  claim if fails problem {
+    situations.has(problem.situation) and is_true_of(problem, readings)
+  }
+
   var leaders = List.filled(readings.size, Size(0)), telling = List<Situation>()
   for at, situation in situations {
     invariant leaders.size == readings.size
@@ -164,6 +187,7 @@ pub fn merge(readings: [Rule], situations: [Situation]) -> Merged {
     }
 
     invariant every each in telling { situations[..at].has(each) and separates(readings, each) }
+    invariant every earlier in situations[..at] { all_score(readings, earlier) }
     invariant is_smallest_first(telling)
     invariant every a in 0..readings.size {
       every b in 0..readings.size {

@@ -61,6 +61,19 @@ pub fn Survey.new(take formula: Formula) -> Survey {
     result.formula == old formula and result.readings == result.formula.readings()
   }
 
+  claim if succeeds {
+    every situation: List<Int> {
+      if is_in_range(result.formula.inputs, situation) {
+        merging.all_score(result.readings, situation)
+      }
+    }
+  }
+
+  claim if fails problem {
+    is_in_range((old formula).inputs, problem.situation)
+      and merging.is_true_of(problem, (old formula).readings())
+  }
+
   readings = formula.readings()
   merged = merging.merge(readings, situations.smallest_first(formula.inputs))
   Survey { formula, readings, telling: merged.telling }
