@@ -140,7 +140,7 @@ fn Drawer.atom(edit self, depth: Int) -> Piece {
   inner = depth - 1
   match if depth > 0 { @rng.below(14) } else { @rng.between(8, 13) } {
     0 | 1 => @choice(:expression, inner)
-    2 | 3 => between(@word("(|(|halve(|double("), @expression(inner), ")")
+    2 | 3 => between(@word("(|(|-(|-(|halve(|double("), @expression(inner), ")")
     4 => between("-", @atom(inner), "")
     5 => between(@word("min(|max("), separated([@expression(inner), @atom(0)], plain(", ")), ")")
     6 | 7 => between("round(", separated([@expression(inner), @rounding(depth)], plain(", ")), ")")

@@ -146,3 +146,7 @@ test "a step's operand is printed so that it can't be taken for a second step" {
   expect readings_of("multiply by a + 1, divide by a * 2, subtract a - 1, divide by 3")
     == ["multiply by (a + 1), divide by (a * 2), subtract (a - 1), divide by 3"]
 }
+
+test "a negated sum keeps its parentheses" {
+  expect expression_readings("-(a + 1) - -\{a - 1 | a}") == ["-(a + 1) - -(a - 1)", "-(a + 1) - -a"]
+}
