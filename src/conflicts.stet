@@ -144,7 +144,6 @@ fn trimmed(best: [Fitted], clash: [Size]) -> List<Size> {
 
   var needed = copy clash
   for done, dropped in reverse clash {
-    invariant not holds_together(best, needed)
     invariant every at in needed { clash.has(at) }
     invariant every at in clash[done..] {
       if needed.has(at) { is_needed(best, needed, at) }
@@ -181,9 +180,6 @@ fn disagreements(answers: [Answer]) -> List<List<Size>> {
 
   positions: List<Size> = List.filled_by(answers.size, at => at)
   groups = positions.group_by(at => answers[at].situation).values()
-  prove every at in 0..answers.size {
-    positions[at] == at and any group in groups { group.has(at) }
-  }
 
   prove every group in groups { is_one_situation(answers, group) }
   groups.filter(group => group.any(at => answers[at].score != answers[group[0]].score))
@@ -223,8 +219,6 @@ pub fn find(readings: [Rule], answers: [Answer]) -> List<Conflict> {
   var conflicts = List<Conflict>(), shown = Set<Size>()
   groups = disagreements(answers)
   for done, group in groups {
-    invariant every conflict in conflicts { is_real(readings, answers, conflict) }
-    invariant are_shown(conflicts, answers, shown)
     invariant every earlier in groups[..done] { are_together(conflicts, answers, earlier) }
 
     conflict = Conflict.same_situation(answers_at(answers, group))
@@ -238,8 +232,9 @@ pub fn find(readings: [Rule], answers: [Answer]) -> List<Conflict> {
   best = best_fits(readings, answers)
   for at in 0..answers.size {
     invariant every conflict in conflicts { is_real(readings, answers, conflict) }
-    invariant are_shown(conflicts, answers, shown)
     invariant every group in groups { are_together(conflicts, answers, group) }
+
+    // An answer is only passed over if every best fit has it, and then no clash needs it.
     invariant every earlier in 0..at {
       shown.has(earlier) or every each in best { each.has(earlier) }
     }
@@ -249,7 +244,6 @@ pub fn find(readings: [Rule], answers: [Answer]) -> List<Conflict> {
     clash = clash_with(best, fitted, at)
     conflict = Conflict.no_reading(answers_at(answers, clash))
     proof clash_is_real(readings, answers, best, clash, conflict)
-    proof showing_more(conflicts, answers, conflict)
     conflicts.push(conflict)
     shown.extend(clash)
   }

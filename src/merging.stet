@@ -175,7 +175,6 @@ pub fn merge(readings: [Rule], situations: [Situation]) -> Merged {
   var leaders = List.filled(readings.size, Size(0)), telling = List<Situation>()
   for at, situation in situations {
     invariant leaders.size == readings.size
-    invariant every a in 0..readings.size { leaders[a] <= a and leaders[leaders[a]] == leaders[a] }
     invariant every a in 0..readings.size {
       every b in 0..readings.size {
         if leaders[a] == leaders[b] {

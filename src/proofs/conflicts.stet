@@ -168,6 +168,4 @@ proof fn nothing_is_left_out(
 proof fn real_conflicts_are_impossible(readings: [Rule], answers: [Answer], conflicts: [Conflict]) {
   require every conflict in conflicts { is_real(readings, answers, conflict) }
   claim if conflicts.size > 0 { not is_possible(readings, answers) }
-
-  if conflicts.size > 0 { prove is_real(readings, answers, conflicts[0]) }
 }

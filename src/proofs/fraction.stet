@@ -6,35 +6,20 @@ proof fn common_factor_scales(top: Int, bottom: Int, scale: Int) {
   decreases bottom
   claim common_factor(top * scale, bottom * scale) == common_factor(top, bottom) * scale
 
-  if bottom > 0 {
-    division_is_unique(top * scale, bottom * scale, top / bottom, (top % bottom) * scale)
-    common_factor_scales(bottom, top % bottom, scale)
-  }
-}
-
-proof fn sign_is_ignored(top: Int, bottom: Int) {
-  claim common_factor(-top, bottom) == common_factor(top, bottom)
+  if bottom > 0 { common_factor_scales(bottom, top % bottom, scale) }
 }
 
 proof fn signed_common_factor_scales(top: Int, bottom: Int, scale: Int) {
   require bottom >= 0, scale > 0
   claim common_factor(top * scale, bottom * scale) == common_factor(top, bottom) * scale
 
-  sign_is_ignored(top, bottom)
-  sign_is_ignored(top * scale, bottom * scale)
-  if top < 0 {
-    common_factor_scales(-top, bottom, scale)
-  } else {
-    common_factor_scales(top, bottom, scale)
-  }
+  if top < 0 { common_factor_scales(-top, bottom, scale) }
 }
 
 proof fn dividing_gives_lowest_terms(top: Int, bottom: Int, divisor: Int) {
   require bottom > 0, divisor > 0, top % divisor == 0, bottom % divisor == 0
   require divisor == common_factor(top, bottom)
   claim common_factor(top / divisor, bottom / divisor) == 1
-
-  prove top / divisor * divisor == top and bottom / divisor * divisor == bottom
 
   signed_common_factor_scales(top / divisor, bottom / divisor, divisor)
 }
