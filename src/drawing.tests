@@ -64,14 +64,10 @@ fn one_of(text: Str, name: Text?, options: [Piece]) -> Piece {
 
 fn orders(lines: [Piece]) -> List<Piece> {
   if lines.size <= 1 { return lines }
-  var found = List<Piece>()
-  for at, line in lines {
-    for rest in orders(lines[..at] + lines[at + 1..]) {
-      found.push(joined([line, plain(", "), rest]))
-    }
-  }
-
-  found
+  List.filled_by(lines.size, at => {
+    rest = one_of("", none, orders(lines[..at] + lines[at + 1..]))
+    joined([lines[at], plain(", "), rest])
+  })
 }
 
 pub const roundings = "down up toward_zero away_from_zero half_up half_down half_away half_even"
@@ -224,7 +220,7 @@ pub fn everywhere() -> List<List<Int>> {
   found.sorted_by(each => (each.sum(n => n.abs()), each[0] < 0, each.count(n => n != 0)))
 }
 
-// Each reading is one line of steps, with no choices in it.
+// Each reading is one line of steps, with no choices in it. Earlier choices change more slowly.
 pub data Drawn { text: Text, readings: List<Text> }
 
 // A reading's score in each situation of `everywhere`.

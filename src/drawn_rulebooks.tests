@@ -11,14 +11,14 @@ import ./rule { Rule }
 
 fn formula_of(text: Str) -> Formula { rulebook.parse(text)[0] }
 
-test "the readings listed are exactly the ways of filling in the choices" (seed: u64) {
+test "the readings listed are exactly the ways of filling in the choices, in order" (seed: u64) {
   var rng = random.new(seed)
   for _ in 0..8 {
     drawn = drawing.draw(edit rng)
     listed = formula_of(drawn.text).readings()
     expected =
       Set.of(drawn.readings.flat_map(words => formula_of(drawing.header + words).readings()))
-    expect (drawn.text, Set.of(listed), listed.size) == (drawn.text, expected, expected.size)
+    expect (drawn.text, listed) == (drawn.text, expected.keys())
   }
 }
 

@@ -117,8 +117,9 @@ fn Picker.steps(edit self, open: [OpenStep]) -> List<Step> {
       :double => steps.push(:double)
       :round(how) => if @rounding(how) is some(rounding) { steps.push(:round(rounding)) }
       :when(condition, body) => {
+        decided = @condition(condition)
         inner = @steps(body)
-        if not inner.is_empty() { steps.push(:when(@condition(condition), inner)) }
+        if not inner.is_empty() { steps.push(:when(decided, inner)) }
       }
       :choice(choice) => steps.append(@steps(choice.options[@pick(choice)]))
       :any_order(lines) => {

@@ -150,3 +150,8 @@ test "a step's operand is printed so that it can't be taken for a second step" {
 test "a negated sum keeps its parentheses" {
   expect expression_readings("-(a + 1) - -\{a - 1 | a}") == ["-(a + 1) - -(a - 1)", "-(a + 1) - -a"]
 }
+
+test "an `if`'s condition is decided before its steps, as it's written first" {
+  expect readings_of("if a = \{1 | 2}: add \{3 | 4}")
+    == ["\{if a = 1: add 3}", "\{if a = 1: add 4}", "\{if a = 2: add 3}", "\{if a = 2: add 4}"]
+}
