@@ -26,9 +26,11 @@ SPEC.md is a short brief, so these were decided here.
 ## Other rules that a user would notice
 - Between situations with equal totals, the one with fewer negative inputs comes first, then the one
   with fewer inputs that aren't 0, and then the one whose earlier inputs are lower.
-- Of readings that were merged, the printed rule is the one whose options were written first. It
+- Of readings that were merged, the printed rule is the one whose options were written first. An
+  earlier choice counts before a later one, and skipping a `maybe` is its first option. The rule
   comes with a note that the others may differ outside the ranges.
-- Readings that come out as the very same steps count as one.
+- Readings that come out as the very same steps count as one. An `if` whose steps come to nothing is
+  left out, so its condition can't divide by zero.
 - An answer that's out of range, or about a formula that the rulebook doesn't have, is refused and
   not skipped, even under `--formula`.
 - Every answer that takes part in a contradiction is shown. A majority or a later answer never wins.

@@ -85,23 +85,45 @@ million situations take about 140 MB, and it exits with 102 if memory runs out.
 
 These are proved, for the readings that were listed and the scores that were worked out for them:
 
-- Every situation in range is tried, and readings are merged only if they agree in all of them.
-- A reading is in play exactly when it fits every answer.
+- Every situation in range is tried, and readings are merged only if they agree in all of them. The
+  groups hold every reading in play, and a question tells any two groups apart.
+- An answer counts for just the formula that it names. A reading is in play exactly when it fits
+  every such answer.
 - Every question is in range, hasn't been answered, and separates two readings that are in play when
-  it's asked. Readings that the questions can't tell apart agree on every input in range.
-- Answers count as contradictory exactly when no reading fits them all. A rule counts as settled only
-  if it fits them all, and every other reading that does agrees with it on every input in range.
+  it's chosen. If any situation in range tells two of those readings apart, so does a question whose
+  inputs add up to no more, ignoring signs. Lower totals come first.
+- Answers count as contradictory exactly when no reading fits them all, and then at least one
+  conflict is found. Each conflict is either all the answers about a situation that was given two
+  scores, or answers that no reading fits, with none to spare. If some answers can't all be right,
+  and it takes each of them to show that, then each is in a conflict.
+- A rule counts as settled only if it fits every answer, and every other reading that does agrees
+  with it on every input in range. Only a settled rule is passed to the code that words it.
 - The rule passes its test cases, and every reading that differs from it fails one.
-- Each way of rounding does what its name says. A sum, difference, product or quotient is exact
-  whenever it's given.
+- Once a formula has been read, it's refused exactly when a reading has no score somewhere in range.
 
-These are only tested:
+These are proved of the arithmetic, and of saving:
 
-- Reading the files, matching answers to formulas, listing the readings, carrying out a rule's steps,
-  and keeping fractions in lowest terms. The path from a rulebook's text to the rule is compared with
-  a plain model, which also checks that the questions are the smallest.
-- Which answers are shown for a contradiction, against a search of every subset.
-- The text that's printed, and the exit codes.
+- Two scores count as the same exactly when their values are equal. The six comparisons, `min` and
+  `max` go by value too.
+- Each way of rounding does what its name says. A sum, difference, product or quotient is exact, and
+  is refused only for a division by zero, or if its lowest terms don't fit in 64 bits.
+- The text that `ask` makes to save an answer is all that the file held, and then the answer on a
+  line of its own. Only `ask`'s two functions for saving can change a file.
+
+The proofs stop there, and say nothing about a run that panics or runs out of memory. These are only
+tested, mostly on drawn rulebooks, against a plain model that shares no code with the program. The
+draws have every kind of step, and linked and nested choices in steps, Xs, conditions and HOWs. Each
+has the same three inputs, and at most 64 readings.
+
+- Reading a rulebook, listing all of its readings, and carrying out a reading's steps.
+- That the printed words give the same scores as the settled rule, in text and in JSON. A separate
+  reader works them out from the output, along with the test cases and the listed readings.
+- That the sheet and `ask` put the questions that were chosen, and the order between equal totals.
+- That the conflicts are printed whole, against a search of every subset of the answers.
+
+These are tested on chosen cases:
+
+- Reading answer files, the messages for mistakes, the rest of the text, and the exit codes.
 - That `ask` loses no saved answer to a crash, a failing disk or a second run.
 
 Division by zero, and a number that outgrows 64 bits, are checked at run time. The formula is then
