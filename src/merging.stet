@@ -175,6 +175,9 @@ pub fn merge(readings: [Rule], situations: [Situation]) -> Merged {
   var leaders = List.filled(readings.size, Size(0)), telling = List<Situation>()
   for at, situation in situations {
     invariant leaders.size == readings.size
+
+    // Each group is led by its first member.
+    invariant every a in 0..readings.size { leaders[a] <= a and leaders[leaders[a]] == leaders[a] }
     invariant every a in 0..readings.size {
       every b in 0..readings.size {
         if leaders[a] == leaders[b] {
@@ -199,6 +202,16 @@ pub fn merge(readings: [Rule], situations: [Situation]) -> Merged {
     if splits_a_group(leaders, scores) {
       leaders = split(leaders, scores)
       telling.push(situation)
+    }
+
+    // Whether or not a group was split, its members now agree here too.
+    prove every a in 0..readings.size {
+      every b in 0..readings.size {
+        if leaders[a] == leaders[b] {
+          agree(readings[a], readings[b], situation)
+            and always_agree(readings[a], readings[b], situations[..at])
+        }
+      }
     }
   }
 
