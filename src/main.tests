@@ -313,3 +313,11 @@ test "the example's answers settle all of its formulas" with scenarios {
     expect result.exit_code == 0 and result.stdout.count("Test cases:") == 3
   })
 }
+
+test "an answer below a comment isn't lost when the lines end in CR alone" with scenarios {
+  with_tool(() => {
+    write_file("bob", "# From Bob\rtax: coins=1 => 3\r")
+    expect run_command("rule game bob -f tax")
+      == refused("bob:1: a line has to end with LF or CR LF, and not with U+000D")
+  })
+}
