@@ -29,3 +29,27 @@ test "any text is split or refused" (source: Text) {
   input = Tokens.new(source) catch _ { return }
   expect input.all.last()?.kind == :file_end
 }
+
+// These are all the breaks at which Unicode says that an editor has to begin a new line.
+const line_breaks: List<Text> = [
+  "\n",
+  "\r\n",
+  "\r",
+  "\u{b}",
+  "\u{c}",
+  "\u{85}",
+  "\u{2028}",
+  "\u{2029}",
+]
+
+test "whatever ends a line, the next one is read or the file is refused" {
+  line_break = each(line_breaks)
+  above = each("", "halve", "says \"a\"", "#", "# \"why", "halve  # é\t")
+  below = each("double", "f: a=1 => 2  # sure")
+  found = texts("{above}{line_break}{below}") catch _ {
+    expect not line_break.ends_with("\n")
+    return
+  }
+
+  expect found == texts("{above}\n{below}")
+}
