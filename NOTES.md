@@ -42,3 +42,4 @@ SPEC.md is a short brief, so these were decided here.
   and the ends of the ranges.
 - `round` needs a way to round, and `nearest` isn't one. A condition can't mix `and` with `or`.
 - Names are ASCII letters, digits and `_`, and have to be declared above their use.
+- Lines end with LF or CR LF. Any other line break is refused, even in a comment.

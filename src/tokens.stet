@@ -52,10 +52,23 @@ fn read_token(edit input: scan.Scanner, line: Int) -> Token {
   fail Mistake { line, message: "unexpected character `{char}`" }
 }
 
+// An editor may show a new line after any of these, and a comment would silently swallow that line.
+fn is_other_line_break(char: Char) -> Bool {
+  char is '\r' | '\u{b}' | '\u{c}' | '\u{85}' | '\u{2028}' | '\u{2029}'
+}
+
 // Comments and blank lines leave no tokens.
 pub fn Tokens.new(text: Str) -> Tokens {
   var all = List<Token>()
   for index, source in text.trim_prefix("\u{feff}").lines() {
+    if source.chars.first_where(is_other_line_break) is some(char) {
+      code = "U+{Int(char).hex(4).upper_ascii()}"
+      fail Mistake {
+        line: index + 1,
+        message: "a line has to end with LF or CR LF, and not with {code}",
+      }
+    }
+
     var input = scan.new(source)
     size_before = all.size
     loop {
