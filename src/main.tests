@@ -321,3 +321,14 @@ test "an answer below a comment isn't lost when the lines end in CR alone" with 
       == refused("bob:1: a line has to end with LF or CR LF, and not with U+000D")
   })
 }
+
+test "ask forgets a corrected slip, even if its file is also given as answers" with scenarios {
+  with_tool(() => {
+    write_file("ann", "income: fish=1 boat=no => 1\n")
+    process = start_command("ask game ann --save ann", has_terminal: true)
+    expect becomes_true(1m, () => process.terminal_output().contains("or quit:"))
+    write_file("ann", "income: fish=1 boat=no => 0\n")
+    process.type_text("quit\n")
+    expect process.wait_for_exit(1m) == 3
+  })
+}
