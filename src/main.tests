@@ -332,3 +332,20 @@ test "ask forgets a corrected slip, even if its file is also given as answers" w
     expect process.wait_for_exit(1m) == 3
   })
 }
+
+test "naming a file of answers again changes nothing, however it's spelled" with scenarios {
+  command = each("readings game ann", "questions game ann", "rule game ann", "ask game --save ann")
+  again = each("ann", "./ann", "ann ./ann")
+  last_score = each(0, 1)  // One settles the formula, and the other contradicts.
+  with_tool(() => {
+    write_file("ann", "income: fish=0 boat=yes => 0\nincome: fish=1 boat=no => {last_score}\n")
+    expect run_command("{command} {again}") == run_command(command)
+  })
+}
+
+test "two files that say the same are both counted" with scenarios {
+  with_tool(() => {
+    for name in ["ann", "bob"] { write_file(name, "tax: coins=1 => 2\n") }
+    expect run_command("rule game ann bob -f tax").stdout.contains("answered at ann:1, bob:1")
+  })
+}
