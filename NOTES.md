@@ -38,6 +38,8 @@ SPEC.md is a short brief, so these were decided here.
   are still printed. A contradiction's exit code wins over an open formula's.
 - `ask` saves a score that no reading in play gives only after the designer confirms it. A skipped
   question comes back in the next run. The end of input counts as `quit`.
+- A file of answers counts once, however often it's named. `ask` reads its `--save` file again before
+  each question, and the other files only when it starts.
 - The test cases are the answered situations, the smallest situation where each two readings differ,
   and the ends of the ranges.
 - `round` needs a way to round, and `nearest` isn't one. A condition can't mix `and` with `or`.

@@ -83,8 +83,19 @@ fn read_answers(path: Path, file_name: Str, formulas: [Formula]) -> List<Answer>
   answers.parse(text, file_name, formulas) catch e { fail bad_line(file_name, e) }
 }
 
+fn is_same_file(first: cli.File, second: cli.File) -> Bool {
+  io.is_same_file(first.path(), second.path()) catch e { fail bad_input("{e.unquoted()}") }
+}
+
+// A file is read once, however often it's named.
 fn read_all_answers(files: [cli.File], formulas: [Formula]) -> List<Answer> {
-  files.flat_map(file => read_answers(file.path(), file.text(), formulas))
+  var given = List<Answer>()
+  for at, file in files {
+    if files[..at].any(earlier => is_same_file(earlier, file)) { continue }
+    given.append(read_answers(file.path(), file.text(), formulas))
+  }
+
+  given
 }
 
 // Surveys the formula that `--formula` names, or else all of them.
@@ -168,7 +179,8 @@ fn run(options: Options) -> Exit {
     }
     :ask(rulebook_file, answer_files, ask) => {
       formulas = read_rulebook(rulebook_file)
-      earlier = read_all_answers(answer_files, formulas)
+      other_files = answer_files.filter(file => not is_same_file(file, ask.save))
+      earlier = read_all_answers(other_files, formulas)
       surveys = survey_chosen(formulas, options.formula)
       Interview { formulas, earlier, save_path: ask.save.path(), save_name: ask.save.text() }.run(
         surveys
