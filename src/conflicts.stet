@@ -156,15 +156,34 @@ fn trimmed(best: [Fitted], clash: [Size]) -> List<Size> {
   needed.sorted()
 }
 
-fn clash_with(best: [Fitted], fitted: Fitted, left_out: Size) -> List<Size> {
-  proved require none_within_another(best) and not fitted.has(left_out)
-  proved require any each in best { identical(each, fitted) }
-  claim not holds_together(best, result) and result.has(left_out)
-  claim every at in result {
-    (at == left_out or fitted.has(at)) and is_needed(best, result, at)
+// Against each other best fit, this takes the earliest of `fitted` that rules it out. A clash needs
+// no more of `fitted` than these, however many answers there are.
+fn evidence_for(best: [Fitted], fitted: Fitted) -> List<Size> {
+  claim is_evidence(best, fitted, result)
+
+  positions = fitted.keys()
+  var evidence = Set<Size>()
+  for done, other in best {
+    invariant is_evidence(best[..done], fitted, evidence.keys())
+
+    if positions.first_where(at => not other.has(at)) is some(at) { evidence.add(at) }
   }
 
-  trimmed(best, fitted.keys() + [left_out])
+  evidence.keys().sorted()
+}
+
+fn clash_with(best: [Fitted], evidence: [Size], left_out: Size) -> List<Size> {
+  proved require none_within_another(best)
+  proved require any fitted in best {
+    is_evidence(best, fitted, evidence) and not fitted.has(left_out)
+  }
+
+  claim not holds_together(best, result) and result.has(left_out)
+  claim every at in result {
+    (at == left_out or evidence.has(at)) and is_needed(best, result, at)
+  }
+
+  trimmed(best, evidence + [left_out])
 }
 
 // For each situation whose answers differ, this gives the positions of them all.
@@ -230,6 +249,7 @@ pub fn find(readings: [Rule], answers: [Answer]) -> List<Conflict> {
 
   // No reading does better than a best fit, so it clashes with any answer that it leaves out.
   best = best_fits(readings, answers)
+  evidence = best.map(fitted => evidence_for(best, fitted))
   for at in 0..answers.size {
     invariant every conflict in conflicts { is_real(readings, answers, conflict) }
     invariant every group in groups { are_together(conflicts, answers, group) }
@@ -240,8 +260,8 @@ pub fn find(readings: [Rule], answers: [Answer]) -> List<Conflict> {
     }
 
     if shown.has(at) { continue }
-    fitted = best.first_where(each => not each.has(at)) else continue
-    clash = clash_with(best, fitted, at)
+    opposed = best.find_where(each => not each.has(at)) else continue
+    clash = clash_with(best, evidence[opposed], at)
     conflict = Conflict.no_reading(answers_at(answers, clash))
     proof clash_is_real(readings, answers, best, clash, conflict)
     conflicts.push(conflict)

@@ -48,10 +48,16 @@ pub fn test_cases(survey: Survey, answers: [Answer], rule: Rule) -> List<TestCas
   cases
 }
 
-fn reason_for(inquiry: Inquiry, situation: Situation) -> Text {
-  sources = inquiry.answers.filter(each => each.situation == situation).map(each => each.source)
-  if not sources.is_empty() { return "answered at {sources.join(", ")}" }
-  if inquiry.survey.telling.has(situation) { "readings differ here" } else { "ends of the ranges" }
+fn reason_for(
+  survey: Survey,
+  answered: Map<Situation, List<Answer>>,
+  situation: Situation,
+) -> Text {
+  if answered.get(situation) is some(given) {
+    return "answered at {given.map(each => each.source).join(", ")}"
+  }
+
+  if survey.telling.has(situation) { "readings differ here" } else { "ends of the ranges" }
 }
 
 // Explains each way of rounding that the rule uses.
@@ -63,10 +69,11 @@ fn definitions(rule: Rule) -> List<Text> {
 
 fn cases_table(inquiry: Inquiry, rule: Rule) -> Text {
   inputs = inquiry.survey.formula.inputs
+  answered = inquiry.answers.group_by(answer => answer.situation)
   var rows: List<List<Text>> = [inputs.map(input => input.name) + ["score", "why"]]
   for case in test_cases(inquiry.survey, inquiry.answers, rule) {
     values = List.filled_by(inputs.size, at => inputs[at].value_text(case.situation[at]))
-    rows.push(values + ["{case.score}", reason_for(inquiry, case.situation)])
+    rows.push(values + ["{case.score}", reason_for(inquiry.survey, answered, case.situation)])
   }
 
   unicode.format_table(rows, List.filled(inputs.size + 1, unicode.Align.right))

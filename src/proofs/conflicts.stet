@@ -54,6 +54,13 @@ spec fn is_needed(best: [Fitted], clash: [Size], dropped: Size) -> Bool {
   }
 }
 
+// Says that `evidence` is part of `fitted`, and that a best fit which has that part has it all.
+spec fn is_evidence(best: [Fitted], fitted: Fitted, evidence: [Size]) -> Bool {
+  (every at in evidence { fitted.has(at) }) and every other in best {
+    (any at in evidence { not other.has(at) }) or every at in fitted { other.has(at) }
+  }
+}
+
 spec fn are_at(answers: [Answer], positions: [Size], chosen: [Answer]) -> Bool {
   chosen.size == positions.size
     and every i, at in positions { at < answers.size and chosen[i] == answers[at] }
