@@ -10,7 +10,9 @@ SPEC.md is a short brief, so these were decided here.
 - **May a score be a fraction?** Yes, since some games have half points. A formula whose score has to
   be whole ends with a `round` step.
 - **How small is a "small input range"?** The spec gives no number, so there's no limit, only a
-  warning before a large formula. A slip such as `0..999999999` can therefore use up the memory.
+  warning before a large formula. A slip such as `0..999999999` therefore runs for a minute or more.
+- **Should there be a limit on readings?** There's none, only the same warning, so ten or more lines
+  in one `any order` can use up the memory. A limit would refuse such a formula at once.
 - **What if only some readings divide by zero?** The formula is refused, with the reading and the
   situation. Dropping those readings would be a guess.
 

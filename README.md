@@ -78,8 +78,9 @@ Mark what's uncertain like this:
 | `any order` … `end` | The lines between happen in some order |
 
 The time grows with readings times situations: 1,920 readings in 10,000 situations take about three
-seconds. There's no limit, but you get a warning first if a formula is much larger than that. A
-million situations take about 140 MB, and it exits with 102 if memory runs out.
+seconds. There's no limit, but you get a warning first if a formula is much larger than that. Memory
+grows with the readings and not the situations: nine lines in `any order` make 362,880 readings, and
+take nearly 2 GB. If memory runs out, it exits with 102 or the system kills it.
 
 ## What's proved and what's tested
 

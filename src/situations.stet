@@ -75,13 +75,39 @@ fn size(situation: [Int]) -> (i128, Int, Int) {
   (total, situation.count(value => value < 0), situation.count(value => value != 0))
 }
 
+// Situations of the same size stay in the order that they had.
+pub fn sorted_by_size(take situations: List<Situation>) -> List<Situation> {
+  claim every situation: List<Int> { result.has(situation) == (old situations).has(situation) }
+  claim is_smallest_first(result)
+
+  situations.sort_by(situation => size(situation))
+  situations
+}
+
 pub fn smallest_first(inputs: [Input]) -> List<Situation> {
   claim every situation: List<Int> { result.has(situation) == is_in_range(inputs, situation) }
   claim is_smallest_first(result)
 
-  var found = combinations(inputs)
-  found.sort_by(situation => size(situation))
-  found
+  sorted_by_size(combinations(inputs))
+}
+
+// Splits the first range that has several values, so in a tie the lower half's situation comes
+// first. Returns none if there's just one situation.
+pub fn halves(inputs: [Input]) -> (List<Input>, List<Input>)? {
+  claim if result is some((lower, upper)) {
+    every situation: List<Int> {
+      is_in_range(inputs, situation)
+        == (is_in_range(lower, situation) or is_in_range(upper, situation))
+    }
+  }
+
+  at = try inputs.find_where(input => input.low < input.high)
+  wide = inputs[at]
+  middle = wide.low + Int((i128(wide.high) - wide.low) / 2)
+  var lower = copy inputs, upper = copy inputs
+  lower[at] = Input { ..wide, high: middle }
+  upper[at] = Input { ..wide, low: middle + 1 }
+  (lower, upper)
 }
 
 pub fn Input.value_text(self, value: Int) -> Text {

@@ -40,6 +40,36 @@ pub proof fn stay_smallest(
   claim are_smallest(inputs, fewer, picked)
 }
 
+// For each two readings that differ, this finds the smallest situation where they do. Ranges with
+// more than `most_listed` situations are searched a half at a time, to keep the memory small.
+fn find_telling(readings: [Rule], inputs: [Input], most_listed: Size = 16_384) -> List<Situation> {
+  claim if succeeds { are_smallest(inputs, readings, result) }
+  claim if succeeds {
+    every situation in result { is_in_range(inputs, situation) }
+  }
+
+  claim if succeeds {
+    every situation: List<Int> {
+      if is_in_range(inputs, situation) { merging.all_score(readings, situation) }
+    }
+  }
+
+  claim if fails problem {
+    is_in_range(inputs, problem.situation) and merging.is_true_of(problem, readings)
+  }
+
+  is_small = situations.count(inputs) is some(count) and count <= most_listed
+  candidates = if not is_small and situations.halves(inputs) is some((lower, upper)) {
+    situations.sorted_by_size(
+      find_telling(readings, lower, most_listed) + find_telling(readings, upper, most_listed)
+    )
+  } else {
+    situations.smallest_first(inputs)
+  }
+
+  merging.merge(readings, candidates).telling
+}
+
 // Only the telling situations are kept, since they're enough to compare any two of the readings.
 pub type Survey {
   pub readonly formula: Formula,
@@ -75,10 +105,10 @@ pub fn Survey.new(take formula: Formula) -> Survey {
   }
 
   readings = formula.readings()
-  merged = merging.merge(readings, situations.smallest_first(formula.inputs))
-  Survey { formula, readings, telling: merged.telling }
+  telling = find_telling(readings, formula.inputs)
+  Survey { formula, readings, telling }
 }
 
 pub fn Survey.situation_count(self) -> Size {
-  situations.count(@formula.inputs) else panic("they've all been listed")
+  situations.count(@formula.inputs) else panic("they've all been tried")
 }

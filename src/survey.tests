@@ -1,4 +1,6 @@
+import random
 import tasks
+import ./drawing
 import ./rulebook
 
 // Fails if the survey takes more than 16 MB.
@@ -29,4 +31,21 @@ test "memory doesn't grow with the situations, whatever the shape of the ranges"
 
   inputs = List.filled_by(ranges.size, at => "input n{at} {ranges[at]}\n").join("")
   expect telling_in_little_memory("{inputs}add \{1 | 2}").size == 1
+}
+
+test "searching by halves gives the very same questions, ties included" (seed: u64) {
+  var rng = random.new(seed)
+  (drawn, _) = drawing.draw_scored(edit rng)
+  drawn_formula = rulebook.parse(drawn.text)[0]
+  readings = drawn_formula.readings()
+  whole = merging.merge(readings, drawing.everywhere()).telling
+  for most_listed in [0, 1, 3, 8, 23] {
+    expect (drawn.text, find_telling(readings, drawn_formula.inputs, most_listed))
+      == (drawn.text, whole)
+  }
+}
+
+test "a division by zero is found in the last part of a large range" {
+  last = rulebook.parse("formula f\ninput a 0..40000\ndivide by a - 40000")[0]
+  expect Survey.new(last) fails merging.Unscorable { situation: [40000], .. }
 }
