@@ -99,7 +99,8 @@ These are proved, for the readings that were listed and the scores that were wor
   and it takes each of them to show that, then each is in a conflict.
 - A rule counts as settled only if it fits every answer, and every other reading that does agrees
   with it on every input in range. Only a settled rule is passed to the code that words it.
-- The rule passes its test cases, and every reading that differs from it fails one.
+- The rule passes its test cases, and every reading that differs from it fails one. Every answered
+  situation is a test case, and the other cases are in range.
 - Once a formula has been read, it's refused exactly when a reading has no score somewhere in range.
 
 These are proved of the arithmetic, and of saving:

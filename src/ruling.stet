@@ -6,7 +6,7 @@ import ./fraction { Fraction, Rounding }
 import ./merging { outcome }
 import ./narrowing { Inquiry }
 import ./rule { Rule }
-import ./situations { Input, Situation }
+import ./situations { Input, Situation, is_in_range }
 import ./survey { Survey, agree_in_range }
 import ./wording
 
@@ -14,6 +14,8 @@ pub data TestCase { situation: Situation, score: Fraction }
 
 // Everything at its lowest, each input alone at its highest, and everything at its highest.
 fn extremes(inputs: [Input]) -> List<Situation> {
+  claim every situation in result { is_in_range(inputs, situation) }
+
   lowest = inputs.map(input => input.low)
   var found = [lowest] + List.filled(inputs.size, lowest) + [inputs.map(input => input.high)]
   for at, input in inputs { found[at + 1][at] = input.high }
@@ -32,6 +34,17 @@ pub fn test_cases(survey: Survey, answers: [Answer], rule: Rule) -> List<TestCas
     if survey.readings.has(rule) and passes(other, result) {
       agree_in_range(survey.formula.inputs, rule, other)
     }
+  }
+
+  // Every situation that the designer ruled on is tested.
+  claim every answer in answers {
+    any case in result { case.situation == answer.situation }
+  }
+
+  // No test is made up outside the ranges, where its score would be a guess.
+  claim every case in result {
+    is_in_range(survey.formula.inputs, case.situation)
+      or any answer in answers { answer.situation == case.situation }
   }
 
   var chosen = Set.of(answers.map(answer => answer.situation))
