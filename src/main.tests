@@ -349,3 +349,27 @@ test "two files that say the same are both counted" with scenarios {
     expect run_command("rule game ann bob -f tax").stdout.contains("answered at ann:1, bob:1")
   })
 }
+
+test "a contradiction in any of several files is shown, and wins over an open formula"
+    with scenarios {
+  dissenter = each("ann", "bob", "cat", "dan")
+  command = each("rule game ann bob cat dan", "ask game ann bob cat --save dan")
+  with_tool(() => {
+    for name in ["ann", "bob", "cat", "dan"] { write_file(name, "tax: coins=1 => 2\n") }
+    write_file(dissenter, "tax: coins=1 => 3\n")
+    result = run_command(command)
+    expect result.exit_code == 1 and result.stderr.contains("income: no rule yet")
+    expect result.stderr.contains("{dissenter}:1  tax: coins=1 => 3")
+    expect result.stderr.count("tax: coins=1 => 2") == 3
+  })
+}
+
+test "ask keeps every byte of a long sheet that it saves to" with scenarios {
+  with_tool(() => {
+    sheet = "\u{feff}" + run_command("questions game").stdout.replace("\n", "\r\n").repeat(100)
+    write_file("sheet", sheet)
+    expect run_command("ask game --save sheet", input: "1\n0\n").exit_code == 0
+    expect read_file("sheet")
+      == "{sheet}income: fish=0 boat=yes => 1\nincome: fish=1 boat=no => 0\n"
+  })
+}
