@@ -189,6 +189,8 @@ pub fn merge(readings: [Rule], situations: [Situation]) -> Merged {
     }
 
     invariant every each in telling { situations[..at].has(each) and separates(readings, each) }
+
+    // A reading with no score would have ended the loop.
     invariant every earlier in situations[..at] { all_score(readings, earlier) }
     invariant is_smallest_first(telling)
     invariant every a in 0..readings.size {
