@@ -15,6 +15,13 @@ SPEC.md is a short brief, so these were decided here.
   in one `any order` can use up the memory. A limit would refuse such a formula at once.
 - **What if only some readings divide by zero?** The formula is refused, with the reading and the
   situation. Dropping those readings would be a guess.
+- **Does "shown together" mean every clash?** No. Each answer that takes part in one is shown with
+  answers that it clashes with, but two that are already shown aren't paired again. Listing every
+  clash could take far more lines than there are answers.
+- **Should `--json` carry the whole rule?** It has just the steps and the test cases. The ranges, the
+  meaning of each way to round and the note about merged readings are only in the text.
+- **Should `skip` bring another situation?** It doesn't, so skipping the only question leaves the
+  formula open. `ask` could put the next smallest one that separates the same readings.
 
 ## Rules that must always hold
 1. Every question separates at least two readings that are still in play.
@@ -29,8 +36,9 @@ SPEC.md is a short brief, so these were decided here.
 - Between situations with equal totals, the one with fewer negative inputs comes first, then the one
   with fewer inputs that aren't 0, and then the one whose earlier inputs are lower.
 - Of readings that were merged, the printed rule is the one whose options were written first. An
-  earlier choice counts before a later one, and skipping a `maybe` is its first option. The rule
-  comes with a note that the others may differ outside the ranges.
+  earlier choice counts before a later one, a named rounding counts where it's first used, and
+  skipping a `maybe` is its first option. In text, the rule comes with a note that the others may
+  differ outside the ranges.
 - Readings that come out as the very same steps count as one. An `if` whose steps come to nothing is
   left out, so its condition can't divide by zero.
 - An answer that's out of range, or about a formula that the rulebook doesn't have, is refused and

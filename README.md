@@ -37,7 +37,8 @@ together, and that formula gets no rule until you correct an answer or add the m
       bob.txt:1  catch: fish=3 bonus=0 storm=no => 1  (the readings give 1 or 2)
 
 It exits with 1 if answers contradict each other, 2 for a mistake in a file or the command line,
-3 if `rule` or `ask` leaves a formula open, and 4 if it couldn't print or save.
+3 if `rule` or `ask` leaves a formula open, and 4 if it couldn't print or save. A closed pipe, as
+with `| head`, ends it quietly with 141.
 
 ## Writing a rulebook
 
@@ -98,7 +99,7 @@ These are proved, for the readings that were listed and the scores that were wor
   scores, or answers that no reading fits, with none to spare. If some answers can't all be right,
   and it takes each of them to show that, then each is in a conflict.
 - A rule counts as settled only if it fits every answer, and every other reading that does agrees
-  with it on every input in range. Only a settled rule is passed to the code that words it.
+  with it on every input in range. Only a settled rule is passed to the code that prints one.
 - The rule passes its test cases, and every reading that differs from it fails one. Every answered
   situation is a test case, and the other cases are in range.
 - Once a formula has been read, it's refused exactly when a reading has no score somewhere in range.
@@ -121,12 +122,15 @@ has the same three inputs, and at most 64 readings.
 - That the printed words give the same scores as the settled rule, in text and in JSON. A separate
   reader works them out from the output, along with the test cases and the listed readings.
 - That the sheet and `ask` put the questions that were chosen, and the order between equal totals.
+- That a large range, which is searched a half at a time, gives the same questions in a tie.
 - That the conflicts are printed whole, against a search of every subset of the answers.
 
 These are tested on chosen cases:
 
 - Reading answer files, the messages for mistakes, the rest of the text, and the exit codes.
-- That `ask` loses no saved answer to a crash, a failing disk or a second run.
+- That `ask` keeps the whole file when it saves, and loses no saved answer to a crash, a failing disk
+  or a second run.
+- That a million situations take little memory, and 100,000 answers take little time.
 
 Division by zero, and a number that outgrows 64 bits, are checked at run time. The formula is then
 refused, with the reading and the situation.

@@ -18,7 +18,7 @@ import ./tokens { Mistake }
 
 part interview
 
-// Nothing else can change a file, and these two keep all that it held.
+// Nothing else can change a file. That these two keep all that it held is only tested.
 claim never uses files except [files.read, save_answer, sync_if_present]
 
 // Finds the smallest game situations in which readings of a scoring rule disagree, and narrows the
