@@ -3,6 +3,7 @@ import server/scenarios {
   CommandResult, becomes_true, check_all_or_nothing, read_file, run_command, start_command,
   write_file,
 }
+import tasks
 
 const game = """
   formula income
@@ -372,4 +373,29 @@ test "ask keeps every byte of a long sheet that it saves to" with scenarios {
     expect read_file("sheet")
       == "{sheet}income: fish=0 boat=yes => 1\nincome: fish=1 boat=no => 0\n"
   })
+}
+
+fn any_order(lines: [Text]) -> Text { "any order\n{lines.map(line => "{line}\n").join("")}end\n" }
+
+fn bonuses(count: Size) -> List<Text> { List.filled_by(count, at => "add {at + 1}") }
+
+const ten_bonuses =
+  "formula total\ninput base 0..3\nstart with base\n{any_order(bonuses(9) + ["double"])}"
+
+// Returns the message that a rulebook is refused with. Fails if that takes more than 16 MB.
+fn refusal_in_little_memory(text: Str) -> Text? {
+  tasks.isolated(limits: tasks.Limits { memory: 16 << 20 }, () => {
+    formulas = rulebook.parse(text)
+    _ = survey_chosen(formulas, none) catch failure { return some(failure.message) }
+    none
+  })
+}
+
+fn too_many_ways(name: Str) -> Text {
+  "{name}: its choices and orders can be taken in more than 500,000 ways, which is the limit. "
+    + "Put fewer lines in an `any order`, settle some choices, or link them with a name"
+}
+
+test "ten bonuses in any order are refused, and don't use up the memory" {
+  expect refusal_in_little_memory(ten_bonuses) == too_many_ways("total")
 }
