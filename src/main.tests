@@ -399,3 +399,25 @@ fn too_many_ways(name: Str) -> Text {
 test "ten bonuses in any order are refused, and don't use up the memory" {
   expect refusal_in_little_memory(ten_bonuses) == too_many_ways("total")
 }
+
+test "too many ways are refused before any reading is listed, wherever the choices are" {
+  steps = each(
+    any_order(bonuses(30)),
+    any_order(bonuses(7)).repeat(2),
+    any_order(List.filled(3, any_order(bonuses(5)))),
+    any_order(bonuses(7).map(line => "maybe: {line}")),
+    "maybe: if a > 1: {any_order(bonuses(10))}",
+    "\{x: halve | double}, \{x: nothing | {any_order(bonuses(10))}}",
+    "maybe: add a\n".repeat(70),
+    "round ?\n".repeat(7),
+    "rounding usual = ?\n" + "maybe: round usual\n".repeat(16),
+    "start with -\{a | 1} * min(score, \{a | 2})\n".repeat(10),
+    "add round(\{a | 1}, \{down | up})\n".repeat(10),
+    "if \{a | 1} < 2 and 2 > \{a | 1}: halve\n".repeat(10),
+    "if \{a | 1} < 2 or 2 > \{a | 1}: nothing\n".repeat(10),
+  )
+
+  // This one is allowed, and its readings wouldn't fit in that memory.
+  first = "formula first\n{any_order(bonuses(9))}"
+  expect refusal_in_little_memory("{first}formula f\ninput a 0..3\n{steps}") == too_many_ways("f")
+}

@@ -1,0 +1,50 @@
+#!/bin/sh
+# Runs the built program, $PROGRAM, on formulas at and over the limit of 500,000 ways. A refusal
+# takes under a second, and would take minutes if every step were visited once for each way.
+set -eu
+
+repeat() { awk -v line="$2" "BEGIN { for (n = 0; n < $1; n++) print line }"; }
+
+every_command_refuses() {
+  for command in readings questions 'ask --save saved' rule 'rule --json'; do
+    code=0
+    timeout 20 "$PROGRAM" $command game < /dev/null > out 2> err || code=$?
+    if [ "$code" != 2 ] || [ -s out ] || [ -e saved ] || ! grep -q "$1: .*500,000" err; then
+      echo "$command: expected $1 to be refused, but got exit code $code: $(cat err)"
+      exit 1
+    fi
+  done
+}
+
+five='{nothing | nothing | nothing | nothing | nothing}'
+two='{nothing | nothing}'
+exactly="$five, $five, $five, $five, $five, $five, $two, $two, $two, $two, $two"
+cat > game <<END
+formula just_allowed
+  start with 1
+  $exactly
+formula one_more
+  start with 1
+  maybe: $exactly
+END
+
+every_command_refuses one_more
+"$PROGRAM" readings game --formula just_allowed > out 2> err
+diff - out <<'END'
+just_allowed: 1 reading, 1 distinct over 1 situation
+   1. start with 1
+END
+
+# These repeat one step, so that few readings differ, and a run that isn't refused stays small.
+{ printf 'formula long_order\nany order\n'; repeat 20000 halve; echo end; } > game
+every_command_refuses long_order
+{ echo 'formula many_choices'; repeat 20000 'maybe: halve'; } > game
+every_command_refuses many_choices
+{ echo 'formula many_steps'; repeat 19 'maybe: add 1'; repeat 20000 'add 1'; } > game
+every_command_refuses many_steps
+{
+  printf 'formula many_links\nrounding usual = {up | up}\n'
+  repeat 18 'maybe: round usual'
+  repeat 20000 'round usual'
+} > game
+every_command_refuses many_links
