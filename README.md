@@ -36,9 +36,9 @@ together, and that formula gets no rule until you correct an answer or add the m
       ann.txt:1  catch: fish=1 bonus=0 storm=no => 1  (the readings give 0 or 1)
       bob.txt:1  catch: fish=3 bonus=0 storm=no => 1  (the readings give 1 or 2)
 
-It exits with 1 if answers contradict each other, 2 for a mistake in a file or the command line,
-3 if `rule` or `ask` leaves a formula open, and 4 if it couldn't print or save. A closed pipe, as
-with `| head`, ends it quietly with 141.
+It exits with 1 if answers contradict each other, 2 for a mistake in a file or the command line or
+a formula that's refused, 3 if `rule` or `ask` leaves a formula open, and 4 if it couldn't print or
+save. A closed pipe, as with `| head`, ends it quietly with 141.
 
 ## Writing a rulebook
 
@@ -78,10 +78,15 @@ Mark what's uncertain like this:
 | `maybe: STEPS` | The rest of the line or option happens, or doesn't |
 | `any order` … `end` | The lines between happen in some order |
 
+A formula is refused if its choices and orders can be taken in more than 500,000 ways, as ten lines in
+one `any order` can. Ways that come out as the same steps each count. To get under the limit, put
+fewer lines in an `any order`, settle some choices, or link them with a name. Under `--formula`, only
+that formula counts.
+
 The time grows with readings times situations: 1,920 readings in 10,000 situations take about three
-seconds. There's no limit, but you get a warning first if a formula is much larger than that. Memory
-grows with the readings and not the situations: nine lines in `any order` make 362,880 readings, and
-take nearly 2 GB. If memory runs out, it exits with 102 or the system kills it.
+seconds. Ranges have no limit, but you get a warning first if a formula is much larger than that.
+Memory grows with the readings and not the situations: nine lines in `any order` make 362,880
+readings, and take nearly 2 GB. If memory runs out, it exits with 102 or the system kills it.
 
 ## What's proved and what's tested
 

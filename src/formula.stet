@@ -2,6 +2,7 @@
 import ./fraction { Fraction, Rounding }
 import ./rule { Comparison, Condition, Expression, Operator, Rule, Step }
 import ./situations { Input }
+import ./ways
 
 pub data Formula {
   name: Text,
@@ -148,19 +149,11 @@ pub fn Formula.readings(self) -> List<Rule> {
 }
 
 // Says whether listing and scoring the readings may take more than a few seconds, as it will after
-// a slip in a range or with a long `any order`. This stops counting as soon as it knows.
+// a slip in a range or with a long `any order`.
 pub fn Formula.is_large(self) -> Bool {
   situation_count = situations.count(@inputs) else return true
-  var picker = Picker {}, reading_count = 0
-  loop {
-    _ = picker.steps(@steps)
-    reading_count += 1
-    if reading_count > many_readings or situation_count > many_scores / reading_count {
-      return true
-    }
-
-    if not picker.advance() { return false }
-  }
+  way_count = ways.count(@steps, many_readings) else return true
+  situation_count > many_scores / way_count
 }
 
 const many_readings = 100_000

@@ -15,6 +15,7 @@ import ./ruling
 import ./situations { Situation }
 import ./survey { Survey }
 import ./tokens { Mistake }
+import ./ways
 
 part interview
 
@@ -105,9 +106,18 @@ fn survey_chosen(formulas: [Formula], name: Text?) -> List<Survey> {
     fail bad_input("there's no formula named `{wanted}`. The rulebook has {known}")
   }
 
+  // All are counted first, so that a refusal doesn't wait for an earlier formula's survey.
+  chosen = formulas.filter(each => name is none or name == each.name)
+  if chosen.first_where(each => ways.count(each.steps) is none) is some(refused) {
+    fail bad_input(
+      "{refused.name}: its choices and orders can be taken in more than {ways.limit.with_commas()} "
+        + "ways, which is the limit. Put fewer lines in an `any order`, settle some choices, "
+        + "or link them with a name"
+    )
+  }
+
   var surveys = List<Survey>()
-  for each in formulas {
-    if name is some(wanted) and each.name != wanted { continue }
+  for each in chosen {
     if each.is_large() {
       io.print_error(
         "{each.name}: this may take a long time. Smaller ranges or fewer choices would shorten it."

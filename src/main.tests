@@ -400,6 +400,16 @@ test "ten bonuses in any order are refused, and don't use up the memory" {
   expect refusal_in_little_memory(ten_bonuses) == too_many_ways("total")
 }
 
+test "every command refuses too many ways, unless --formula names another formula" with scenarios {
+  command = each("readings", "questions", "ask --save ann", "rule", "rule --json")
+  with_tool(() => {
+    write_file("more", "{game}\n{ten_bonuses}")
+    expect run_command("{command} more") == refused(too_many_ways("total"))
+    expect run_command("{command} more -f total") == refused(too_many_ways("total"))
+    expect run_command("{command} more -f tax") == run_command("{command} game -f tax")
+  })
+}
+
 test "too many ways are refused before any reading is listed, wherever the choices are" {
   steps = each(
     any_order(bonuses(30)),
