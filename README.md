@@ -121,7 +121,7 @@ These are proved of the arithmetic, and of saving:
 The proofs stop there, and say nothing about a run that panics or runs out of memory. These are only
 tested, mostly on drawn rulebooks, against a plain model that shares no code with the program. The
 draws have every kind of step, and linked and nested choices in steps, Xs, conditions and HOWs. Each
-has the same three inputs, and at most 64 readings.
+has from none to seven inputs, any of which may be yes/no, and at most 128 situations and 64 readings.
 
 - Reading a rulebook, listing all of its readings, and carrying out a reading's steps.
 - That the printed words give the same scores as the settled rule, in text and in JSON. A separate

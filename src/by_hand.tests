@@ -58,8 +58,8 @@ fn rounded(value: Ratio, way: Str) -> Ratio {
   ratio(whole.to_int() else panic("it's small"), 1)
 }
 
-// The values are those of a, b and storm, which are the inputs of every drawn rulebook.
-type Scorer { words: [Str], at: Size = 0, values: [Int], score: Ratio }
+// `names` and `values` are those of the inputs.
+type Scorer { words: [Str], at: Size = 0, names: [Text], values: [Int], score: Ratio }
 
 fn Scorer.next(edit self) -> Text {
   @at += 1
@@ -80,7 +80,7 @@ fn Scorer.need(edit self, word: Str) {
 
 fn Scorer.atom(edit self) -> Ratio {
   word = @next()
-  if ["a", "b", "storm"].find(word) is some(input) { return ratio(@values[input], 1) }
+  if @names.find_where(name => name == word) is some(input) { return ratio(@values[input], 1) }
   if word == "score" { return @score }
   if word == "-" { return combine(ratio(0, 1), "-", @atom()) }
   if word[0].is_digit() { return number(word) }
@@ -175,13 +175,13 @@ fn Scorer.steps(edit self) {
 }
 
 // Gives the score in each of these situations. The rule may have several lines.
-pub fn scores(rule: Str, situations: [List<Int>]) -> List<Ratio> {
+pub fn scores(rule: Str, names: [Text], situations: [List<Int>]) -> List<Ratio> {
   var spaced = rule.lines().map(line => "{line} ; ").join("")
   for symbol in "( ) \{ } , : - /".words() { spaced = spaced.replace(symbol, " {symbol} ") }
   words = spaced.words().list()
 
   situations.map(values => {
-    var scorer = Scorer { words, values, score: ratio(0, 1) }
+    var scorer = Scorer { words, names, values, score: ratio(0, 1) }
     while scorer.at < words.size {
       scorer.steps()
       scorer.need(";")
@@ -193,8 +193,8 @@ pub fn scores(rule: Str, situations: [List<Int>]) -> List<Ratio> {
 
 test "a rule that was worked out on paper" {
   rule = "start with 7 - a - 1/16 * -b\nif storm: halve, \{if a > 2: double}, round up\nat most 4"
-  expect scores(rule, [[3, 2, 0], [3, 1, 1], [2, 2, 1], [5, 2, 0]])
+  expect scores(rule, ["a", "b", "storm"], [[3, 2, 0], [3, 1, 1], [2, 2, 1], [5, 2, 0]])
     == ["4", "4", "3", "2.125"].map(number)
 
-  expect scores("divide by a", [[0, 1, 0]]) fails :divides_by_zero
+  expect scores("divide by a", ["a"], [[0]]) fails :divides_by_zero
 }

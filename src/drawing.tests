@@ -74,7 +74,46 @@ pub const roundings = "down up toward_zero away_from_zero half_up half_down half
 
 type Kind = steps | expression | divisor | rounding
 
-type Drawer { rng: random.Rng, usual: Piece }
+pub data Input { name: Text, low: Int, high: Int, is_yes_no: Bool }
+
+pub fn Input.declared(self) -> Text {
+  if @is_yes_no { "{@name} yes/no" } else { "{@name} {@low}..{@high}" }
+}
+
+pub fn Input.shown(self, value: Int) -> Text {
+  if @is_yes_no { ["no", "yes"][value] } else { "{value}" }
+}
+
+const input_names: List<Text> = ["a", "b", "c", "d", "e", "g", "storm"]
+const ranges = [(-2, 3), (-2, 3), (-2, 3), (1, 2), (1, 2), (0, 1), (-1, 1), (3, 3)]
+
+// The tests stay quick by drawing the ranges again when there are more situations than this.
+const most_situations = 128
+
+fn draw_inputs(edit rng: random.Rng) -> List<Input> {
+  var names = copy input_names
+  rng.shuffle(edit names)
+  names.truncate(rng.between(0, names.size))
+  loop {
+    inputs = names.map(name => {
+      is_yes_no = rng.chance(0.3)
+      (low, high) = if is_yes_no { (0, 1) } else { ranges[rng.below(ranges.size)] }
+      Input { name, low, high, is_yes_no }
+    })
+
+    var count = 1
+    for input in inputs { count *= input.high - input.low + 1 }
+    if count <= most_situations { return inputs }
+  }
+}
+
+type Drawer { rng: random.Rng, inputs: List<Input>, usual: Piece }
+
+// Names an input that suits, or gives a whole number above 0 if none does.
+fn Drawer.input(edit self, suits: fn(Input) -> Bool) -> Text {
+  names = @inputs.filter(input => suits(input)).map(input => input.name)
+  @word(if names.is_empty() { "1|3|5" } else { names.join("|") })
+}
 
 fn Drawer.word(edit self, words: Str) -> Text {
   all = words.split('|').list()
@@ -123,10 +162,15 @@ fn Drawer.number(edit self) -> Piece { plain(@word("1|2|2|3|3|5|0.5|1.50|0.0625"
 // This is never 0.
 fn Drawer.divisor(edit self, depth: Int) -> Piece {
   if depth <= 0 { return @number() }
+  positive = @input(input => input.low > 0)
   match @rng.below(8) {
-    0 => plain(@word("b|(b + 1)|(1 - 2 * b)"))
+    0 => plain(@word("{positive}|({positive} + 1)|(1 - 2 * {positive})"))
     1 => between("-", @divisor(depth - 1), "")
-    2 => between("(", separated([@divisor(depth - 1), plain("b")], plain(@word(" * | / "))), ")")
+    2 => between(
+      "(",
+      separated([@divisor(depth - 1), plain(positive)], plain(@word(" * | / "))),
+      ")",
+    )
     3 => @choice(:divisor, depth - 1)
     else => @number()
   }
@@ -134,14 +178,14 @@ fn Drawer.divisor(edit self, depth: Int) -> Piece {
 
 fn Drawer.atom(edit self, depth: Int) -> Piece {
   inner = depth - 1
-  match if depth > 0 { @rng.below(14) } else { @rng.between(8, 13) } {
-    0 | 1 => @choice(:expression, inner)
+  match if depth > 0 { @rng.below(15) } else { @rng.between(8, 13) } {
+    0 | 1 | 14 => @choice(:expression, inner)
     2 | 3 => between(@word("(|(|-(|-(|halve(|double("), @expression(inner), ")")
     4 => between("-", @atom(inner), "")
     5 => between(@word("min(|max("), separated([@expression(inner), @atom(0)], plain(", ")), ")")
     6 | 7 => between("round(", separated([@expression(inner), @rounding(depth)], plain(", ")), ")")
     8 | 9 => @number()
-    else => plain(@word("a|a|a|b|storm|score"))
+    else => if @rng.chance(0.15) { plain("score") } else { plain(@input(_ => true)) }
   }
 }
 
@@ -158,8 +202,9 @@ fn Drawer.expression(edit self, depth: Int) -> Piece {
 }
 
 fn Drawer.condition(edit self, depth: Int) -> Piece {
-  parts = List.filled_by(@rng.between(1, 3), _ => if @rng.chance(0.4) {
-    plain(@word("storm|not storm"))
+  has_yes_no = @inputs.any(input => input.is_yes_no)
+  parts = List.filled_by(@rng.between(1, 3), _ => if has_yes_no and @rng.chance(0.4) {
+    plain(@word("|not ") + @input(input => input.is_yes_no))
   } else {
     separated([@expression(depth), @atom(depth)], plain(@word(" < | <= | = | != | >= | > ")))
   })
@@ -206,31 +251,39 @@ fn Drawer.line(edit self, depth: Int) -> Piece {
   }
 }
 
-pub const header = "formula f\ninput a -2..3\ninput b 1..2\ninput storm yes/no\n"
+pub fn header(name: Str, inputs: [Input]) -> Text {
+  "formula {name}\n{inputs.map(input => "input {input.declared()}\n").join("")}"
+}
 
 // Lists the situations in the order that NOTES.md gives, smallest first.
-pub fn everywhere() -> List<List<Int>> {
-  var found = List<List<Int>>()
-  for a in -2..=3 {
-    for b in 1..=2 {
-      for storm in 0..=1 { found.push([a, b, storm]) }
-    }
+fn everywhere(inputs: [Input]) -> List<List<Int>> {
+  var found: List<List<Int>> = [[]]
+  for input in inputs {
+    values = List.filled_by(input.high - input.low + 1, at => input.low + at)
+    found = found.flat_map(start => values.map(value => start + [value]))
   }
 
-  found.sorted_by(each => (each.sum(n => n.abs()), each[0] < 0, each.count(n => n != 0)))
+  found.sorted_by(each => (each.sum(n => n.abs()), each.count(n => n < 0), each.count(n => n != 0)))
 }
 
-// Each reading is one line of steps, with no choices in it. Earlier choices change more slowly.
-pub data Drawn { text: Text, readings: List<Text> }
+pub data Drawn {
+  text: Text,
+  inputs: List<Input>,
+  situations: List<List<Int>>,  // The smallest comes first.
 
-// A reading's score in each situation of `everywhere`.
+  // Each reading is one line of steps, with no choices in it. Earlier choices change more slowly.
+  readings: List<Text>,
+}
+
+// A reading's score in each of the situations.
 pub type Row = List<Ratio>
 
-// Readings that always agree have just one row between them.
-pub fn Drawn.rows(self) -> List<Row> {
-  situations = everywhere()
-  Set.of(Set.of(@readings).map(words => by_hand.scores(words, situations))).keys()
+pub fn Drawn.row(self, words: Str) -> Row {
+  by_hand.scores(words, @inputs.map(input => input.name), @situations)
 }
+
+// Readings that always agree have just one row between them.
+pub fn Drawn.rows(self) -> List<Row> { Set.of(Set.of(@readings).map(words => @row(words))).keys() }
 
 fn Drawer.formula(edit self) -> Drawn {
   @usual = plain("down")
@@ -238,18 +291,23 @@ fn Drawer.formula(edit self) -> Drawn {
   ways = declared.readings.map(way => Piece { text: "", readings: [way] })
   @usual = one_of("usual", "usual", ways)
 
-  first = plain(@word("start with a|start with a / 2|add a / 3 + b"))
+  wide = @input(input => input.low < 0)
+  other = @input(_ => true)
+  first = plain(@word("start with {wide}|start with {wide} / 2|add {wide} / 3 + {other}"))
   lines = List.filled_by(@rng.between(1, 3), _ => @line(2))
   all = separated([first] + lines, written("\n", ", "))
   Drawn {
-    text: "{header}rounding usual = {declared.text}\n{all.text}\n",
+    text: "{header("f", @inputs)}rounding usual = {declared.text}\n{all.text}\n",
+    inputs: @inputs,
+    situations: everywhere(@inputs),
     readings: all.readings.map(reading => reading.words),
   }
 }
 
 pub fn draw(edit rng: random.Rng) -> Drawn {
+  inputs = draw_inputs(edit rng)
   loop {
-    var drawer = Drawer { rng: random.new(rng.next()), usual: plain("down") }
+    var drawer = Drawer { rng: random.new(rng.next()), inputs, usual: plain("down") }
     drawn = drawer.formula() catch TooManyReadings {} { continue }
     if drawn.readings.size > 1 { return drawn }
   }
@@ -271,5 +329,16 @@ test "the draws often have each kind of choice" {
   expect texts.count(text => text.count("usual") > 2) >= 10
   for part in ["any order", "maybe: ", "?", " | \{", " * \{", "if \{", "round \{"] {
     expect texts.count(text => text.contains(part)) >= 10
+  }
+}
+
+test "the draws often have each number of inputs, and either kind in each place" {
+  var rng = random.new(1)
+  draws = List.filled_by(200, _ => draw(edit rng).inputs)
+  for size in 0..=7 { expect draws.count(inputs => inputs.size == size) >= 10 }
+  for at in 0..7 {
+    for is_yes_no in [false, true] {
+      expect draws.count(inputs => inputs.get(at)?.is_yes_no == is_yes_no) >= 5
+    }
   }
 }

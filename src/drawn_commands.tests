@@ -4,16 +4,20 @@ import json { Json }
 import random
 import server/scenarios { read_file, run_command, write_file }
 import ./by_hand { Ratio }
-import ./drawing { Row, everywhere }
+import ./drawing { Drawn, Row }
 import ./main { with_tool }
 
-fn situation_text(situation: [Int]) -> Text {
-  [a, b, storm] = situation else panic("there are three inputs")
-  "f: a={a} b={b} storm={["no", "yes"][storm]}"
+fn situation_text(drawn: Drawn, at: Size) -> Text {
+  var text = "f:"
+  for place, input in drawn.inputs {
+    text.add(" {input.name}={input.shown(drawn.situations[at][place])}")
+  }
+
+  text
 }
 
-fn answer_line(at: Size, score: Ratio) -> Text {
-  "{situation_text(everywhere()[at])} => {score.top}/{score.bottom}\n"
+fn answer_line(drawn: Drawn, at: Size, score: Ratio) -> Text {
+  "{situation_text(drawn, at)} => {score.top}/{score.bottom}\n"
 }
 
 fn output_of(command: Str) -> Text {
@@ -38,9 +42,9 @@ test "the listed readings give the model's scores, and are grouped by them" (see
     var groups = List<Row>()
     for line in output_of("readings drawn").lines()[1..] {
       if numbered(line) is some(words) {
-        groups.push(by_hand.scores(words, everywhere()))
+        groups.push(drawn.row(words))
       } else {
-        twin = by_hand.scores(line.trim_start().trim_prefix("= "), everywhere())
+        twin = drawn.row(line.trim_start().trim_prefix("= "))
         expect (line, twin) == (line, groups[groups.size - 1])
       }
     }
@@ -49,37 +53,45 @@ test "the listed readings give the model's scores, and are grouped by them" (see
   })
 }
 
-// A test case, as a position in `everywhere` and a score.
+// A test case, as a position among the drawn situations and a score.
 type Case = (Size, Ratio)
 
-fn case_of(values: List<Int>, score: Str) -> Case {
-  (everywhere().find(values) else panic("{values} is out of range"), by_hand.number(score))
+// Finds the situation whose values are shown by these words.
+fn situation_at(drawn: Drawn, words: [Str]) -> Size {
+  drawn.situations.find_where(values => every at in 0..values.size {
+    drawn.inputs[at].shown(values[at]) == words[at]
+  }) else panic("{words} is out of range")
 }
 
 data PrintedRule { steps: List<Text> = [], cases: List<Case> = [] }
 
-fn read_rule(text: Str) -> PrintedRule {
+fn read_rule(drawn: Drawn, text: Str) -> PrintedRule {
   (rule, some(cases)) = text.cut_text("  Test cases:\n") else panic("there are no test cases")
-  var found = PrintedRule { steps: rule.lines().filter_map(numbered) }
-  for line in cases.lines()[1..] {
-    [a, b, storm, score, ..] = line.words().list() else panic("`{line}` isn't a test case")
-    values = [a.to_int(), b.to_int(), ["no", "yes"].find(storm)]
-    found.cases.push(
-      case_of(values.map(each => each else panic("`{line}` has a bad value")), score)
-    )
-  }
+  ranges = drawn.inputs.map(input => input.declared()).join(", ")
+  expect rule.lines()[0] == if ranges == "" { "f" } else { "f, for {ranges}" }
 
-  found
+  cells = cases.lines().map(line => line.words().list())
+  expect cells[0].join(" ") == drawn.inputs.map(input => "{input.name} ").join("") + "score why"
+  PrintedRule {
+    steps: rule.lines().filter_map(numbered),
+    cases: cells[1..].map(
+      row => (situation_at(drawn, row), by_hand.number(row[drawn.inputs.size]))
+    ),
+  }
 }
 
 data JsonCase { inputs: Map<Text, Int>, score: Text }
 data JsonRule { formula: Text, steps: List<Text>, tests: List<JsonCase> }
 JsonRule is Json
 
-fn read_json_rule(text: Str) -> PrintedRule {
+fn read_json_rule(drawn: Drawn, text: Str) -> PrintedRule {
   [rule] = json.decode<List<JsonRule>>(text) else panic("there's one formula")
-  cases =
-    rule.tests.map(case => case_of(["a", "b", "storm"].map(name => case.inputs[name]), case.score))
+  cases: List<Case> = rule.tests.map(case => {
+    expect case.inputs.keys() == drawn.inputs.map(input => input.name)
+    at = drawn.situations.find(case.inputs.values()) else panic("{case.inputs} is out of range")
+    (at, by_hand.number(case.score))
+  })
+
   PrintedRule { steps: rule.steps, cases }
 }
 
@@ -92,15 +104,22 @@ test "a developer who builds from the printed rule gets the designer's scores" (
     write_file("drawn", drawn.text)
     var sheet = output_of("questions drawn")
     for at, score in secret {
-      sheet = sheet.replace("{situation_text(everywhere()[at])} => ?\n", answer_line(at, score))
+      sheet = sheet.replace("{situation_text(drawn, at)} => ?\n", answer_line(drawn, at, score))
     }
 
     write_file("sheet", sheet)
     text = output_of("rule drawn sheet")
-    rule = read_rule(text)
-    expect (text, by_hand.scores(rule.steps.join("\n"), everywhere())) == (text, secret)
+    rule = read_rule(drawn, text)
+    expect (text, drawn.row(rule.steps.join("\n"))) == (text, secret)
     expect rows.filter(row => rule.cases.all(((at, score)) => row[at] == score)) == [secret]
-    expect read_json_rule(output_of("rule drawn sheet --json")) == rule
+    expect read_json_rule(drawn, output_of("rule drawn sheet --json")) == rule
+
+    // Each input is tested alone at its highest.
+    for place, input in drawn.inputs {
+      var values = drawn.inputs.map(each => each.low)
+      values[place] = input.high
+      expect rule.cases.any(((at, _)) => drawn.situations[at] == values)
+    }
 
     // Just the ways of rounding that the rule uses are explained.
     used = rule.steps.join(" ").split_in(ascii_set(" ,)}")).list()
@@ -127,7 +146,7 @@ test "each way of rounding is explained in the words that it's proved to follow"
 
 // For each two rows, this takes the first place where they differ.
 fn smallest_questions(rows: [Row]) -> List<Size> {
-  positions: List<Size> = List.filled_by(everywhere().size, at => at)
+  positions: List<Size> = List.filled_by(rows[0].size, at => at)
   var places = Set<Size>()
   for first in rows {
     for second in rows {
@@ -144,36 +163,47 @@ fn scores_at(rows: [Row], at: Size) -> List<Ratio> {
   scores
 }
 
+// Reads the situation that each question shows, on a sheet or in what `ask` prints.
+fn situations_put(drawn: Drawn, text: Str) -> List<Size> {
+  text.replace("#", "").split_text("What is the score").list()[1..].map(question => {
+    facts =
+      question.cut_text("It could be:").0.trim_end().lines()[1..].map(line => line.words().list())
+    expect facts.map(fact => "{fact[0]}") == drawn.inputs.map(input => "{input.name}:")
+    situation_at(drawn, facts.map(fact => fact[1]))
+  })
+}
+
 test "a sheet has the smallest questions, and the scores that are still possible" (seed: u64)
     with scenarios {
   var rng = random.new(seed)
   (drawn, all_rows) = drawing.draw_scored(edit rng)
-  known = rng.below(everywhere().size)
+  known = rng.below(drawn.situations.size)
   score = all_rows[rng.below(all_rows.size)][known]
   rows = all_rows.filter(row => row[known] == score)
   with_tool(() => {
     write_file("drawn", drawn.text)
-    write_file("ann", answer_line(known, score))
+    write_file("ann", answer_line(drawn, known, score))
     var questions = List<(Text, List<Ratio>)>()
-    for question in output_of("questions drawn ann").split_text("# It could be:\n").list()[1..] {
+    sheet = output_of("questions drawn ann")
+    for question in sheet.split_text("# It could be:\n").list()[1..] {
       lines = question.cut_text(" => ?").0.lines()
       offered = lines[..lines.size - 1].map(line => by_hand.number(line.words().list()[1]))
       questions.push((lines[lines.size - 1], offered))
     }
 
-    expected =
-      smallest_questions(rows).map(at => (situation_text(everywhere()[at]), scores_at(rows, at)))
+    expected = smallest_questions(rows).map(at => (situation_text(drawn, at), scores_at(rows, at)))
     expect (drawn.text, questions) == (drawn.text, expected)
+    expect situations_put(drawn, sheet) == smallest_questions(rows)
     expect run_command("rule drawn ann").exit_code == if rows.size == 1 { 0 } else { 3 }
   })
 }
 
 // Reads a line such as "f: a=1 b=2 storm=no => 3", wherever in the line it is.
-fn case_in(line: Str) -> Case {
-  at = everywhere().find_where(each => line.contains("{situation_text(each)} => "))
-    else panic("`{line}` has no answer")
-
-  (at, by_hand.number((line.cut_text(" => ").1 else "").cut(' ').0))
+fn case_in(drawn: Drawn, line: Str) -> Case {
+  (before, some(after)) = line.cut_text(" => ") else panic("`{line}` has no answer")
+  at = situation_at(drawn, before.words().filter_map(word => word.cut('=').1))
+  expect before.ends_with(situation_text(drawn, at))
+  (at, by_hand.number(after.cut(' ').0))
 }
 
 test "ask puts the smallest open question each time, and saves each reply" (seed: u64)
@@ -190,8 +220,11 @@ test "ask puts the smallest open question each time, and saves each reply" (seed
   with_tool(() => {
     write_file("drawn", drawn.text)
     input = replies.map(((_, score)) => "{score.top}/{score.bottom}\n").join("")
-    expect run_command("ask drawn --save ann", input: input).exit_code == 0
-    expect (drawn.text, (read_file("ann") else "").lines().map(case_in)) == (drawn.text, replies)
+    result = run_command("ask drawn --save ann", input: input)
+    expect result.exit_code == 0
+    expect situations_put(drawn, result.stdout) == replies.map(reply => reply.0)
+    saved = (read_file("ann") else "").lines().map(line => case_in(drawn, line))
+    expect (drawn.text, saved) == (drawn.text, replies)
   })
 }
 
@@ -235,14 +268,14 @@ fn draw_answers(edit rng: random.Rng, rows: [Row]) -> List<Case> {
 // `lines` are positions in the file of answers.
 data PrintedConflict { is_same_situation: Bool, lines: List<Size> = [] }
 
-fn read_conflicts(text: Str, given: [Case]) -> List<PrintedConflict> {
+fn read_conflicts(drawn: Drawn, text: Str, given: [Case]) -> List<PrintedConflict> {
   var found = List<PrintedConflict>()
   for line in text.lines() {
     if line.starts_with("f: ") and line.contains(" answer") {
       found.push(PrintedConflict { is_same_situation: line.ends_with("the same situation:") })
     } else if line.strip_prefix("  ann:") is some(rest) {
       at = (rest.cut(' ').0.to_int() else panic("`{line}` has no line number")) - 1
-      expect case_in(line) == given[at]
+      expect case_in(drawn, line) == given[at]
       found[found.size - 1].lines.push(at)
     }
   }
@@ -257,15 +290,15 @@ test "the contradictions printed agree with a search of every subset" (seed: u64
   positions: List<Size> = List.filled_by(given.size, at => at)
   with_tool(() => {
     // Another formula has the same inputs, and its answers have to be kept apart.
-    write_file("drawn", "{drawn.text}{drawing.header.replace("formula f", "formula g")}add 99")
-    answers = given.map(((at, score)) => answer_line(at, score)).join("")
-    write_file("ann", "{answers}g: a=0 b=1 storm=no => 99")
+    write_file("drawn", "{drawn.text}{drawing.header("g", drawn.inputs)}add 99")
+    answers = given.map(((at, score)) => answer_line(drawn, at, score)).join("")
+    write_file("ann", "{answers}{situation_text(drawn, 0).replace("f:", "g:")} => 99")
     result = run_command("rule drawn ann")
     expect (drawn.text, answers, result.exit_code == 1)
       == (drawn.text, answers, not is_possible(rows, given))
     if result.exit_code == 1 { expect result.stdout == output_of("rule drawn ann -f g") }
 
-    found = read_conflicts(result.stderr, given)
+    found = read_conflicts(drawn, result.stderr, given)
     for conflict in found {
       cases = conflict.lines.map(at => given[at])
       if conflict.is_same_situation {

@@ -2,7 +2,7 @@
 // text on both sides, so that a failure shows it.
 import random
 import ./by_hand
-import ./drawing { Row, everywhere }
+import ./drawing { Drawn, Row }
 import ./formula { Formula }
 import ./rulebook
 import ./survey { Survey }
@@ -11,26 +11,29 @@ import ./rule { Rule }
 
 fn formula_of(text: Str) -> Formula { rulebook.parse(text)[0] }
 
+fn readings_of(drawn: Drawn, words: Str) -> List<Rule> {
+  formula_of(drawing.header("f", drawn.inputs) + words).readings()
+}
+
 test "the readings listed are exactly the ways of filling in the choices, in order" (seed: u64) {
   var rng = random.new(seed)
   for _ in 0..8 {
     drawn = drawing.draw(edit rng)
     listed = formula_of(drawn.text).readings()
-    expected =
-      Set.of(drawn.readings.flat_map(words => formula_of(drawing.header + words).readings()))
+    expected = Set.of(drawn.readings.flat_map(words => readings_of(drawn, words)))
     expect (drawn.text, listed) == (drawn.text, expected.keys())
   }
 }
 
-fn row_of(reading: Rule) -> Row {
-  everywhere().map(situation => by_hand.number("{reading.score(situation)}"))
+fn row_of(drawn: Drawn, reading: Rule) -> Row {
+  drawn.situations.map(situation => by_hand.number("{reading.score(situation)}"))
 }
 
 test "each reading scores as its words say, and only a division by zero is refused" (seed: u64) {
   var rng = random.new(seed)
   drawn = drawing.draw(edit rng)
   for words in Set.of(drawn.readings) {
-    expected = by_hand.scores(words, everywhere()) catch e {
+    expected = drawn.row(words) catch e {
       if e == :divides_by_zero {
         expect Survey.new(formula_of(drawn.text)) fails Unscorable { .. }
       }
@@ -38,7 +41,7 @@ test "each reading scores as its words say, and only a division by zero is refus
       return
     }
 
-    expect (words, row_of(formula_of(drawing.header + words).readings()[0])) == (words, expected)
+    expect (words, row_of(drawn, readings_of(drawn, words)[0])) == (words, expected)
   }
 
   expect Survey.new(formula_of(drawn.text)) succeeds

@@ -431,3 +431,27 @@ test "too many ways are refused before any reading is listed, wherever the choic
   first = "formula first\n{any_order(bonuses(9))}"
   expect refusal_in_little_memory("{first}formula f\ninput a 0..3\n{steps}") == too_many_ways("f")
 }
+
+test "a rule with five inputs names each of them" with scenarios {
+  with_tool(() => {
+    inputs = "wood clay reed stone beggars".words().map(name => "input {name} 0..2\n").join("")
+    steps = "start with wood + clay + reed + stone\nsubtract 3 * beggars"
+    write_file("farm", "formula final\n{inputs}{steps}")
+    expect run_command("rule farm") == printed("""
+      final, for wood 0..2, clay 0..2, reed 0..2, stone 0..2, beggars 0..2
+        The score begins at 0, and keeps its exact fraction unless a step rounds it.
+          1. start with wood + clay + reed + stone
+          2. subtract 3 * beggars
+
+        Test cases:
+          wood  clay  reed  stone  beggars  score  why
+             0     0     0      0        0      0  ends of the ranges
+             2     0     0      0        0      2  ends of the ranges
+             0     2     0      0        0      2  ends of the ranges
+             0     0     2      0        0      2  ends of the ranges
+             0     0     0      2        0      2  ends of the ranges
+             0     0     0      0        2     -6  ends of the ranges
+             2     2     2      2        2      2  ends of the ranges
+      """)
+  })
+}
