@@ -1,7 +1,7 @@
 // The ask command, which puts one question at a time to the designer.
 part of main
 
-type Reply = score(Fraction) | skip | quit
+type Reply = score(Fraction) | skip | next | quit
 
 // Returns none if the input has ended.
 fn prompt(text: Str) -> Text? {
@@ -14,8 +14,9 @@ fn prompt(text: Str) -> Text? {
 // designer is asked which.
 fn read_reply(inquiry: Inquiry, situation: [Int]) -> Reply {
   loop {
-    typed = prompt("Score, skip or quit: ") else return :quit
+    typed = prompt("Score, skip, next or quit: ") else return :quit
     if typed == "skip" { return :skip }
+    if typed == "next" { return :next }
     if typed == "quit" { return :quit }
     score = fraction.parse(typed) else {
       print("Write a number, such as 3, 2.5 or 7/3.\n")
@@ -56,7 +57,8 @@ fn Interview.answers(self) -> List<Answer> {
   if exists { @earlier + read_answers(@save_path, @save_name, @formulas) } else { @earlier }
 }
 
-// Asks about one formula until there's nothing left to ask. Returns false if the designer quits.
+// Asks about one formula until there's nothing left to ask, or the designer moves on. Returns false
+// if they quit.
 fn Interview.ask_about(self, survey: Survey) -> Bool {
   var skipped = Set<Situation>()
   loop {
@@ -73,8 +75,12 @@ fn Interview.ask_about(self, survey: Survey) -> Bool {
     }
 
     print("\n")
-    if reply == :quit { return false }
-    if reply == :skip { skipped.add(situation) }
+    match reply {
+      :score(_) => {}
+      :skip => skipped.add(situation)
+      :next => return true
+      :quit => return false
+    }
   }
 }
 

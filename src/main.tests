@@ -253,6 +253,16 @@ test "ask can skip, stop and carry on, and keeps what the file had" with scenari
   })
 }
 
+test "next leaves a formula open, saves nothing, and goes on to the one after" with scenarios {
+  with_tool(() => {
+    write_file("more", "{game}\nformula prize\nstart with \{1 | 2}")
+    result = run_command("ask more --save ann", input: " Next\n2\n")
+    expect result.stdout.count("Score, skip, next or quit: ") == 2
+    expect result.exit_code == 3 and result.stderr == run_command("rule game").stderr
+    expect read_file("ann") == "prize: => 2\n"
+  })
+}
+
 test "ask saves a score that no reading gives only if it's confirmed" with scenarios {
   with_tool(() => {
     expect run_command("ask game --save ann", input: "7\nno\n7\n").exit_code == 3
