@@ -28,6 +28,10 @@ it chooses each one by the answers so far. The designer replaces each `?`:
     #   4  start with points → 1, {if lanterns >= 1: double} → 2, {if lanterns >= 2: double} → 4
     festival: points=1 lanterns=2 => ?
 
+`ask` also takes three words as a reply, and saves none of them. `skip` brings another situation, for
+as long as there's one that could narrow the readings. `next` leaves the formula open and goes on to
+the next one, and `quit` ends the run.
+
 A filled-in sheet is an answer file. You can add a line for any situation in range, with a score
 such as `3`, `-2.5` or `7/3`. If no reading fits all the answers, the ones that clash are shown
 together, and that formula gets no rule until you correct an answer or add the missing reading:

@@ -228,6 +228,37 @@ test "ask puts the smallest open question each time, and saves each reply" (seed
   })
 }
 
+test "ask leaves a formula open only when all that could narrow it is skipped" (seed: u64)
+    with scenarios {
+  var rng = random.new(seed)
+  (drawn, all_rows) = drawing.draw_scored(edit rng)
+  secret = all_rows[rng.below(all_rows.size)]
+  skip_chance = [0.5, 0.9, 1.0][rng.below(3)]
+  var rows = copy all_rows, asked = List<Size>(), input = "", answered = List<Case>()
+  loop {
+    separating = List
+      .filled_by(secret.size, at => Size(at))
+      .filter(at => rows.any(row => row[at] != secret[at]))
+    at = (smallest_questions(rows) + separating).first_where(each => not asked.has(each)) else break
+    asked.push(at)
+    if rng.chance(skip_chance) {
+      input.add("skip\n")
+    } else {
+      input.add("{secret[at].top}/{secret[at].bottom}\n")
+      answered.push((at, secret[at]))
+      rows.retain(row => row[at] == secret[at])
+    }
+  }
+
+  with_tool(() => {
+    write_file("drawn", drawn.text)
+    result = run_command("ask drawn --save ann", input: input)
+    expect (drawn.text, input, situations_put(drawn, result.stdout)) == (drawn.text, input, asked)
+    expect (read_file("ann") else "").lines().map(line => case_in(drawn, line)) == answered
+    expect result.exit_code == if rows.size == 1 { 0 } else { 3 }
+  })
+}
+
 fn is_possible(rows: [Row], cases: [Case]) -> Bool {
   rows.any(row => cases.all(((at, score)) => row[at] == score))
 }

@@ -60,10 +60,19 @@ fn Interview.answers(self) -> List<Answer> {
 // Asks about one formula until there's nothing left to ask, or the designer moves on. Returns false
 // if they quit.
 fn Interview.ask_about(self, survey: Survey) -> Bool {
+  // Only the designer can leave a formula that still has a question.
+  claim if succeeds {
+    last read_reply returned :next
+      or last read_reply returned :quit
+      or last choosing.next_question returned none
+  }
+
+  claim before save_answer(_, _) { last read_reply returned :score(_) }
+
   var skipped = Set<Situation>()
   loop {
     inquiry = Inquiry.new(copy survey, @answers())
-    situation = inquiry.standing.questions.first_where(each => not skipped.has(each)) else {
+    situation = choosing.next_question(inquiry, skipped) else {
       if inquiry.standing.verdict != :open { print("{report.introduction(inquiry)}\n") }
       return true
     }

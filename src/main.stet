@@ -4,6 +4,7 @@ import io
 import json
 import system
 import ./answers { Answer }
+import ./choosing
 import ./formula { Formula }
 import ./fraction { Fraction }
 import ./merging

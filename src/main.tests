@@ -465,3 +465,98 @@ test "a rule with five inputs names each of them" with scenarios {
       """)
   })
 }
+
+// What `ask` prints for a question about one input, up to the line end after the reply.
+fn asked(formula: Str, distinct: Int, fact: Str, options: [Str]) -> Text {
+  "{formula}: {distinct} distinct readings are in play.\nWhat is the score in this situation?\n"
+    + "  {fact}\nIt could be:\n  {options.join("\n  ")}\nScore, skip, next or quit: \n"
+}
+
+test "once the present questions are all skipped, ask puts the smallest other one" with scenarios {
+  with_tool(() => {
+    write_file(
+      "rules",
+      """
+        formula income
+          input coins 0..9
+          start with coins, halve, round \{down | up}
+          maybe: at most 2
+        """,
+    )
+
+    result = run_command("ask rules --save ann", input: "skip\nskip\nskip\n2\n2\n")
+    transcript: List<Text> = [
+      asked("income", 4, "coins:  1", [
+        "0  start with coins → 1, halve → 0.5, round down → 0",
+        "1  start with coins → 1, halve → 0.5, round up → 1",
+      ]),
+      asked("income", 4, "coins:  5", [
+        "2  start with coins → 5, halve → 2.5, round down → 2",
+        "3  start with coins → 5, halve → 2.5, round up → 3",
+      ]),
+      asked("income", 4, "coins:  6", [
+        "2  start with coins → 6, halve → 3, round down → 3, at most 2 → 2",
+        "3  start with coins → 6, halve → 3, round down → 3",
+      ]),
+      asked("income", 4, "coins:  3", [
+        "1  start with coins → 3, halve → 1.5, round down → 1",
+        "2  start with coins → 3, halve → 1.5, round up → 2",
+      ]),
+      asked("income", 2, "coins:  7", [
+        "2  start with coins → 7, halve → 3.5, round up → 4, at most 2 → 2",
+        "4  start with coins → 7, halve → 3.5, round up → 4",
+      ]),
+      "income: settled, with nothing to ask.\n\n",
+    ]
+
+    expect result.stdout == transcript.join("")
+    expect result.exit_code == 0
+    expect read_file("ann") == "income: coins=3 => 2\nincome: coins=7 => 2\n"
+  })
+}
+
+test "ask goes on to the next formula when there's nothing left to skip" with scenarios {
+  with_tool(() => {
+    write_file(
+      "rules",
+      """
+        formula income
+          input coins 0..4
+          start with coins, halve, round \{down | up}
+
+        formula tax
+          input gold 0..9
+          start with gold, maybe: double
+
+        formula prize
+          input cups 0..3
+          start with cups, maybe: at most 2
+        """,
+    )
+
+    result = run_command("ask rules --save ann", input: "skip\nskip\nskip\nnext\n2\n")
+    transcript: List<Text> = [
+      asked("income", 2, "coins:  1", [
+        "0  start with coins → 1, halve → 0.5, round down → 0",
+        "1  start with coins → 1, halve → 0.5, round up → 1",
+      ]),
+      asked("income", 2, "coins:  3", [
+        "1  start with coins → 3, halve → 1.5, round down → 1",
+        "2  start with coins → 3, halve → 1.5, round up → 2",
+      ]),
+      asked("tax", 2, "gold:  1", ["1  start with gold → 1", "2  start with gold → 1, double → 2"]),
+      asked("tax", 2, "gold:  2", ["2  start with gold → 2", "4  start with gold → 2, double → 4"]),
+      asked("prize", 2, "cups:  3", [
+        "2  start with cups → 3, at most 2 → 2",
+        "3  start with cups → 3",
+      ]),
+      "prize: settled, with nothing to ask.\n\n",
+    ]
+
+    expect result.stdout == transcript.join("")
+    expect result.exit_code == 3
+    expect result.stderr.contains("income: no rule yet")
+      and result.stderr.contains("tax: no rule yet")
+    expect read_file("ann") == "prize: cups=3 => 2\n"
+  })
+}

@@ -176,6 +176,11 @@ pub type Inquiry {
   pub readonly standing: Standing,
 }
   claim @standing == narrow(@survey, @answers)
+  claim every reading in @standing.in_play { fits_all(reading, @answers) }
+  claim every question in @standing.questions {
+    is_in_range(@survey.formula.inputs, question) and separates(@standing.in_play, question)
+  }
+  claim are_smallest(@survey.formula.inputs, @standing.in_play, @standing.questions)
 
 // Takes the answers that are about the survey's formula, and ignores the others.
 pub fn Inquiry.new(take survey: Survey, all_answers: [Answer]) -> Inquiry {

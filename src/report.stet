@@ -3,10 +3,10 @@ import unicode
 import ./answers
 import ./conflicts { Conflict }
 import ./fraction { Fraction }
-import ./merging { Unscorable }
+import ./merging { Unscorable, separates }
 import ./narrowing { Inquiry }
 import ./rule { Rule }
-import ./situations { Input }
+import ./situations { Input, is_in_range }
 import ./survey { Survey }
 import ./wording
 
@@ -107,7 +107,8 @@ pub fn introduction(inquiry: Inquiry) -> Text {
 
 // Puts a situation to the designer, with one way of reaching each score that's still possible.
 pub fn question(inquiry: Inquiry, situation: [Int]) -> Text {
-  proved require any open in inquiry.standing.questions { open == situation }
+  proved require is_in_range(inquiry.survey.formula.inputs, situation)
+  proved require separates(inquiry.standing.in_play, situation)
 
   inputs = inquiry.survey.formula.inputs
   var facts = List<List<Text>>()

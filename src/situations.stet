@@ -91,6 +91,9 @@ pub fn smallest_first(inputs: [Input]) -> List<Situation> {
   sorted_by_size(combinations(inputs))
 }
 
+// A search lists no more situations than this at once, to keep the memory small.
+pub const most_listed = 16_384
+
 // Splits the first range that has several values, so in a tie the lower half's situation comes
 // first. Returns none if there's just one situation.
 pub fn halves(inputs: [Input]) -> (List<Input>, List<Input>)? {

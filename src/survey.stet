@@ -42,7 +42,11 @@ pub proof fn stay_smallest(
 
 // For each two readings that differ, this finds the smallest situation where they do. Ranges with
 // more than `most_listed` situations are searched a half at a time, to keep the memory small.
-fn find_telling(readings: [Rule], inputs: [Input], most_listed: Size = 16_384) -> List<Situation> {
+fn find_telling(
+  readings: [Rule],
+  inputs: [Input],
+  most_listed: Size = situations.most_listed,
+) -> List<Situation> {
   claim if succeeds { are_smallest(inputs, readings, result) }
   claim if succeeds {
     every situation in result { is_in_range(inputs, situation) }
