@@ -46,7 +46,8 @@
   skipped in this run and separates two readings in play. Neither `skip` nor `next` is saved or rules
   out a reading.
 - A file of answers counts once, however often it's named. `ask` reads its `--save` file again before
-  each question, and the other files only when it starts.
+  each question, and the other files only when it starts. If a correction there reopens a formula
+  that it has passed, it comes back to that one at the end, unless the designer said `next` to it.
 - The test cases are the answered situations, the smallest situation where each two readings differ,
   and the ends of the ranges.
 - `round` needs a way to round, and `nearest` isn't one. A condition can't mix `and` with `or`.

@@ -57,9 +57,12 @@ fn Interview.answers(self) -> List<Answer> {
   if exists { @earlier + read_answers(@save_path, @save_name, @formulas) } else { @earlier }
 }
 
+// What the designer has put off in this run, for one formula. `next` sets all of it aside.
+type PutOff { skipped: Set<Situation> = Set(), is_set_aside: Bool = false }
+
 // Asks about one formula until there's nothing left to ask, or the designer moves on. Returns false
 // if they quit.
-fn Interview.ask_about(self, survey: Survey) -> Bool {
+fn Interview.ask_about(self, survey: Survey, edit put_off: PutOff) -> Bool {
   // Only the designer can leave a formula that still has a question.
   claim if succeeds {
     last read_reply returned :next
@@ -69,10 +72,9 @@ fn Interview.ask_about(self, survey: Survey) -> Bool {
 
   claim before save_answer(_, _) { last read_reply returned :score(_) }
 
-  var skipped = Set<Situation>()
   loop {
     inquiry = Inquiry.new(copy survey, @answers())
-    situation = choosing.next_question(inquiry, skipped) else {
+    situation = choosing.next_question(inquiry, put_off.skipped) else {
       if inquiry.standing.verdict != :open { print("{report.introduction(inquiry)}\n") }
       return true
     }
@@ -86,8 +88,11 @@ fn Interview.ask_about(self, survey: Survey) -> Bool {
     print("\n")
     match reply {
       :score(_) => {}
-      :skip => skipped.add(situation)
-      :next => return true
+      :skip => put_off.skipped.add(situation)
+      :next => {
+        put_off.is_set_aside = true
+        return true
+      }
       :quit => return false
     }
   }
@@ -105,10 +110,20 @@ fn sync_if_present(path: Path) {
 
 fn Interview.run(self, surveys: [Survey]) -> Exit {
   sync_if_present(@save_path)
-  for survey in surveys {
-    if not @ask_about(survey) { break }
-  }
+  positions = List.filled_by(surveys.size, at => at)
+  var put_off = List.filled(surveys.size, PutOff {}), due = copy positions
+  loop {
+    has_quit = not due.all(at => @ask_about(surveys[at], edit put_off[at]))
+    given = @answers()
+    inquiries = surveys.map(survey => Inquiry.new(survey, given))
+    if has_quit { return show_unfinished(inquiries) }
 
-  given = @answers()
-  show_unfinished(surveys.map(survey => Inquiry.new(survey, given)))
+    // A correction to the file can reopen a formula that this run has already passed.
+    due = positions.filter(
+      at => not put_off[at].is_set_aside
+        and choosing.next_question(inquiries[at], put_off[at].skipped) is not none
+    )
+
+    if due.is_empty() { return show_unfinished(inquiries) }
+  }
 }

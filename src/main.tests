@@ -560,3 +560,16 @@ test "ask goes on to the next formula when there's nothing left to skip" with sc
     expect read_file("ann") == "prize: cups=3 => 2\n"
   })
 }
+
+test "ask comes back to a formula that a correction reopens, and keeps its skips" with scenarios {
+  with_tool(() => {
+    write_file("rules", "formula f\ninput a 0..3\nadd a, maybe: double\nformula g\nadd \{1 | 2}")
+    process = start_command("ask rules --save ann", has_terminal: true)
+    process.type_text("skip\n2\n")
+    expect becomes_true(1m, () => process.terminal_output().contains("g: 2 distinct"))
+    write_file("ann", "")
+    process.type_text("1\n4\n")
+    expect process.wait_for_exit(1m) == 0
+    expect read_file("ann") == "g: => 1\nf: a=2 => 4\n"
+  })
+}
