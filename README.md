@@ -16,6 +16,8 @@ rest. From the answers it prints one exact rule and its test cases.
 
 Every command takes any number of answer files after the rulebook, and `--formula NAME` to work on
 one formula. `rule --json` prints for a test suite, with yes and no as 1 and 0, and scores as text.
+Each `formula` comes with its `inputs` and their ranges, its `steps`, what its `roundings` mean, how
+many other readings in play it's `merged_with`, and its `tests`.
 
 A sheet has enough questions to settle every formula in one round. `ask` usually needs fewer, since
 it chooses each one by the answers so far. The designer replaces each `?`:

@@ -63,7 +63,7 @@ fn situation_at(drawn: Drawn, words: [Str]) -> Size {
   }) else panic("{words} is out of range")
 }
 
-data PrintedRule { steps: List<Text> = [], cases: List<Case> = [] }
+data PrintedRule { steps: List<Text>, meanings: List<Text>, merged_with: Int, cases: List<Case> }
 
 fn read_rule(drawn: Drawn, text: Str) -> PrintedRule {
   (rule, some(cases)) = text.cut_text("  Test cases:\n") else panic("there are no test cases")
@@ -72,8 +72,11 @@ fn read_rule(drawn: Drawn, text: Str) -> PrintedRule {
 
   cells = cases.lines().map(line => line.words().list())
   expect cells[0].join(" ") == drawn.inputs.map(input => "{input.name} ").join("") + "score why"
+  others = (rule.cut_text("This equals ").1 else "0").cut(' ').0
   PrintedRule {
     steps: rule.lines().filter_map(numbered),
+    meanings: rule.lines().filter(line => line.contains("` rounds")).map(line => line.trim()),
+    merged_with: others.to_int() else panic("`{others}` isn't a number"),
     cases: cells[1..].map(
       row => (situation_at(drawn, row), by_hand.number(row[drawn.inputs.size]))
     ),
@@ -81,18 +84,32 @@ fn read_rule(drawn: Drawn, text: Str) -> PrintedRule {
 }
 
 data JsonCase { inputs: Map<Text, Int>, score: Text }
-data JsonRule { formula: Text, steps: List<Text>, tests: List<JsonCase> }
+data JsonInput { name: Text, low: Int, high: Int }
+
+data JsonRule {
+  formula: Text,
+  inputs: List<JsonInput>,
+  steps: List<Text>,
+  roundings: Map<Text, Text>,
+  merged_with: Int,
+  tests: List<JsonCase>,
+}
+
 JsonRule is Json
 
 fn read_json_rule(drawn: Drawn, text: Str) -> PrintedRule {
   [rule] = json.decode<List<JsonRule>>(text) else panic("there's one formula")
+  expect rule.inputs.map(input => (input.name, input.low, input.high))
+    == drawn.inputs.map(input => (input.name, input.low, input.high))
+
   cases: List<Case> = rule.tests.map(case => {
     expect case.inputs.keys() == drawn.inputs.map(input => input.name)
     at = drawn.situations.find(case.inputs.values()) else panic("{case.inputs} is out of range")
     (at, by_hand.number(case.score))
   })
 
-  PrintedRule { steps: rule.steps, cases }
+  meanings = rule.roundings.map((way, meaning) => "`{way}` rounds a number {meaning}.")
+  PrintedRule { steps: rule.steps, meanings, merged_with: rule.merged_with, cases }
 }
 
 test "a developer who builds from the printed rule gets the designer's scores" (seed: u64)
@@ -113,6 +130,7 @@ test "a developer who builds from the printed rule gets the designer's scores" (
     expect (text, drawn.row(rule.steps.join("\n"))) == (text, secret)
     expect rows.filter(row => rule.cases.all(((at, score)) => row[at] == score)) == [secret]
     expect read_json_rule(drawn, output_of("rule drawn sheet --json")) == rule
+    expect rule.merged_with == output_of("readings drawn sheet").count("\n    = ")
 
     // Each input is tested alone at its highest.
     for place, input in drawn.inputs {

@@ -218,13 +218,69 @@ test "rule --json gives the same rule and cases to a test suite" with scenarios 
     expect result.exit_code == 0
       and result.stdout
         == json.pretty(
-          `[{"formula":"f","steps":["start with a + b","divide by 3"],"tests":[`
+          `[{"formula":"f","inputs":[{"name":"a","low":1,"high":3},{"name":"b","low":0,"high":1}],`
+            + `"steps":["start with a + b","divide by 3"],"roundings":{},"merged_with":0,"tests":[`
             + `{"inputs":{"a":1,"b":0},"score":"1/3"},{"inputs":{"a":3,"b":0},"score":"1"},`
             + `{"inputs":{"a":1,"b":1},"score":"2/3"},{"inputs":{"a":3,"b":1},"score":"4/3"}]}]`
         ) + "\n"
 
     open = run_command("rule game -f income --json")
     expect open.exit_code == 3 and open.stdout == "[]\n"
+  })
+}
+
+test "rule --json has the ranges, the ways to round and the number merged" with scenarios {
+  with_tool(() => {
+    write_file(
+      "rules",
+      """
+        formula income
+          input coins 0..3
+          input market yes/no
+          start with coins, halve, round \{down | up | toward_zero}
+          if market: add round(coins / 2, half_even)
+        """,
+    )
+
+    write_file("ann", "income: coins=1 market=no => 0\n")
+    expected = `[{"formula":"income",`
+      + `"inputs":[{"name":"coins","low":0,"high":3},{"name":"market","low":0,"high":1}],`
+      + `"steps":["start with coins","halve","round down",`
+      + `"if market: add round(coins / 2, half_even)"],`
+      + `"roundings":{"down":"to the whole number at or below it",`
+      + `"half_even":"to the nearest whole number, and a half to the even one"},`
+      + `"merged_with":1,"tests":[{"inputs":{"coins":1,"market":0},"score":"0"},`
+      + `{"inputs":{"coins":0,"market":0},"score":"0"},`
+      + `{"inputs":{"coins":3,"market":0},"score":"1"},`
+      + `{"inputs":{"coins":0,"market":1},"score":"0"},`
+      + `{"inputs":{"coins":3,"market":1},"score":"3"}]}]`
+
+    expect run_command("rule --json rules ann") == printed(json.pretty(expected))
+  })
+}
+
+test "rule --json keeps the keys that have nothing in them" with scenarios {
+  with_tool(() => {
+    write_file("rules", "formula first_player\nstart with 2")
+    expect run_command("rule --json rules") == printed("""
+      [
+        \{
+          "formula": "first_player",
+          "inputs": [],
+          "steps": [
+            "start with 2"
+          ],
+          "roundings": \{},
+          "merged_with": 0,
+          "tests": [
+            \{
+              "inputs": \{},
+              "score": "2"
+            }
+          ]
+        }
+      ]
+      """)
   })
 }
 

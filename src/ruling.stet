@@ -73,12 +73,14 @@ fn reason_for(
   if survey.telling.has(situation) { "readings differ here" } else { "ends of the ranges" }
 }
 
-// Explains each way of rounding that the rule uses.
-fn definitions(rule: Rule) -> List<Text> {
-  Rounding.all
-    .filter(rounding => rule.has_rounding(rounding))
-    .map(rounding => "`{rounding.name}` rounds a number {rounding.meaning}.")
+// Gives the meaning of each way of rounding that the rule uses, by its name.
+fn roundings(rule: Rule) -> Map<Text, Text> {
+  used = Rounding.all.filter(rounding => rule.has_rounding(rounding))
+  Map.of(used, rounding => (rounding.name, rounding.meaning))
 }
+
+// In a settled formula, all the other readings in play equal the rule.
+fn merged_with(inquiry: Inquiry) -> Int { inquiry.standing.in_play.size - 1 }
 
 fn cases_table(inquiry: Inquiry, rule: Rule) -> Text {
   inputs = inquiry.survey.formula.inputs
@@ -106,9 +108,9 @@ pub fn text(inquiry: Inquiry, rule: Rule) -> Text {
     lines.push("    {at + 1}. {wording.step_text(inputs, step)}")
   }
 
-  for definition in definitions(rule) { lines.push("  {definition}") }
+  for name, meaning in roundings(rule) { lines.push("  `{name}` rounds a number {meaning}.") }
 
-  twins = inquiry.standing.in_play.size - 1
+  twins = merged_with(inquiry)
   if twins > 0 {
     lines.push(
       "  This equals {twins.with_noun("other reading", "other readings")} in these ranges. Check again if they grow."
@@ -122,7 +124,17 @@ pub fn text(inquiry: Inquiry, rule: Rule) -> Text {
 
 // A score is text, such as "2.5" or "7/3", since a JSON number can't hold every one exactly.
 data ExportedCase { inputs: Map<Text, Int>, score: Text }
-pub data Exported { formula: Text, steps: List<Text>, tests: List<ExportedCase> }
+data ExportedInput { name: Text, low: Int, high: Int }
+
+pub data Exported {
+  formula: Text,
+  inputs: List<ExportedInput>,
+  steps: List<Text>,
+  roundings: Map<Text, Text>,
+  merged_with: Int,
+  tests: List<ExportedCase>,
+}
+
 pub Exported is Json
 
 pub fn exported(inquiry: Inquiry, rule: Rule) -> Exported {
@@ -136,6 +148,12 @@ pub fn exported(inquiry: Inquiry, rule: Rule) -> Exported {
     tests.push(ExportedCase { inputs: values, score: "{case.score}" })
   }
 
-  steps = rule.steps.map(step => wording.step_text(inputs, step))
-  Exported { formula: inquiry.survey.formula.name, steps, tests }
+  Exported {
+    formula: inquiry.survey.formula.name,
+    inputs: inputs.map(each => ExportedInput { name: each.name, low: each.low, high: each.high }),
+    steps: rule.steps.map(step => wording.step_text(inputs, step)),
+    roundings: roundings(rule),
+    merged_with: merged_with(inquiry),
+    tests,
+  }
 }
