@@ -92,7 +92,8 @@ that formula counts.
 The time grows with readings times situations: 1,920 readings in 10,000 situations take about three
 seconds. Ranges have no limit, but you get a warning first if a formula is much larger than that.
 Memory grows with the readings and not the situations: nine lines in `any order` make 362,880
-readings, and take nearly 2 GB. If memory runs out, it exits with 102 or the system kills it.
+readings, and take nearly 2 GB. If memory runs out, it exits with 102 or the system kills it. A
+`skip` may search the ranges again, which can take as long as it did to find the first question.
 
 ## What's proved and what's tested
 
@@ -102,9 +103,12 @@ These are proved, for the readings that were listed and the scores that were wor
   groups hold every reading in play, and a question tells any two groups apart.
 - An answer counts for just the formula that it names. A reading is in play exactly when it fits
   every such answer.
-- Every question is in range, hasn't been answered, and separates two readings that are in play when
-  it's chosen. If any situation in range tells two of those readings apart, so does a question whose
-  inputs add up to no more, ignoring signs. Lower totals come first.
+- Every question, also after a skip, is in range, hasn't been answered, and separates two readings
+  that are in play when it's chosen. If any situation in range tells two of those readings apart, so
+  does a question for the sheet whose inputs add up to no more, ignoring signs. Lower totals come first.
+- `ask` chooses the first of those that wasn't skipped, or else a situation with the lowest total of
+  those that separate two readings and weren't skipped. It stops asking about a formula only when
+  there's none, or after `next` or `quit`, and it saves only after a reply that's a score.
 - Answers count as contradictory exactly when no reading fits them all, and then at least one
   conflict is found. Each conflict is either all the answers about a situation that was given two
   scores, or answers that no reading fits, with none to spare. If some answers can't all be right,
@@ -130,8 +134,10 @@ draws have every kind of step, and linked and nested choices in steps, Xs, condi
 has from none to seven inputs, any of which may be yes/no, and at most 128 situations and 64 readings.
 
 - Reading a rulebook, listing all of its readings, and carrying out a reading's steps.
+- Counting the ways that a formula can be taken, for the limit.
 - That the printed words give the same scores as the settled rule, in text and in JSON. A separate
   reader works them out from the output, along with the test cases and the listed readings.
+- That the JSON has the same ranges, ways to round and number of merged readings as the text.
 - That the sheet and `ask` put the questions that were chosen, and the order between equal totals.
 - That a large range, which is searched a half at a time, gives the same questions in a tie.
 - That the conflicts are printed whole, against a search of every subset of the answers.
@@ -141,7 +147,9 @@ These are tested on chosen cases:
 - Reading answer files, the messages for mistakes, the rest of the text, and the exit codes.
 - That `ask` keeps the whole file when it saves, and loses no saved answer to a crash, a failing disk
   or a second run.
-- That a million situations take little memory, and 100,000 answers take little time.
+- That `next` goes on to the next formula, and `ask` comes back to one that a correction reopens.
+- That a million situations take little memory, also after a skip, and 100,000 answers take little time.
+- That every command refuses a formula that's over the limit, quickly and in little memory.
 
 Division by zero, and a number that outgrows 64 bits, are checked at run time. The formula is then
 refused, with the reading and the situation.
