@@ -139,6 +139,7 @@ has from none to seven inputs, any of which may be yes/no, and at most 128 situa
   reader works them out from the output, along with the test cases and the listed readings.
 - That the JSON has the same ranges, ways to round and number of merged readings as the text.
 - That the sheet and `ask` put the questions that were chosen, and the order between equal totals.
+- That `ask` keeps track of just the situations that were skipped, and rules out no reading for them.
 - That a large range, which is searched a half at a time, gives the same questions in a tie.
 - That the conflicts are printed whole, against a search of every subset of the answers.
 
