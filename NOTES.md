@@ -1,26 +1,34 @@
 # Notes
 
 ## Open questions about the spec
-- **Should a formula under the limit of 500,000 ways take less memory?** It's allowed, with a warning
-  about time, though nine lines in one `any order` take nearly 2 GB, and longer readings take more.
+- **May a formula have the same name as a convention?** It may for now, as it may share an input's
+  name. Only an input, a named rounding or another convention counts as declaring the name again.
 
 ## Rules that must always hold
 1. Every question, also after a skip, is in range and separates two readings that are still in play.
 2. Readings are merged only when they agree on every input in range.
 3. Contradictory answers are shown together, and never settled by guessing.
-4. A rule is printed only if it fits every answer, and no different reading does.
+4. A rule is printed only if it fits every answer, and no different reading does. That includes the
+   answers about the formulas that it's tied to.
 5. Nothing is rounded unless a step says so, and then just as the step says.
-6. Every reading that was rejected fails at least one of the printed test cases.
+6. Every reading that was rejected fails at least one of the printed test cases. The only exception is
+   one that a tied formula's answers ruled out, and that equals the rule on every input in range.
 7. An answer that was given is never lost or changed.
 8. Unless the designer says `next` or quits, `ask` leaves a formula open only when every situation
    that could narrow it has been skipped.
+9. The printed rules of tied formulas all hold under one setting that fits every answer.
+10. If the whole sheet is filled in without contradiction, every formula is settled.
+11. Answers that clash across formulas are shown together, and none of them wins.
 
 ## Other rules that a user would notice
 - The smallest situation is the one whose inputs add up to the least, ignoring signs, with yes counted
   as 1. Small questions are preferred to few questions.
 - Between situations with equal totals, the one with fewer negative inputs comes first, then the one
   with fewer inputs that aren't 0, and then the one whose earlier inputs are lower.
-- An answer counts only for the formula that it names.
+- An answer gives a score only for the formula that it names. It narrows another only by ruling out
+  settings of the conventions that tie them.
+- A formula names a convention wherever the name is written, even in a `rounding` that it never uses.
+  A convention that no formula names still counts toward the limit of 1,024. `maybe` can't name one.
 - A score may be a fraction. A formula whose score has to be whole ends with a `round` step.
 - Ranges have a warning and no limit, so a slip such as `0..999999999` runs for a minute or more.
 - Toward the limit of 500,000 ways, linked choices count once, a choice inside an option counts only
@@ -31,12 +39,17 @@
   earlier choice counts before a later one, a named rounding counts where it's first used, and
   skipping a `maybe` is its first option. In text, the rule comes with a note that the others may
   differ outside the ranges, and in JSON with their number.
+- Tied formulas take their rules in the rulebook's order, also under `--formula`. Each takes its first
+  reading that one setting in play gives along with the rules before it, word for word.
 - Readings that come out as the very same steps count as one. An `if` whose steps come to nothing is
   left out, so its condition can't divide by zero.
 - An answer that's out of range, or about a formula that the rulebook doesn't have, is refused and
   not skipped, even under `--formula`.
 - Every answer that takes part in a contradiction is shown, but not every clash: two answers that are
   already shown aren't paired again. A majority or a later answer never wins.
+- A formula whose own answers clash rules out every setting, so it's also shown with any tied formula
+  that rules out some. Where a formula's answers allow options only in certain combinations, those are
+  listed. A formula that's contradicted only through the others is named too.
 - Contradictions and open formulas are reported on standard error, and the other formulas' results
   are still printed. A contradiction's exit code wins over an open formula's.
 - `ask` saves a score that no reading in play gives only after the designer confirms it. A skipped
