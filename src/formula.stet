@@ -1,4 +1,5 @@
 // A formula as the rulebook leaves it, with its open choices, and the readings that those allow.
+import ./conventions { Convention }
 import ./fraction { Fraction, Rounding }
 import ./rule { Comparison, Condition, Expression, Operator, Rule, Step }
 import ./situations { Input }
@@ -9,6 +10,7 @@ pub data Formula {
   quotes: List<Text> = [],  // These are the rulebook's own words.
   inputs: List<Input> = [],
   steps: List<OpenStep> = [],
+  conventions: List<Convention> = [],  // These are the ones that it names, in declared order.
 }
 
 // Choices that have the same id are linked: a reading takes the same position in each.

@@ -1,17 +1,20 @@
 // Reads a rulebook file. README.md describes the format.
+import ./conventions { Convention, most_settings }
 import ./formula { Choice, Formula, OpenCondition, OpenExpression, OpenRounding, OpenStep }
 import ./fraction { Rounding }
 import ./rule { Comparison, Operator }
 import ./situations { Input }
 import ./tokens { Mistake, Tokens }
 
-part rulebook_expressions
+part rulebook_conventions, rulebook_expressions
 
 data Link { id: Int, options: Size }
 
 // What's known partway through one formula.
 type Reader {
   tokens: Tokens,
+  conventions: List<Convention> = [],
+  used_conventions: Set<Int> = Set(),  // These are ids.
   inputs: List<Input> = [],
   roundings: Map<Text, OpenRounding> = Map(),
   links: Map<Text, Link> = Map(),
@@ -23,22 +26,38 @@ fn Reader.new_choice<T>(edit self, take options: List<T>) -> Choice<T> {
   Choice { id: @choice_count, options }
 }
 
-// Reads the rest of `{a | b}` or `{name: a | b}`, after its opening brace.
-fn Reader.choice<T>(edit self, read_option: fn(edit Reader) -> T fails Mistake) -> Choice<T> {
-  name = if @tokens.sees("maybe") { none } else { @tokens.eat_label() }
+// Reads the options of a choice, and its closing brace.
+fn Reader.options<T>(edit self, read_option: fn(edit Reader) -> T fails Mistake) -> List<T> {
   var options = List<T>()
   loop {
     _ = @tokens.eat_kind(:line_end)
     options.push(read_option(edit self))
     _ = @tokens.eat_kind(:line_end)
-    if @tokens.eat("}") { break }
+    if @tokens.eat("}") { return options }
     if not @tokens.eat("|") { fail @tokens.unexpected("`|` or `}`") }
   }
+}
 
+// Reads the rest of `{a | b}` or `{name: a | b}`, after its opening brace.
+fn Reader.choice<T>(edit self, read_option: fn(edit Reader) -> T fails Mistake) -> Choice<T> {
+  name = if @tokens.sees("maybe") { none } else { @tokens.eat_label() }
+  options = @options(read_option)
   var choice = @new_choice(options)
   link_name = name else return choice
   if @find_input(link_name) is not none {
     fail @tokens.mistake("`{link_name}` is an input, so it can't name a choice")
+  }
+
+  if @use_convention(link_name) is some(convention) {
+    if convention.options.size != choice.options.size {
+      fail @tokens.mistake(
+        "the convention `{link_name}` has {convention.options.size.with_noun("option", "options")}, "
+          + "but this choice has {choice.options.size}"
+      )
+    }
+
+    choice.id = convention.id
+    return choice
   }
 
   link = copy @links.get_or_insert(link_name, Link { id: choice.id, options: choice.options.size })
@@ -70,6 +89,7 @@ fn Reader.rounding(edit self) -> OpenRounding {
 
   name = @tokens.need_kind(:word, "a way to round, such as `down`, `\{down | up}` or `?`")
   if Rounding.from_name(name) is some(rounding) { return :fixed(rounding) }
+  if @use_convention(name) is some(convention) { return @convention_as_rounding(convention) }
   known = Rounding.all.map(each => each.name).join(", ")
   @roundings.get(name) else fail @tokens.mistake("`{name}` isn't a way to round. They are {known}")
 }
@@ -107,6 +127,10 @@ fn Reader.step(edit self) -> OpenStep {
     return :when(condition, @steps())
   }
 
+  if @tokens.sees("convention") {
+    fail @tokens.mistake("a convention has to be declared above the first formula")
+  }
+
   fail @tokens.unexpected("a step, such as `add 1`, `halve` or `round ?`")
 }
 
@@ -130,17 +154,19 @@ fn Reader.is_at_formula_end(self) -> Bool {
 // These words have a meaning where a name could stand.
 const reserved = "score not and or min max round halve double exact nearest"
 
+fn Reader.name_taken(self, name: Str) -> Mistake {
+  @tokens.mistake("`{name}` already means something, so choose another name")
+}
+
 fn Reader.new_name(edit self) -> Text {
   name = @tokens.need_kind(:word, "a name")
   is_taken = reserved.words().has(name)
     or Rounding.from_name(name) is not none
     or @find_input(name) is not none
     or @roundings.has(name)
+    or @conventions.any(each => each.name == name)
 
-  if is_taken {
-    fail @tokens.mistake("`{name}` already means something, so choose another name")
-  }
-
+  if is_taken { fail @name_taken(name) }
   name
 }
 
@@ -183,11 +209,16 @@ fn Reader.formula(edit self, name: Str) -> Formula {
     @tokens.need_line_end()
   }
 
-  Formula { name, quotes, inputs: @inputs, steps }
+  used = @conventions.filter(each => @used_conventions.has(each.id))
+  Formula { name, quotes, inputs: @inputs, steps, conventions: used }
 }
 
 pub fn parse(text: Str) -> List<Formula> {
-  var rest = Tokens.new(text), formulas = List<Formula>()
+  var top = Reader { tokens: Tokens.new(text) }
+  top.read_conventions()
+  Reader { tokens: after_conventions, conventions: declared, choice_count, .. } = take top
+
+  var rest = after_conventions, formulas = List<Formula>()
   loop {
     line = rest.next().line
     rest.need("formula")
@@ -197,7 +228,7 @@ pub fn parse(text: Str) -> List<Formula> {
       fail Mistake { line, message: "there's already a formula named `{name}`" }
     }
 
-    var reader = Reader { tokens: rest }
+    var reader = Reader { tokens: rest, conventions: declared, choice_count }
     found = reader.formula(name)
     rest = reader.tokens
     if found.steps.is_empty() { fail Mistake { line, message: "`{name}` has no steps" } }

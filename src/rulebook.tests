@@ -155,3 +155,70 @@ test "an `if`'s condition is decided before its steps, as it's written first" {
   expect readings_of("if a = \{1 | 2}: add \{3 | 4}")
     == ["\{if a = 1: add 3}", "\{if a = 1: add 4}", "\{if a = 2: add 3}", "\{if a = 2: add 4}"]
 }
+
+const two_conventions =
+  "convention usual = \{up | exact | down}\nconvention bonus = \{before | after}\n"
+
+fn readings_under(conventions: Str, lines: Str) -> List<Text> {
+  parse(conventions + header + lines)[0]
+    .readings()
+    .map(reading => wording.rule_text(inputs, reading))
+}
+
+test "taken alone, a formula reads as it would with a rounding and a choice of its own" {
+  lines = "maybe: round usual\n\{bonus: add 1 | halve}, add round(a / \{bonus: 2 | 3}, usual)"
+  expect readings_under(two_conventions, lines)
+    == readings_of("rounding usual = \{up | exact | down}\n{lines}")
+
+  expect readings_under("convention r = ?\n", "round r") == readings_of("round ?")
+}
+
+test "a convention is the same as a way to round and as a linked choice" {
+  expect readings_under(
+    two_conventions,
+    "rounding mine = usual\nround mine, add \{usual: 1 | 2 | 3}",
+  ) == ["round up, add 1", "add 2", "round down, add 3"]
+}
+
+test "a formula keeps the conventions that it names, in declared order" {
+  formulas = parse(
+    "{two_conventions}formula f\n\{bonus: halve | round usual}\nformula g\nhalve\n"
+      + "formula h\nrounding unused = usual\nhalve"
+  )
+
+  expect formulas.map(each => each.conventions.map(convention => convention.name).join(" "))
+    == ["usual bonus", "", "usual"]
+}
+
+test "mistakes in conventions are reported with their line" {
+  expect mistake_in("{header}halve\nconvention c = ?")
+    == "5: a convention has to be declared above the first formula"
+  expect mistake_in("convention c = \{a | b\n| a}") == "2: the option `a` is listed twice"
+  expect mistake_in("convention c = \{a | 1}") == "1: expected a word, but found `1`"
+  expect mistake_in("convention c = down")
+    == "1: expected options, such as `\{before | after}` or `?`, but found `down`"
+  expect mistake_in(two_conventions) == "2: expected `formula`, but found the end of the file"
+  expect mistake_in("{two_conventions}{header}\{bonus: halve | double | nothing}")
+    == "6: the convention `bonus` has 2 options, but this choice has 3"
+  expect mistake_in("{two_conventions}{header}round bonus")
+    == "6: the convention `bonus` can't say how to round, as `before` isn't a way to round"
+}
+
+test "a convention's name can't mean anything else" {
+  for name in ["score", "exact", "half_up", "maybe", "bonus"] {
+    expect mistake_in("{two_conventions}convention {name} = ?")
+      == "3: `{name}` already means something, so choose another name"
+  }
+
+  for line in ["input bonus 0..1", "rounding bonus = up"] {
+    expect mistake_in("{two_conventions}{header}{line}")
+      == "6: `bonus` already means something, so choose another name"
+  }
+}
+
+test "the conventions' options may multiply to 1,024, whether or not they're used" {
+  three = "convention r = ?\nconvention s = ?\nconvention t = ?\n"
+  expect mistake_in("{three}convention u = \{x | y}\n{header}halve") == "none"
+  expect mistake_in("{three}convention u = \{x | y | z}\n{header}halve")
+    == "4: with `u`, the conventions' numbers of options multiply to 1,536, and the limit is 1,024"
+}
