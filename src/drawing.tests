@@ -273,6 +273,7 @@ pub data Drawn {
 
   // Each reading is one line of steps, with no choices in it. Earlier choices change more slowly.
   readings: List<Text>,
+  picks: List<Map<Text, Int>>,  // These are each reading's.
 }
 
 // A reading's score in each of the situations.
@@ -301,6 +302,7 @@ fn Drawer.formula(edit self) -> Drawn {
     inputs: @inputs,
     situations: everywhere(@inputs),
     readings: all.readings.map(reading => reading.words),
+    picks: all.readings.map(reading => reading.picks),
   }
 }
 

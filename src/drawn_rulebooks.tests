@@ -25,6 +25,30 @@ test "the readings listed are exactly the ways of filling in the choices, in ord
   }
 }
 
+test "as conventions, linked choices give each reading under just the settings that pick it" (
+  seed: u64,
+) {
+  var rng = random.new(seed)
+  for _ in 0..4 {
+    drawn = drawing.draw(edit rng)
+    shared = formula_of("convention y = \{p | q | r}\nconvention x = \{p | q}\n{drawn.text}")
+    expect (drawn.text, shared.readings()) == (drawn.text, formula_of(drawn.text).readings())
+
+    found = shared.settings_by_reading()
+    rules = drawn.readings.map(words => readings_of(drawn, words)[0])
+    for setting in 0..6 {
+      var expected = Set<Rule>()
+      for at, picks in drawn.picks {
+        (y, x) = (setting % 3, setting / 3)
+        if (picks.get("y") else y) == y and (picks.get("x") else x) == x { expected.add(rules[at]) }
+      }
+
+      given = found.keys().filter(reading => found[reading].has(setting))
+      expect (drawn.text, Set.of(given)) == (drawn.text, expected)
+    }
+  }
+}
+
 fn row_of(drawn: Drawn, reading: Rule) -> Row {
   drawn.situations.map(situation => by_hand.number("{reading.score(situation)}"))
 }

@@ -1,5 +1,6 @@
 // A formula as the rulebook leaves it, with its open choices, and the readings that those allow.
-import ./conventions { Convention }
+import bitset { BitSet }
+import ./conventions { Convention, Settings, all_settings }
 import ./fraction { Fraction, Rounding }
 import ./rule { Comparison, Condition, Expression, Operator, Rule, Step }
 import ./situations { Input }
@@ -138,17 +139,33 @@ fn Picker.steps(edit self, open: [OpenStep]) -> List<Step> {
   steps
 }
 
-// Lists every reading, with the options and orders that were written first at the front. Readings
-// that come out as the very same steps are listed once.
-pub fn Formula.readings(self) -> List<Rule> {
+// Returns the settings that agree with this way of deciding. A convention that it never came to may
+// have any option.
+fn Picker.settings(self, named: [Convention]) -> Settings {
+  var settings = all_settings()
+  for convention in named {
+    if @taken_by_id.get(convention.id) is some(taken) {
+      settings.retain_all(convention.options[taken].taken_by)
+    }
+  }
+
+  settings
+}
+
+// Maps every reading to the settings that give it, with the options and orders that were written
+// first at the front. Readings that come out as the very same steps count as one.
+pub fn Formula.settings_by_reading(self) -> Map<Rule, Settings> {
   claim result.size > 0
 
-  var picker = Picker {}, found = Set<Rule>()
+  var picker = Picker {}, found = Map<Rule, Settings>()
   loop {
-    found.add(Rule { steps: picker.steps(@steps) })
-    if not picker.advance() { return found.keys() }
+    reading = Rule { steps: picker.steps(@steps) }
+    found.get_or_insert(reading, BitSet.new()).add_all(picker.settings(@conventions))
+    if not picker.advance() { return found }
   }
 }
+
+pub fn Formula.readings(self) -> List<Rule> { @settings_by_reading().keys() }
 
 // Says whether listing and scoring the readings may take more than a few seconds, as it will after
 // a slip in a range or with a long `any order`.

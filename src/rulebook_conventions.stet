@@ -32,6 +32,8 @@ fn Reader.read_conventions(edit self) {
     options = @option_words()
     @tokens.need_line_end()
 
+    @choice_count += 1
+    @conventions.push(Convention.new(@choice_count, name, options, setting_count))
     setting_count *= options.size
     if setting_count > most_settings {
       fail Mistake {
@@ -40,9 +42,6 @@ fn Reader.read_conventions(edit self) {
           + "{setting_count.with_commas()}, and the limit is {most_settings.with_commas()}",
       }
     }
-
-    @choice_count += 1
-    @conventions.push(Convention { id: @choice_count, name, options })
   }
 }
 
@@ -54,7 +53,8 @@ fn Reader.use_convention(edit self, name: Str) -> Convention? {
 }
 
 fn Reader.convention_as_rounding(self, convention: Convention) -> OpenRounding {
-  options: List<OpenRounding> = convention.options.map(word => {
+  options: List<OpenRounding> = convention.options.map(option => {
+    word = option.name
     if word == "exact" { return :exact }
     :fixed(
       Rounding.from_name(word) else fail @tokens.mistake(

@@ -1,4 +1,5 @@
 // What trying every reading of a formula in every situation has shown.
+import ./conventions { Settings }
 import ./formula { Formula }
 import ./merging { agree, always_agree, is_covered }
 import ./rule { Rule }
@@ -78,9 +79,10 @@ fn find_telling(
 pub type Survey {
   pub readonly formula: Formula,
   pub readonly readings: List<Rule>,
+  pub readonly given_by: List<Settings>,  // For each reading, the settings that give it.
   pub readonly telling: List<Situation>,
 }
-  claim @readings.size > 0
+  claim @readings.size > 0 and @given_by.size == @readings.size
   claim every situation in @telling { is_in_range(@formula.inputs, situation) }
   claim are_smallest(@formula.inputs, @readings, @telling)
   claim every first in @readings {
@@ -96,6 +98,10 @@ pub fn Survey.new(take formula: Formula) -> Survey {
   }
 
   claim if succeeds {
+    identical(result.given_by, result.formula.settings_by_reading().values())
+  }
+
+  claim if succeeds {
     every situation: List<Int> {
       if is_in_range(result.formula.inputs, situation) {
         merging.all_score(result.readings, situation)
@@ -108,9 +114,10 @@ pub fn Survey.new(take formula: Formula) -> Survey {
       and merging.is_true_of(problem, (old formula).readings())
   }
 
-  readings = formula.readings()
+  found = formula.settings_by_reading()
+  (readings, given_by) = (found.keys(), found.values())
   telling = find_telling(readings, formula.inputs)
-  Survey { formula, readings, telling }
+  Survey { formula, readings, given_by, telling }
 }
 
 pub fn Survey.situation_count(self) -> Size {
