@@ -60,9 +60,9 @@ fn Interview.answers(self) -> List<Answer> {
 // What the designer has put off in this run, for one formula. `next` sets all of it aside.
 type PutOff { skipped: Set<Situation> = Set(), is_set_aside: Bool = false }
 
-// Asks about one formula until there's nothing left to ask, or the designer moves on. Returns false
-// if they quit.
-fn Interview.ask_about(self, survey: Survey, edit put_off: PutOff) -> Bool {
+// Asks about one of some tied formulas until there's nothing left to ask, or the designer moves on.
+// Returns false if they quit.
+fn Interview.ask_about(self, tied: [Survey], member: Size, edit put_off: PutOff) -> Bool {
   // Only the designer can leave a formula that still has a question.
   claim if succeeds {
     last read_reply returned :next
@@ -72,8 +72,10 @@ fn Interview.ask_about(self, survey: Survey, edit put_off: PutOff) -> Bool {
 
   claim before save_answer(_, _) { last read_reply returned :score(_) }
 
+  survey = tied[member]
   loop {
-    inquiry = Inquiry.new(copy survey, @answers())
+    given = @answers()
+    inquiry = Inquiry.new(copy survey, given, ties.settings_in_play(tied, given))
     situation = choosing.next_question(inquiry, put_off.skipped) else {
       if inquiry.standing.verdict != :open { print("{report.introduction(inquiry)}\n") }
       return true
@@ -108,22 +110,23 @@ fn sync_if_present(path: Path) {
   }
 }
 
-fn Interview.run(self, surveys: [Survey]) -> Exit {
+fn Interview.run(self, surveyed: Surveyed) -> Exit {
   sync_if_present(@save_path)
-  positions = List.filled_by(surveys.size, at => at)
-  var put_off = List.filled(surveys.size, PutOff {}), due = copy positions
+  Surveyed { tied, shown } = surveyed
+  positions = List.filled_by(shown.size, at => at)
+  var put_off = List.filled(shown.size, PutOff {}), due = copy positions
   loop {
-    has_quit = not due.all(at => @ask_about(surveys[at], edit put_off[at]))
-    given = @answers()
-    inquiries = surveys.map(survey => Inquiry.new(survey, given))
-    if has_quit { return show_unfinished(inquiries) }
+    has_quit =
+      not due.all(at => @ask_about(tied[shown[at].tie], shown[at].member, edit put_off[at]))
+    narrowed = surveyed.narrowed(@answers())
+    if has_quit { return show_unfinished(narrowed) }
 
     // A correction to the file can reopen a formula that this run has already passed.
     due = positions.filter(
       at => not put_off[at].is_set_aside
-        and choosing.next_question(inquiries[at], put_off[at].skipped) is not none
+        and choosing.next_question(narrowed.inquiry(shown[at]), put_off[at].skipped) is not none
     )
 
-    if due.is_empty() { return show_unfinished(inquiries) }
+    if due.is_empty() { return show_unfinished(narrowed) }
   }
 }

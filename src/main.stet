@@ -15,6 +15,7 @@ import ./rulebook
 import ./ruling
 import ./situations { Situation }
 import ./survey { Survey }
+import ./ties { Place, Tie }
 import ./tokens { Mistake }
 import ./ways
 
@@ -100,15 +101,38 @@ fn read_all_answers(files: [cli.File], formulas: [Formula]) -> List<Answer> {
   given
 }
 
-// Surveys the formula that `--formula` names, or else all of them.
-fn survey_chosen(formulas: [Formula], name: Text?) -> List<Survey> {
-  if name is some(wanted) and not formulas.any(each => each.name == wanted) {
+// The formulas that a run works on, tie by tie. Those that it prints and asks about are `shown`.
+data Surveyed { tied: List<List<Survey>>, shown: List<Place> }
+
+// The same, once the answers have narrowed them.
+data Narrowed { ties: List<Tie>, shown: List<Place> }
+
+fn Surveyed.narrowed(self, given: [Answer]) -> Narrowed {
+  Narrowed { ties: @tied.map(surveys => Tie.new(surveys, given)), shown: @shown }
+}
+
+fn Narrowed.inquiry(self, place: Place) -> read Inquiry { @ties[place.tie].inquiries[place.member] }
+
+// Returns the formula that `--formula` names and those that are tied to it, or else all of them.
+fn choose(formulas: [Formula], name: Text?) -> List<Formula> {
+  wanted = name else return formulas
+  named = formulas.find_where(each => each.name == wanted) else {
     known = formulas.map(each => each.name).join(", ")
     fail bad_input("there's no formula named `{wanted}`. The rulebook has {known}")
   }
 
+  places = ties.places(formulas)
+  var chosen = List<Formula>()
+  for at, formula in formulas {
+    if places[at].tie == places[named].tie { chosen.push(formula) }
+  }
+
+  chosen
+}
+
+fn survey_chosen(formulas: [Formula], name: Text?) -> Surveyed {
   // All are counted first, so that a refusal doesn't wait for an earlier formula's survey.
-  chosen = formulas.filter(each => name is none or name == each.name)
+  chosen = choose(formulas, name)
   if chosen.first_where(each => ways.count(each.steps) is none) is some(refused) {
     fail bad_input(
       "{refused.name}: its choices and orders can be taken in more than {ways.limit.with_commas()} "
@@ -117,34 +141,37 @@ fn survey_chosen(formulas: [Formula], name: Text?) -> List<Survey> {
     )
   }
 
-  var surveys = List<Survey>()
-  for each in chosen {
+  var tied = List<List<Survey>>(), shown = List<Place>()
+  for at, place in ties.places(chosen) {
+    each = chosen[at]
+    if name is none or name == each.name { shown.push(place) }
     if each.is_large() {
       io.print_error(
         "{each.name}: this may take a long time. Smaller ranges or fewer choices would shorten it."
       )
     }
 
-    surveys.push(Survey.new(each) catch e {
+    if place.member == 0 { tied.push([]) }
+    tied[place.tie].push(Survey.new(each) catch e {
       fail bad_input("{each.name}: {report.unscorable(each.inputs, e)}")
     })
   }
 
-  surveys
+  Surveyed { tied, shown }
 }
 
-fn load(rulebook_file: cli.File, answer_files: [cli.File], name: Text?) -> List<Inquiry> {
+fn load(rulebook_file: cli.File, answer_files: [cli.File], name: Text?) -> Narrowed {
   formulas = read_rulebook(rulebook_file)
   given = read_all_answers(answer_files, formulas)
-  survey_chosen(formulas, name).map(each => Inquiry.new(each, given))
+  survey_chosen(formulas, name).narrowed(given)
 }
 
 // These go to standard error, so that they're seen even when the output goes to a file.
-fn show_contradictions(inquiries: [Inquiry]) -> Exit {
+fn show_contradictions(narrowed: Narrowed) -> Exit {
   var exit = Exit.done
-  for inquiry in inquiries {
-    if inquiry.standing.verdict == :contradicted {
-      io.print_error(report.contradiction(inquiry))
+  for tie in narrowed.ties {
+    if tie.settings.is_empty() {
+      io.print_error(report.contradiction(tie))
       exit = :contradicted
     }
   }
@@ -153,16 +180,17 @@ fn show_contradictions(inquiries: [Inquiry]) -> Exit {
 }
 
 // Says on standard error why each formula that isn't settled has no rule yet.
-fn show_unfinished(inquiries: [Inquiry]) -> Exit {
-  open = inquiries.filter(inquiry => inquiry.standing.verdict == :open)
-  for inquiry in open { io.print_error(report.unsettled(inquiry)) }
-  exit = show_contradictions(inquiries)
+fn show_unfinished(narrowed: Narrowed) -> Exit {
+  open = narrowed.shown.filter(place => narrowed.inquiry(place).standing.verdict == :open)
+  for place in open { io.print_error(report.unsettled(narrowed.inquiry(place))) }
+  exit = show_contradictions(narrowed)
   if exit == :done and not open.is_empty() { :unsettled } else { exit }
 }
 
-fn print_rules(inquiries: [Inquiry], is_json: Bool) -> Exit {
+fn print_rules(narrowed: Narrowed, is_json: Bool) -> Exit {
   var settled = List<(Inquiry, Rule)>()
-  for inquiry in inquiries {
+  for place in narrowed.shown {
+    inquiry = narrowed.inquiry(place)
     if inquiry.standing.verdict is :settled(rule) { settled.push((inquiry, rule)) }
   }
 
@@ -173,28 +201,28 @@ fn print_rules(inquiries: [Inquiry], is_json: Bool) -> Exit {
     print(settled.map(((inquiry, rule)) => ruling.text(inquiry, rule)).join("\n"))
   }
 
-  show_unfinished(inquiries)
+  show_unfinished(narrowed)
 }
 
 fn run(options: Options) -> Exit {
   match options.command {
     :readings(rulebook_file, answer_files) => {
-      inquiries = load(rulebook_file, answer_files, options.formula)
-      print(inquiries.map(each => report.readings(each)).join("\n"))
-      show_contradictions(inquiries)
+      narrowed = load(rulebook_file, answer_files, options.formula)
+      print(narrowed.shown.map(place => report.readings(narrowed.inquiry(place))).join("\n"))
+      show_contradictions(narrowed)
     }
     :questions(rulebook_file, answer_files) => {
-      inquiries = load(rulebook_file, answer_files, options.formula)
-      print(report.sheet(inquiries))
-      show_contradictions(inquiries)
+      narrowed = load(rulebook_file, answer_files, options.formula)
+      print(report.sheet(narrowed.shown.map(place => narrowed.inquiry(place))))
+      show_contradictions(narrowed)
     }
     :ask(rulebook_file, answer_files, ask) => {
       formulas = read_rulebook(rulebook_file)
       other_files = answer_files.filter(file => not is_same_file(file, ask.save))
       earlier = read_all_answers(other_files, formulas)
-      surveys = survey_chosen(formulas, options.formula)
+      surveyed = survey_chosen(formulas, options.formula)
       Interview { formulas, earlier, save_path: ask.save.path(), save_name: ask.save.text() }.run(
-        surveys
+        surveyed
       )
     }
     :rule(rulebook_file, answer_files, format) =>

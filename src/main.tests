@@ -25,11 +25,11 @@ pub fn with_tool(scene: fn()) {
   scenarios.run(main, autostart: false, files: [("game", game)], scene)
 }
 
-fn printed(text: Str, exit_code: Int = 0) -> CommandResult {
+pub fn printed(text: Str, exit_code: Int = 0) -> CommandResult {
   CommandResult { exit_code, stdout: "{text}\n" }
 }
 
-fn refused(message: Str) -> CommandResult {
+pub fn refused(message: Str) -> CommandResult {
   CommandResult { exit_code: 2, stderr: "rulebook: {message}\n" }
 }
 
@@ -523,7 +523,7 @@ test "a rule with five inputs names each of them" with scenarios {
 }
 
 // What `ask` prints for a question about one input, up to the line end after the reply.
-fn asked(formula: Str, distinct: Int, fact: Str, options: [Str]) -> Text {
+pub fn asked(formula: Str, distinct: Int, fact: Str, options: [Str]) -> Text {
   "{formula}: {distinct} distinct readings are in play.\nWhat is the score in this situation?\n"
     + "  {fact}\nIt could be:\n  {options.join("\n  ")}\nScore, skip, next or quit: \n"
 }

@@ -1,5 +1,7 @@
 // Narrows a formula's readings by the answers, and works out what's left to ask.
+import bitset { BitSet }
 import ./answers { Answer }
+import ./conventions { Settings }
 import ./merging { agree, outcome, separates }
 import ./rule { Rule }
 import ./situations { Situation, is_in_range }
@@ -11,6 +13,49 @@ pub spec fn fits_all(reading: Rule, answers: [Answer]) -> Bool {
 
 pub fn fits(reading: Rule, answer: Answer) -> Bool {
   outcome(reading, answer.situation) == :points(answer.score)
+}
+
+// Says that under this setting, the formula has a reading that fits the answers.
+pub spec fn allows(survey: Survey, answers: [Answer], setting: Int) -> Bool {
+  any at in 0..survey.readings.size {
+    survey.given_by[at].has(setting) and fits_all(survey.readings[at], answers)
+  }
+}
+
+// Returns the settings that a formula's own answers allow.
+pub fn allowed(survey: Survey, answers: [Answer]) -> Settings {
+  claim every setting: Int { result.has(setting) == allows(survey, answers, setting) }
+
+  var settings = BitSet.new()
+  for at, reading in survey.readings {
+    // The first test saves scoring a reading that could add nothing.
+    if not settings.has_all(survey.given_by[at]) and answers.all(answer => fits(reading, answer)) {
+      settings.add_all(survey.given_by[at])
+    }
+  }
+
+  settings
+}
+
+// Says that the reading fits the answers, and that one of these settings gives it.
+pub spec fn is_in_play(
+  survey: Survey,
+  answers: [Answer],
+  settings: Settings,
+  reading: Rule,
+) -> Bool {
+  fits_all(reading, answers) and any at in 0..survey.readings.size {
+    survey.readings[at] == reading and survey.given_by[at].has_any(settings)
+  }
+}
+
+// These are positions among the survey's readings.
+pub fn positions_in_play(survey: Survey, answers: [Answer], settings: Settings) -> List<Size> {
+  positions: List<Size> = List.filled_by(survey.readings.size, at => at)
+  positions.filter(
+    at => survey.given_by[at].has_any(settings)
+      and answers.all(answer => fits(survey.readings[at], answer))
+  )
 }
 
 // Readings that agree in every situation. The first one stands for them all.
@@ -78,17 +123,17 @@ fn groups_of(readings: [Rule], leaders: [Size]) -> List<Group> {
   by_leader.values()
 }
 
-// The answers have to be about the survey's formula.
-pub fn narrow(survey: Survey, answers: [Answer]) -> Standing {
+// The answers have to be about the survey's formula. `settings` are those in play.
+pub fn narrow(survey: Survey, answers: [Answer], settings: Settings) -> Standing {
   spec inputs = survey.formula.inputs
 
-  // A reading is in play exactly when it fits every answer.
+  // A reading is in play exactly when it fits every answer, and a setting in play gives it.
   claim every reading in result.in_play {
-    survey.readings.has(reading) and fits_all(reading, answers)
+    survey.readings.has(reading) and is_in_play(survey, answers, settings, reading)
   }
 
   claim every reading in survey.readings {
-    if fits_all(reading, answers) { result.in_play.has(reading) }
+    if is_in_play(survey, answers, settings, reading) { result.in_play.has(reading) }
   }
 
   // Every question can come up in a game, and separates two readings in play.
@@ -140,18 +185,18 @@ pub fn narrow(survey: Survey, answers: [Answer]) -> Standing {
     }
   }
 
-  // Nothing is guessed. The answers are contradicted exactly when no reading fits them all, and a
-  // rule is only settled if it fits them all and every other reading that does is the same rule.
+  // Nothing is guessed. The answers are contradicted exactly when no reading is in play, and a
+  // rule is only settled if it's in play and every other reading that is is the same rule.
   claim (result.verdict == :contradicted)
-    == every reading in survey.readings { not fits_all(reading, answers) }
+    == every reading in survey.readings { not is_in_play(survey, answers, settings, reading) }
   claim (result.verdict == :open) == (result.questions.size > 0)
   claim if result.verdict is :settled(rule) {
-    survey.readings.has(rule) and fits_all(rule, answers) and every other in survey.readings {
-      if fits_all(other, answers) { agree_in_range(inputs, rule, other) }
+    is_in_play(survey, answers, settings, rule) and every other in survey.readings {
+      if is_in_play(survey, answers, settings, other) { agree_in_range(inputs, rule, other) }
     }
   }
 
-  in_play = survey.readings.filter(reading => answers.all(answer => fits(reading, answer)))
+  in_play = positions_in_play(survey, answers, settings).map(at => survey.readings[at])
   merged = merging.merge(in_play, survey.telling) catch _ { panic("the survey has scored these") }
 
   // Without this step, the proof takes over a minute.
@@ -173,9 +218,10 @@ pub fn narrow(survey: Survey, answers: [Answer]) -> Standing {
 pub type Inquiry {
   pub readonly survey: Survey,
   pub readonly answers: List<Answer>,
+  pub readonly settings: Settings,  // These are the ones in play.
   pub readonly standing: Standing,
 }
-  claim @standing == narrow(@survey, @answers)
+  claim @standing == narrow(@survey, @answers, @settings)
   claim every reading in @standing.in_play { fits_all(reading, @answers) }
   claim every question in @standing.questions {
     is_in_range(@survey.formula.inputs, question) and separates(@standing.in_play, question)
@@ -183,13 +229,18 @@ pub type Inquiry {
   claim are_smallest(@survey.formula.inputs, @standing.in_play, @standing.questions)
 
 // Takes the answers that are about the survey's formula, and ignores the others.
-pub fn Inquiry.new(take survey: Survey, all_answers: [Answer]) -> Inquiry {
-  claim result.survey == old survey
+pub fn about(survey: Survey, all_answers: [Answer]) -> List<Answer> {
   claim every answer: Answer {
-    result.answers.has(answer)
-      == (all_answers.has(answer) and answer.formula == result.survey.formula.name)
+    result.has(answer) == (all_answers.has(answer) and answer.formula == survey.formula.name)
   }
 
-  answers = all_answers.filter(answer => answer.formula == survey.formula.name)
-  Inquiry { standing: narrow(survey, answers), survey, answers }
+  all_answers.filter(answer => answer.formula == survey.formula.name)
+}
+
+pub fn Inquiry.new(take survey: Survey, all_answers: [Answer], take settings: Settings) -> Inquiry {
+  claim identical(result.survey, old survey) and identical(result.settings, old settings)
+  claim result.answers == about(result.survey, all_answers)
+
+  answers = about(survey, all_answers)
+  Inquiry { standing: narrow(survey, answers, settings), survey, answers, settings }
 }

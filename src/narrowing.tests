@@ -125,7 +125,7 @@ test "a designer's reading is found, by the smallest questions" (lines: Lines, p
 
   var rows = copy all_rows, given = List<Answer>()
   loop {
-    standing = narrow(surveyed, given)
+    standing = narrow(surveyed, given, conventions.all_settings())
     expect standing.groups.map(group => row_of(group[0], everywhere)).sorted() == rows.sorted()
     expect standing.groups.sum(group => group.size) == standing.in_play.size
     places = first_differences(rows)

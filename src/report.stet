@@ -8,6 +8,7 @@ import ./narrowing { Inquiry }
 import ./rule { Rule }
 import ./situations { Input, is_in_range }
 import ./survey { Survey }
+import ./ties { Tie }
 import ./wording
 
 pub fn readings(inquiry: Inquiry) -> Text {
@@ -73,9 +74,13 @@ fn conflict_text(survey: Survey, conflict: Conflict) -> Text {
   "{survey.formula.name}: {heading}:\n{unicode.format_table(rows, [])}"
 }
 
-pub fn contradiction(inquiry: Inquiry) -> Text {
+fn own_conflicts(inquiry: Inquiry) -> Text {
   found = conflicts.find(inquiry.survey.readings, inquiry.answers)
   found.map(conflict => conflict_text(inquiry.survey, conflict)).join("")
+}
+
+pub fn contradiction(tie: Tie) -> Text {
+  tie.inquiries.map(inquiry => own_conflicts(inquiry)).join("")
     + "Ask the designer, and then correct an answer, or add the reading that the formula lacks."
 }
 

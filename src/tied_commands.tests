@@ -1,0 +1,136 @@
+// Runs the real commands on chosen rulebooks that have conventions.
+import server/scenarios { becomes_true, read_file, run_command, start_command, write_file }
+import ./main { asked, printed, refused, with_tool }
+
+const money = """
+  convention usual = \{down | up | toward_zero}
+
+  formula income
+    input coins 0..5
+    start with coins, halve, round usual
+
+  formula tax
+    input gold 0..6
+    start with gold / 3, round usual
+
+  formula loan
+    input balance -3..3
+    start with balance, halve, round usual
+
+  """
+
+const bonuses = """
+  convention bonus = \{before | after}
+
+  formula harvest
+    input grain 0..3
+    start with grain
+    \{bonus: add 1, double | double, add 1}
+
+  formula trade
+    input cloth 0..4
+    start with cloth
+    \{bonus: add 2, halve | halve, add 2}
+
+  formula feast
+    input guests 0..3
+    start with guests
+    \{bonus: add 1, multiply by 3 | multiply by 3, add 1}
+  """
+
+test "a mistake in a convention is refused, with its file and line" with scenarios {
+  with_tool(() => {
+    write_file("rules", bonuses.replace("double, add 1}", "double, add 1 | double}"))
+    expect run_command("readings rules")
+      == refused("rules:6: the convention `bonus` has 2 options, but this choice has 3")
+
+    eights = "convention usual = ?\nconvention damage = ?\nconvention money = ?\n"
+    formula = "formula income\ninput coins 0..5\nstart with coins, halve, round usual"
+    write_file("rules", "{eights}convention timing = \{early | middle | late}\n{formula}")
+    expect run_command("readings rules") == refused(
+      "rules:4: with `timing`, the conventions' numbers of options multiply to 1,536, and the limit is 1,024"
+    )
+  })
+}
+
+test "an answer narrows the formulas that are tied to its own" with scenarios {
+  with_tool(() => {
+    write_file("rules", money)
+    write_file("ann", "loan: balance=-1 => 0\n")
+    expect run_command("readings rules ann") == printed("""
+      income: 3 readings, 2 in play, 2 distinct over 6 situations
+         1. start with coins, halve, round up
+         2. start with coins, halve, round toward_zero
+
+      tax: 3 readings, 2 in play, 2 distinct over 7 situations
+         1. start with gold / 3, round up
+         2. start with gold / 3, round toward_zero
+
+      loan: 3 readings, 2 in play, 2 distinct over 7 situations
+         1. start with balance, halve, round up
+         2. start with balance, halve, round toward_zero
+      """)
+  })
+}
+
+test "one reply to ask can settle an earlier formula and a later one" with scenarios {
+  with_tool(() => {
+    write_file("rules", bonuses)
+    result = run_command("ask rules --save ann", input: "next\n2\n")
+    transcript: List<Text> = [
+      asked("harvest", 2, "grain:  0", [
+        "1  start with grain → 0, double → 0, add 1 → 1",
+        "2  start with grain → 0, add 1 → 1, double → 2",
+      ]),
+      asked("trade", 2, "cloth:  0", [
+        "1  start with cloth → 0, add 2 → 2, halve → 1",
+        "2  start with cloth → 0, halve → 0, add 2 → 2",
+      ]),
+      "trade: settled, with nothing to ask.\n\nfeast: settled, with nothing to ask.\n\n",
+    ]
+
+    expect result.stdout == transcript.join("") and result.exit_code == 0
+    expect read_file("ann") == "trade: cloth=0 => 2\n"
+  })
+}
+
+test "--formula works on one formula, with the answers about those tied to it" with scenarios {
+  with_tool(() => {
+    write_file("rules", "{money}formula prize\nstart with \{1 | 2}")
+    write_file("ann", "tax: gold=2 => 0\nprize: => 7")
+    expect run_command("rule rules ann -f income").exit_code == 0
+    expect run_command("ask rules --save ann -f income")
+      == printed("income: settled, with nothing to ask.\n")
+
+    result = run_command("ask rules --save ann -f loan", input: "-1\n")
+    expect result.exit_code == 0 and result.stdout.count("What is the score") == 1
+  })
+}
+
+test "under --formula, a run is refused if a tied formula is" with scenarios {
+  command = each("readings", "questions", "ask --save ann", "rule")
+  steps = each("divide by 0", "round ?\n".repeat(7))
+  with_tool(() => {
+    write_file("rules", "{money}formula bad\n{steps}")
+    expect run_command("{command} rules -f tax").exit_code != 2
+
+    write_file("rules", "{money}formula bad\nround usual\n{steps}")
+    result = run_command("{command} rules -f tax")
+    expect result.exit_code == 2
+      and result.stdout == ""
+      and result.stderr.starts_with("rulebook: bad: ")
+  })
+}
+
+test "ask comes back to a formula that a correction about a tied one reopens" with scenarios {
+  with_tool(() => {
+    write_file("rules", "{bonuses}\nformula prize\nstart with \{1 | 2}")
+    write_file("ann", "feast: guests=0 => 1\n")
+    process = start_command("ask rules --save ann", has_terminal: true)
+    expect becomes_true(1m, () => process.terminal_output().contains("prize: 2 distinct"))
+    write_file("ann", "")
+    process.type_text("1\n2\n")
+    expect process.wait_for_exit(1m) == 0
+    expect read_file("ann") == "prize: => 1\nharvest: grain=0 => 2\n"
+  })
+}

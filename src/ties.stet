@@ -1,0 +1,74 @@
+// Formulas that share conventions, and what their answers say together.
+import ./answers { Answer }
+import ./conventions { Settings, all_settings, most_settings }
+import ./formula { Formula }
+import ./narrowing { Inquiry, about, allows }
+import ./survey { Survey }
+
+// Which tie a formula is in, and which of its members it is. Both count in the rulebook's order.
+pub data Place { tie: Size, member: Size }
+
+// For each formula, this gives the position of the first one that it's tied to, which may be
+// itself.
+fn leaders_of(formulas: [Formula]) -> List<Size> {
+  var leaders = List<Size>(), first_to_name = Map<Int, Size>()
+  for at, formula in formulas {
+    leaders.push(at)
+    for convention in formula.conventions {
+      (own, other) = (leaders[at], leaders[first_to_name.get_or_insert(convention.id, at)])
+      for edit leader in leaders {
+        if leader == max(own, other) { leader = min(own, other) }
+      }
+    }
+  }
+
+  leaders
+}
+
+// A formula that's tied to no other is a tie of its own.
+pub fn places(formulas: [Formula]) -> List<Place> {
+  var next_places = Map<Size, Place>(), found = List<Place>()
+  for leader in leaders_of(formulas) {
+    first = Place { tie: next_places.size, member: 0 }
+    edit next = next_places.get_or_insert(leader, first)
+    found.push(next)
+    next.member += 1
+  }
+
+  found
+}
+
+pub fn settings_in_play(tied: [Survey], all_answers: [Answer]) -> Settings {
+  claim every setting: Int {
+    result.has(setting)
+      == (0 <= setting < most_settings
+        and every survey in tied { allows(survey, about(survey, all_answers), setting) })
+  }
+
+  var settings = all_settings()
+  for survey in tied {
+    settings.retain_all(narrowing.allowed(survey, about(survey, all_answers)))
+  }
+
+  settings
+}
+
+// Tied formulas, the answers about them, and the settings that those leave in play.
+pub type Tie { pub readonly inquiries: List<Inquiry>, pub readonly settings: Settings }
+  claim every inquiry in @inquiries { identical(inquiry.settings, @settings) }
+
+  // A setting is in play exactly when each formula has a reading under it that fits its answers.
+  claim every setting: Int {
+    @settings.has(setting)
+      == (0 <= setting < most_settings
+        and every inquiry in @inquiries { allows(inquiry.survey, inquiry.answers, setting) })
+  }
+
+pub fn Tie.new(tied: [Survey], all_answers: [Answer]) -> Tie {
+  claim result.inquiries.size == tied.size and every at, inquiry in result.inquiries {
+    identical(inquiry.survey, tied[at]) and inquiry.answers == about(tied[at], all_answers)
+  }
+
+  settings = settings_in_play(tied, all_answers)
+  Tie { inquiries: tied.map(survey => Inquiry.new(survey, all_answers, settings)), settings }
+}
