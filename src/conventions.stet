@@ -29,3 +29,19 @@ pub fn Convention.new(id: Int, name: Str, words: [Text], place_value: Int) -> Co
 
   Convention { id, name, options }
 }
+
+// Names the options that at least one of these settings takes.
+pub fn Convention.options_in(self, settings: Settings) -> List<Text> {
+  @options.filter(option => option.taken_by.has_any(settings)).map(option => option.name)
+}
+
+// Lists each way that these settings have of taking an option of every convention.
+pub fn combinations(named: [Convention], settings: Settings) -> List<List<Text>> {
+  if settings.is_empty() { return [] }
+  first = named.first() else return [[]]
+  first.options.flat_map(option => {
+    var taking = copy settings
+    taking.retain_all(option.taken_by)
+    combinations(named[1..], taking).map(rest => [option.name] + rest)
+  })
+}

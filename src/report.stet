@@ -2,6 +2,7 @@
 import unicode
 import ./answers
 import ./conflicts { Conflict }
+import ./conventions { Convention, Settings }
 import ./fraction { Fraction }
 import ./merging { Unscorable, separates }
 import ./narrowing { Inquiry }
@@ -79,9 +80,56 @@ fn own_conflicts(inquiry: Inquiry) -> Text {
   found.map(conflict => conflict_text(inquiry.survey, conflict)).join("")
 }
 
+fn options_text(named: [Convention], settings: Settings) -> Text {
+  if settings.is_empty() { return "no option, as no reading fits them" }
+
+  var parts = List<Text>(), product = 1
+  for convention in named {
+    options = convention.options_in(settings)
+    parts.push("`{convention.name}` to be {options.join(" or ")}")
+    product *= options.size
+  }
+
+  // Two formulas can allow the same options, and still clash over how they're combined.
+  combinations = conventions.combinations(named, settings)
+  if combinations.size < product {
+    parts.push("only as {combinations.map(each => "({each.join(", ")})").join(" or ")}")
+  }
+
+  parts.join(", and ")
+}
+
+// Shows all of a formula's answers, below the options that they allow.
+fn restriction(inquiry: Inquiry) -> Text {
+  formula = inquiry.survey.formula
+  options = options_text(formula.conventions, narrowing.allowed(inquiry.survey, inquiry.answers))
+  rows: List<List<Text>> = inquiry.answers.map(answer => [
+    "    {answer.source}",
+    answers.line_text(formula, answer.situation, answer.score),
+  ])
+
+  "  The answers about {formula.name} allow {options}:\n{unicode.format_table(rows, [])}"
+}
+
+// This is for a tie that has no setting in play.
 pub fn contradiction(tie: Tie) -> Text {
-  tie.inquiries.map(inquiry => own_conflicts(inquiry)).join("")
-    + "Ask the designer, and then correct an answer, or add the reading that the formula lacks."
+  var text = tie.inquiries.map(inquiry => own_conflicts(inquiry)).join("")
+  restricting = tie.restricting()
+  names = restricting.map(at => tie.inquiries[at].survey.formula.name).join(", ")
+  if restricting.size >= 2 {
+    text.add("{names}: no setting of the conventions fits all of these answers together:\n")
+    for at in restricting { text.add(restriction(tie.inquiries[at])) }
+  }
+
+  for at, inquiry in tie.inquiries {
+    if not restricting.has(at) {
+      text.add(
+        "{inquiry.survey.formula.name}: counts as contradicted too, as it's tied to {names}.\n"
+      )
+    }
+  }
+
+  text + "Ask the designer, and then correct an answer, or add the reading that the formula lacks."
 }
 
 // Shows the running score after each step. An `if` that changes nothing is left out.

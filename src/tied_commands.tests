@@ -134,3 +134,103 @@ test "ask comes back to a formula that a correction about a tied one reopens" wi
     expect read_file("ann") == "prize: => 1\nharvest: grain=0 => 2\n"
   })
 }
+
+const advice =
+  "Ask the designer, and then correct an answer, or add the reading that the formula lacks.\n"
+
+test "answers that clash across formulas are shown together, and none wins" with scenarios {
+  with_tool(() => {
+    write_file("rules", "{money}formula first_player\nstart with 2")
+    write_file("ann", "income: coins=1 => 0\nloan: balance=1 => 0\n")
+    write_file("bob", "tax: gold=1 => 1\n")
+    result = run_command("rule rules ann bob")
+    expect result.exit_code == 1
+      and result.stdout == run_command("rule rules -f first_player").stdout
+    expect result.stderr == """
+      income, tax, loan: no setting of the conventions fits all of these answers together:
+        The answers about income allow `usual` to be down or toward_zero:
+          ann:1  income: coins=1 => 0
+        The answers about tax allow `usual` to be up:
+          bob:1  tax: gold=1 => 1
+        The answers about loan allow `usual` to be down or toward_zero:
+          ann:2  loan: balance=1 => 0
+      {advice}
+      """
+
+    for command in ["readings", "questions", "ask --save cat", "rule --json"] {
+      for only in ["", " -f loan"] {
+        other = run_command("{command} rules ann bob{only}")
+        expect other.exit_code == 1 and other.stderr == result.stderr
+      }
+    }
+  })
+}
+
+test "a formula's own clash contradicts those that are tied to it" with scenarios {
+  with_tool(() => {
+    write_file("rules", money)
+    write_file("ann", "tax: gold=3 => 2\nloan: balance=2 => 1\n")
+    own = "tax: no reading gives this answer:\n  ann:1  tax: gold=3 => 2  (the readings give 1)\n"
+    result = run_command("rule rules ann -f loan")
+    expect result.exit_code == 1 and result.stdout == "" and result.stderr == """
+      {own}income: counts as contradicted too, as it's tied to tax.
+      loan: counts as contradicted too, as it's tied to tax.
+      {advice}
+      """
+
+    write_file("bob", "loan: balance=1 => 1\n")
+    expect run_command("rule rules ann bob").stderr == """
+      {own}tax, loan: no setting of the conventions fits all of these answers together:
+        The answers about tax allow no option, as no reading fits them:
+          ann:1  tax: gold=3 => 2
+        The answers about loan allow `usual` to be up:
+          ann:2  loan: balance=2 => 1
+          bob:1  loan: balance=1 => 1
+      income: counts as contradicted too, as it's tied to tax, loan.
+      {advice}
+      """
+  })
+}
+
+test "a clash over how options combine lists the combinations" with scenarios {
+  with_tool(() => {
+    steps = "add \{first: 0 | 1} + \{second: 0 | 1}"
+    declared = "convention first = \{a | b}\nconvention second = \{x | y}\n"
+    write_file("rules", "{declared}formula f\n{steps}\nformula g\n{steps}")
+    write_file("ann", "f: => 1\ng: => 2\n")
+    expect run_command("rule rules ann").stderr == """
+      f, g: no setting of the conventions fits all of these answers together:
+        The answers about f allow `first` to be a or b, and `second` to be x or y, and only as (a, y) or (b, x):
+          ann:1  f: => 1
+        The answers about g allow `first` to be b, and `second` to be y:
+          ann:2  g: => 2
+      {advice}
+      """
+  })
+}
+
+test "ask doubts a score that only a tied formula's answer rules out" with scenarios {
+  with_tool(() => {
+    write_file("ann", "income: coins=1 => 0\n")
+    write_file("rules", "{money}formula fee\nadd \{usual: 1 | 2 | 3}")
+    result = run_command("ask rules ann --save bob -f fee", input: "2\nyes\n")
+    expect result.stdout.contains("No reading in play gives 2.") and result.exit_code == 1
+    expect result.stderr.contains("ann:1  income: coins=1 => 0\n")
+      and result.stderr.contains("bob:1  fee: => 2\n")
+  })
+}
+
+test "two designers who answer about tied formulas at once are both heard" with scenarios {
+  with_tool(() => {
+    write_file("rules", bonuses)
+    runs = [
+      start_command("ask rules --save both -f harvest", has_terminal: true),
+      start_command("ask rules --save both -f trade", has_terminal: true),
+    ]
+    expect becomes_true(1m, () => runs.all(each => each.terminal_output().contains("or quit:")))
+    for run in runs { run.type_text("2\n") }
+    expect runs.map(each => each.wait_for_exit(1m)).has(1)
+    expect (read_file("both") else "").lines().sorted()
+      == ["harvest: grain=0 => 2", "trade: cloth=0 => 2"]
+  })
+}

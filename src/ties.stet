@@ -64,6 +64,11 @@ pub type Tie { pub readonly inquiries: List<Inquiry>, pub readonly settings: Set
         and every inquiry in @inquiries { allows(inquiry.survey, inquiry.answers, setting) })
   }
 
+  // Once answers clash, none of them wins.
+  claim if @settings.is_empty() {
+    every inquiry in @inquiries { inquiry.standing.verdict == :contradicted }
+  }
+
 pub fn Tie.new(tied: [Survey], all_answers: [Answer]) -> Tie {
   claim result.inquiries.size == tied.size and every at, inquiry in result.inquiries {
     identical(inquiry.survey, tied[at]) and inquiry.answers == about(tied[at], all_answers)
@@ -71,4 +76,19 @@ pub fn Tie.new(tied: [Survey], all_answers: [Answer]) -> Tie {
 
   settings = settings_in_play(tied, all_answers)
   Tie { inquiries: tied.map(survey => Inquiry.new(survey, all_answers, settings)), settings }
+}
+
+// Returns the members whose own answers rule out some setting.
+pub fn Tie.restricting(self) -> List<Size> {
+  claim every member in result { member < @inquiries.size }
+  claim every member, inquiry in @inquiries {
+    result.has(member)
+      == any setting in 0..most_settings { not allows(inquiry.survey, inquiry.answers, setting) }
+  }
+
+  members: List<Size> = List.filled_by(@inquiries.size, at => at)
+  members.filter(
+    at => not narrowing.allowed(@inquiries[at].survey, @inquiries[at].answers)
+      .has_all(all_settings())
+  )
 }
