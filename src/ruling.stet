@@ -79,6 +79,11 @@ fn roundings(rule: Rule) -> Map<Text, Text> {
   Map.of(used, rounding => (rounding.name, rounding.meaning))
 }
 
+// Gives the options in play of each convention that the formula names.
+fn options_in_play(inquiry: Inquiry) -> Map<Text, List<Text>> {
+  Map.of(inquiry.survey.formula.conventions, each => (each.name, each.options_in(inquiry.settings)))
+}
+
 // In a settled formula, all the other readings in play equal the rule.
 fn merged_with(inquiry: Inquiry) -> Int { inquiry.standing.in_play.size - 1 }
 
@@ -109,6 +114,9 @@ pub fn text(inquiry: Inquiry, rule: Rule) -> Text {
   }
 
   for name, meaning in roundings(rule) { lines.push("  `{name}` rounds a number {meaning}.") }
+  for name, options in options_in_play(inquiry) {
+    lines.push("  The convention `{name}` is {options.join(" or ")}.")
+  }
 
   twins = merged_with(inquiry)
   if twins > 0 {
@@ -132,6 +140,7 @@ pub data Exported {
   steps: List<Text>,
   roundings: Map<Text, Text>,
   merged_with: Int,
+  conventions: Map<Text, List<Text>>?,  // The key is left out if the formula names none.
   tests: List<ExportedCase>,
 }
 
@@ -148,12 +157,14 @@ pub fn exported(inquiry: Inquiry, rule: Rule) -> Exported {
     tests.push(ExportedCase { inputs: values, score: "{case.score}" })
   }
 
+  options = options_in_play(inquiry)
   Exported {
     formula: inquiry.survey.formula.name,
     inputs: inputs.map(each => ExportedInput { name: each.name, low: each.low, high: each.high }),
     steps: rule.steps.map(step => wording.step_text(inputs, step)),
     roundings: roundings(rule),
     merged_with: merged_with(inquiry),
+    conventions: if options.is_empty() { none } else { options },
     tests,
   }
 }

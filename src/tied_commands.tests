@@ -1,4 +1,5 @@
 // Runs the real commands on chosen rulebooks that have conventions.
+import json
 import server/scenarios { becomes_true, read_file, run_command, start_command, write_file }
 import ./main { asked, printed, refused, with_tool }
 
@@ -232,5 +233,84 @@ test "two designers who answer about tied formulas at once are both heard" with 
     expect runs.map(each => each.wait_for_exit(1m)).has(1)
     expect (read_file("both") else "").lines().sorted()
       == ["harvest: grain=0 => 2", "trade: cloth=0 => 2"]
+  })
+}
+
+test "a rule says which options of its conventions are in play" with scenarios {
+  with_tool(() => {
+    write_file("rules", money)
+    write_file("ann.txt", "tax: gold=2 => 0\n")
+    result = run_command("rule rules ann.txt")
+    expect result.exit_code == 3 and result.stderr.contains("loan: balance=-1 => ?")
+    expect result.stdout == """
+      income, for coins 0..5
+        The score begins at 0, and keeps its exact fraction unless a step rounds it.
+          1. start with coins
+          2. halve
+          3. round down
+        `down` rounds a number to the whole number at or below it.
+        The convention `usual` is down or toward_zero.
+        This equals 1 other reading in these ranges. Check again if they grow.
+
+        Test cases:
+          coins  score  why
+              1      0  readings differ here
+              0      0  ends of the ranges
+              5      2  ends of the ranges
+
+      tax, for gold 0..6
+        The score begins at 0, and keeps its exact fraction unless a step rounds it.
+          1. start with gold / 3
+          2. round down
+        `down` rounds a number to the whole number at or below it.
+        The convention `usual` is down or toward_zero.
+        This equals 1 other reading in these ranges. Check again if they grow.
+
+        Test cases:
+          gold  score  why
+             2      0  answered at ann.txt:1
+             1      0  readings differ here
+             0      0  ends of the ranges
+             6      2  ends of the ranges
+
+      """
+  })
+}
+
+test "the JSON has a formula's conventions, narrowed through a third formula" with scenarios {
+  with_tool(() => {
+    write_file(
+      "rules",
+      """
+        convention usual = ?
+        convention leader = \{gains | plain}
+
+        formula income
+          input coins 0..5
+          start with coins, halve, round usual
+
+        formula mine
+          input gems 0..3
+          start with gems, halve, round usual
+          \{leader: add 1 | nothing}
+
+        formula race
+          input cups 0..2
+          start with cups
+          \{leader: add 5 | nothing}
+        """,
+    )
+
+    write_file("ann", "mine: gems=1 => 1\nincome: coins=1 => 1\n")
+    expected = `[{"formula":"race","inputs":[{"name":"cups","low":0,"high":2}],`
+      + `"steps":["start with cups"],"roundings":{},"merged_with":0,`
+      + `"conventions":{"leader":["plain"]},`
+      + `"tests":[{"inputs":{"cups":0},"score":"0"},{"inputs":{"cups":2},"score":"2"}]}]`
+
+    expect run_command("rule --json rules ann --formula race") == printed(json.pretty(expected))
+    expect run_command("rule rules ann -f mine").stdout.contains(
+      "  The convention `usual` is up or away_from_zero or half_up or half_away.\n"
+        + "  The convention `leader` is plain.\n"
+    )
   })
 }
