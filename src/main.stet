@@ -188,10 +188,12 @@ fn show_unfinished(narrowed: Narrowed) -> Exit {
 }
 
 fn print_rules(narrowed: Narrowed, is_json: Bool) -> Exit {
+  rules = narrowed.ties.map(tie => tie.rules())
   var settled = List<(Inquiry, Rule)>()
   for place in narrowed.shown {
-    inquiry = narrowed.inquiry(place)
-    if inquiry.standing.verdict is :settled(rule) { settled.push((inquiry, rule)) }
+    if rules[place.tie][place.member] is some(rule) {
+      settled.push((narrowed.inquiry(place), rule))
+    }
   }
 
   if is_json {

@@ -61,7 +61,7 @@ pub fn positions_in_play(survey: Survey, answers: [Answer], settings: Settings) 
 // Readings that agree in every situation. The first one stands for them all.
 pub type Group = List<Rule>
 
-pub type Verdict = contradicted | open | settled(Rule)
+pub type Verdict = contradicted | open | settled
 
 pub data Standing {
   verdict: Verdict,
@@ -186,13 +186,13 @@ pub fn narrow(survey: Survey, answers: [Answer], settings: Settings) -> Standing
   }
 
   // Nothing is guessed. The answers are contradicted exactly when no reading is in play, and a
-  // rule is only settled if it's in play and every other reading that is is the same rule.
+  // formula is only settled if all of its readings in play are the same rule.
   claim (result.verdict == :contradicted)
     == every reading in survey.readings { not is_in_play(survey, answers, settings, reading) }
   claim (result.verdict == :open) == (result.questions.size > 0)
-  claim if result.verdict is :settled(rule) {
-    is_in_play(survey, answers, settings, rule) and every other in survey.readings {
-      if is_in_play(survey, answers, settings, other) { agree_in_range(inputs, rule, other) }
+  claim if result.verdict == :settled {
+    result.in_play.size > 0 and every first in result.in_play {
+      every second in result.in_play { agree_in_range(inputs, first, second) }
     }
   }
 
@@ -201,9 +201,12 @@ pub fn narrow(survey: Survey, answers: [Answer], settings: Settings) -> Standing
 
   // Without this step, the proof takes over a minute.
   proof stay_smallest(inputs, survey.readings, survey.telling, in_play, merged.telling)
-  verdict: Verdict = match in_play.first() {
-    none => :contradicted
-    some(first) => if merged.telling.is_empty() { :settled(first) } else { :open }
+  verdict: Verdict = if in_play.is_empty() {
+    :contradicted
+  } else if merged.telling.is_empty() {
+    :settled
+  } else {
+    :open
   }
 
   Standing {

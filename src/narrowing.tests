@@ -131,7 +131,8 @@ test "a designer's reading is found, by the smallest questions" (lines: Lines, p
     places = first_differences(rows)
     expect standing.questions == places.map(at => everywhere[at])
 
-    if standing.verdict is :settled(rule) {
+    if standing.verdict == :settled {
+      rule = standing.in_play[0]
       expect row_of(rule, everywhere) == secret
       cases = ruling.test_cases(surveyed, given, rule)
       tested = cases.map(case => everywhere.find(case.situation) else panic("it's in range"))

@@ -152,7 +152,7 @@ pub fn introduction(inquiry: Inquiry) -> Text {
   formula = inquiry.survey.formula
   match inquiry.standing.verdict {
     :contradicted => "{formula.name}: the answers so far contradict each other.\n"
-    :settled(_) => "{formula.name}: settled, with nothing to ask.\n"
+    :settled => "{formula.name}: settled, with nothing to ask.\n"
     :open => "{formula.name}: {inquiry.standing.groups.size} distinct readings are in play.\n"
       + formula.quotes.map(quote => "The rulebook says: \"{quote}\"\n").join("")
   }

@@ -100,7 +100,7 @@ fn cases_table(inquiry: Inquiry, rule: Rule) -> Text {
 }
 
 pub fn text(inquiry: Inquiry, rule: Rule) -> Text {
-  proved require inquiry.standing.verdict == :settled(rule)
+  proved require inquiry.standing.verdict == :settled and inquiry.standing.in_play.has(rule)
 
   inputs = inquiry.survey.formula.inputs
   ranges = inputs.map(input => "{input.name} {input.range_text()}").join(", ")
@@ -147,7 +147,7 @@ pub data Exported {
 pub Exported is Json
 
 pub fn exported(inquiry: Inquiry, rule: Rule) -> Exported {
-  proved require inquiry.standing.verdict == :settled(rule)
+  proved require inquiry.standing.verdict == :settled and inquiry.standing.in_play.has(rule)
 
   inputs = inquiry.survey.formula.inputs
   var tests = List<ExportedCase>()

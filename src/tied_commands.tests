@@ -314,3 +314,25 @@ test "the JSON has a formula's conventions, narrowed through a third formula" wi
     )
   })
 }
+
+test "one setting gives all the printed rules, word for word" with scenarios {
+  with_tool(() => {
+    // Either option fits. Alone, f's first reading in play takes `up`, and g's takes `down`.
+    write_file(
+      "rules",
+      """
+        convention usual = \{down | up}
+        formula f
+          start with \{0.5 | 1.5}, round usual
+        formula g
+          start with 2, round usual
+        """,
+    )
+
+    write_file("ann", "f: => 1")
+    result = run_command("rule rules ann")
+    expect result.exit_code == 0 and result.stdout.count("2. round up\n") == 2
+    expect result.stdout.count("The convention `usual` is down or up.") == 2
+    expect result.stdout.ends_with(run_command("rule rules ann -f g").stdout)
+  })
+}

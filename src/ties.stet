@@ -3,6 +3,7 @@ import ./answers { Answer }
 import ./conventions { Settings, all_settings, most_settings }
 import ./formula { Formula }
 import ./narrowing { Inquiry, about, allows }
+import ./rule { Rule }
 import ./survey { Survey }
 
 // Which tie a formula is in, and which of its members it is. Both count in the rulebook's order.
@@ -91,4 +92,42 @@ pub fn Tie.restricting(self) -> List<Size> {
     at => not narrowing.allowed(@inquiries[at].survey, @inquiries[at].answers)
       .has_all(all_settings())
   )
+}
+
+spec fn gives(survey: Survey, setting: Int, reading: Rule) -> Bool {
+  any at in 0..survey.readings.size {
+    survey.readings[at] == reading and survey.given_by[at].has(setting)
+  }
+}
+
+// Chooses the reading to print for each member that's settled. Its readings in play only agree in
+// range, so taking each member's first could print `round down` beside `round toward_zero`.
+pub fn Tie.rules(self) -> List<Rule?> {
+  claim result.size == @inquiries.size
+  claim every at, inquiry in @inquiries {
+    (result[at] is not none) == (inquiry.standing.verdict == :settled)
+      and if result[at] is some(rule) { inquiry.standing.in_play.has(rule) }
+  }
+
+  // One setting in play gives them all.
+  claim @settings.is_empty() or any setting in 0..most_settings {
+    @settings.has(setting) and every at, inquiry in @inquiries {
+      if result[at] is some(rule) { gives(inquiry.survey, setting, rule) }
+    }
+  }
+
+  var settings = copy @settings, rules = List<Rule?>()
+  for inquiry in @inquiries {
+    if inquiry.standing.verdict != :settled {
+      rules.push(none)
+      continue
+    }
+
+    // Each setting in play gives some reading that fits, so there's always a first.
+    first = narrowing.positions_in_play(inquiry.survey, inquiry.answers, settings)[0]
+    settings.retain_all(inquiry.survey.given_by[first])
+    rules.push(inquiry.survey.readings[first])
+  }
+
+  rules
 }
