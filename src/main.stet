@@ -13,6 +13,7 @@ import ./report
 import ./rule { Rule }
 import ./rulebook
 import ./ruling
+import ./sheet
 import ./situations { Situation }
 import ./survey { Survey }
 import ./ties { Place, Tie }
@@ -187,6 +188,20 @@ fn show_unfinished(narrowed: Narrowed) -> Exit {
   if exit == :done and not open.is_empty() { :unsettled } else { exit }
 }
 
+// A sheet for one formula can't leave anything to the questions about the others.
+fn print_sheet(narrowed: Narrowed, is_whole: Bool) {
+  chosen = narrowed.ties.map(tie => if is_whole {
+    sheet.questions(tie)
+  } else {
+    tie.inquiries.map(each => each.standing.questions)
+  })
+
+  print(report.sheet(narrowed.shown.map(place => report.Section {
+    inquiry: narrowed.inquiry(place),
+    questions: chosen[place.tie][place.member],
+  })))
+}
+
 fn print_rules(narrowed: Narrowed, is_json: Bool) -> Exit {
   rules = narrowed.ties.map(tie => tie.rules())
   var settled = List<(Inquiry, Rule)>()
@@ -215,7 +230,7 @@ fn run(options: Options) -> Exit {
     }
     :questions(rulebook_file, answer_files) => {
       narrowed = load(rulebook_file, answer_files, options.formula)
-      print(report.sheet(narrowed.shown.map(place => narrowed.inquiry(place))))
+      print_sheet(narrowed, options.formula is none)
       show_contradictions(narrowed)
     }
     :ask(rulebook_file, answer_files, ask) => {

@@ -96,7 +96,7 @@ fn splits_a_group(leaders: [Size], scores: [Fraction]) -> Bool {
 }
 
 // Splits each group by its members' scores, and returns the new leaders.
-fn split(leaders: [Size], scores: [Fraction]) -> List<Size> {
+pub fn split(leaders: [Size], scores: [Fraction]) -> List<Size> {
   require leaders.size == scores.size
   claim result.size == leaders.size
   claim every a in 0..result.size { result[a] <= a and result[result[a]] == result[a] }

@@ -7,7 +7,7 @@ import ./fraction { Fraction }
 import ./merging { Unscorable, separates }
 import ./narrowing { Inquiry }
 import ./rule { Rule }
-import ./situations { Input, is_in_range }
+import ./situations { Input, Situation, is_in_range }
 import ./survey { Survey }
 import ./ties { Tie }
 import ./wording
@@ -178,12 +178,21 @@ pub fn question(inquiry: Inquiry, situation: [Int]) -> Text {
 
 fn commented(text: Str) -> Text { text.lines().map(line => "# {line}\n").join("") }
 
+// A formula's part of the sheet.
+pub data Section { inquiry: read Inquiry, questions: [Situation] }
+
 // Once it's filled in, the sheet is a file of answers.
-pub fn sheet(inquiries: [Inquiry]) -> Text {
+pub fn sheet(sections: [Section]) -> Text {
   var paragraphs = List<Text>(), number = 0
-  for inquiry in inquiries {
+  for section in sections {
+    inquiry = section.inquiry
+    if inquiry.standing.verdict == :open and section.questions.is_empty() {
+      paragraphs.push("# {inquiry.survey.formula.name}: the questions above will settle it.\n")
+      continue
+    }
+
     paragraphs.push(commented(introduction(inquiry)))
-    for situation in inquiry.standing.questions {
+    for situation in section.questions {
       number += 1
       blank = answers.line_text(inquiry.survey.formula, situation, none)
       paragraphs.push("{commented("{number}. {question(inquiry, situation)}")}{blank}\n")

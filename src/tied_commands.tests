@@ -336,3 +336,46 @@ test "one setting gives all the printed rules, word for word" with scenarios {
     expect result.stdout.ends_with(run_command("rule rules ann -f g").stdout)
   })
 }
+
+test "the sheet leaves out what the questions above will settle" with scenarios {
+  with_tool(() => {
+    write_file("rules", money)
+    expect run_command("questions rules") == printed("""
+      # Replace the ? after each => with the score, even if it isn't listed, or leave it if unsure.
+
+      # income: 2 distinct readings are in play.
+
+      # 1. What is the score in this situation?
+      #   coins:  1
+      # It could be:
+      #   0  start with coins → 1, halve → 0.5, round down → 0
+      #   1  start with coins → 1, halve → 0.5, round up → 1
+      income: coins=1 => ?
+
+      # tax: the questions above will settle it.
+
+      # loan: 3 distinct readings are in play.
+
+      # 2. What is the score in this situation?
+      #   balance:  -1
+      # It could be:
+      #   -1  start with balance → -1, halve → -0.5, round down → -1
+      #   0   start with balance → -1, halve → -0.5, round up → 0
+      loan: balance=-1 => ?
+      """)
+  })
+}
+
+test "a sheet for one formula, and the message about an open one, leave nothing out"
+    with scenarios {
+  with_tool(() => {
+    write_file("rules", money)
+    expect run_command("questions rules -f loan").stdout
+        .lines()
+        .filter(line => line.ends_with("=> ?"))
+      == ["loan: balance=1 => ?", "loan: balance=-1 => ?"]
+
+    open = run_command("rule rules").stderr
+    expect open.contains("tax: gold=1 => ?") and open.contains("loan: balance=1 => ?")
+  })
+}
