@@ -4,23 +4,23 @@ import random
 import ./by_hand { Ratio }
 
 // `picks` has the position that this reading takes for each named choice that it comes to.
-data Reading { words: Text, picks: Map<Text, Int> = Map() }
+pub data Reading { words: Text, picks: Map<Text, Int> = Map() }
 
 // Part of a formula: how a rulebook writes it, and each way of reading it.
-data Piece { text: Text, readings: List<Reading> }
+pub data Piece { text: Text, readings: List<Reading> }
 
 // The tests stay quick by drawing again when there are more readings than this.
 const most_readings = 64
 
-type TooManyReadings {}
+pub type TooManyReadings {}
 
-fn plain(text: Str) -> Piece { Piece { text, readings: [Reading { words: text }] } }
+pub fn plain(text: Str) -> Piece { Piece { text, readings: [Reading { words: text }] } }
 
 // This is text that only the rulebook has, or words that only its readings have.
-fn written(text: Str, words: Str) -> Piece { Piece { text, readings: [Reading { words }] } }
+pub fn written(text: Str, words: Str) -> Piece { Piece { text, readings: [Reading { words }] } }
 
 // Takes a reading of each piece, in every way that doesn't decide one name in two ways.
-fn joined(pieces: [Piece]) -> Piece {
+pub fn joined(pieces: [Piece]) -> Piece {
   var all = plain("")
   for piece in pieces {
     var readings = List<Reading>()
@@ -40,11 +40,11 @@ fn joined(pieces: [Piece]) -> Piece {
   all
 }
 
-fn between(before: Str, piece: Piece, after: Str) -> Piece {
+pub fn between(before: Str, piece: Piece, after: Str) -> Piece {
   joined([plain(before), piece, plain(after)])
 }
 
-fn separated(pieces: [Piece], separator: Piece) -> Piece {
+pub fn separated(pieces: [Piece], separator: Piece) -> Piece {
   joined(pieces.flat_map(piece => [separator, piece])[1..])
 }
 
@@ -52,7 +52,7 @@ fn picking(name: Str, at: Int) -> Piece {
   Piece { text: "", readings: [Reading { words: "", picks: Map.of_pairs([(copy name, at)]) }] }
 }
 
-fn one_of(text: Str, name: Text?, options: [Piece]) -> Piece {
+pub fn one_of(text: Str, name: Text?, options: [Piece]) -> Piece {
   var readings = List<Reading>()
   for at, option in options {
     taken = if name is some(link) { joined([picking(link, at), option]) } else { option }
