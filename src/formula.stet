@@ -142,6 +142,8 @@ fn Picker.steps(edit self, open: [OpenStep]) -> List<Step> {
 // Returns the settings that agree with this way of deciding. A convention that it never came to may
 // have any option.
 fn Picker.settings(self, named: [Convention]) -> Settings {
+  claim if named.size == 0 { result.has(0) }
+
   var settings = all_settings()
   for convention in named {
     if @taken_by_id.get(convention.id) is some(taken) {
@@ -156,9 +158,16 @@ fn Picker.settings(self, named: [Convention]) -> Settings {
 // first at the front. Readings that come out as the very same steps count as one.
 pub fn Formula.settings_by_reading(self) -> Map<Rule, Settings> {
   claim result.size > 0
+  claim if @conventions.size == 0 {
+    every _, settings in result { settings.has(0) }
+  }
 
   var picker = Picker {}, found = Map<Rule, Settings>()
   loop {
+    invariant if @conventions.size == 0 {
+      every _, settings in found { settings.has(0) }
+    }
+
     reading = Rule { steps: picker.steps(@steps) }
     found.get_or_insert(reading, BitSet.new()).add_all(picker.settings(@conventions))
     if not picker.advance() { return found }

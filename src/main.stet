@@ -171,7 +171,7 @@ fn load(rulebook_file: cli.File, answer_files: [cli.File], name: Text?) -> Narro
 fn show_contradictions(narrowed: Narrowed) -> Exit {
   var exit = Exit.done
   for tie in narrowed.ties {
-    if tie.settings.is_empty() {
+    if tie.is_contradicted() {
       io.print_error(report.contradiction(tie))
       exit = :contradicted
     }

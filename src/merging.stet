@@ -66,7 +66,7 @@ pub data Merged {
   telling: List<Situation>,
 }
 
-fn scores_in(readings: [Rule], situation: [Int]) -> List<Fraction> {
+pub fn scores_in(readings: [Rule], situation: [Int]) -> List<Fraction> {
   claim if succeeds {
     result.size == readings.size
       and every a in 0..readings.size { outcome(readings[a], situation) == :points(result[a]) }

@@ -51,11 +51,29 @@ pub spec fn is_in_play(
 
 // These are positions among the survey's readings.
 pub fn positions_in_play(survey: Survey, answers: [Answer], settings: Settings) -> List<Size> {
+  claim every at in result { at < survey.readings.size }
+  claim every at in 0..survey.readings.size {
+    result.has(at)
+      == (survey.given_by[at].has_any(settings) and fits_all(survey.readings[at], answers))
+  }
+
   positions: List<Size> = List.filled_by(survey.readings.size, at => at)
   positions.filter(
     at => survey.given_by[at].has_any(settings)
       and answers.all(answer => fits(survey.readings[at], answer))
   )
+}
+
+fn readings_in_play(survey: Survey, answers: [Answer], settings: Settings) -> List<Rule> {
+  claim every reading in result {
+    survey.readings.has(reading) and is_in_play(survey, answers, settings, reading)
+  }
+
+  claim every reading in survey.readings {
+    if is_in_play(survey, answers, settings, reading) { result.has(reading) }
+  }
+
+  positions_in_play(survey, answers, settings).map(at => survey.readings[at])
 }
 
 // Readings that agree in every situation. The first one stands for them all.
@@ -196,11 +214,19 @@ pub fn narrow(survey: Survey, answers: [Answer], settings: Settings) -> Standing
     }
   }
 
-  in_play = positions_in_play(survey, answers, settings).map(at => survey.readings[at])
+  in_play = readings_in_play(survey, answers, settings)
   merged = merging.merge(in_play, survey.telling) catch _ { panic("the survey has scored these") }
 
   // Without this step, the proof takes over a minute.
   proof stay_smallest(inputs, survey.readings, survey.telling, in_play, merged.telling)
+  prove every first in in_play {
+    every second in in_play {
+      if are_led_apart(in_play, merged.leaders, first, second) {
+        not merging.always_agree(first, second, merged.telling)
+      }
+    }
+  }
+
   verdict: Verdict = if in_play.is_empty() {
     :contradicted
   } else if merged.telling.is_empty() {
@@ -228,6 +254,17 @@ pub type Inquiry {
   claim every reading in @standing.in_play { fits_all(reading, @answers) }
   claim every question in @standing.questions {
     is_in_range(@survey.formula.inputs, question) and separates(@standing.in_play, question)
+  }
+  claim every reading in @survey.readings {
+    @standing.in_play.has(reading) == is_in_play(@survey, @answers, @settings, reading)
+  }
+  claim (@standing.verdict == :contradicted) == (@standing.in_play.size == 0)
+  claim every first in @standing.in_play {
+    every second in @standing.in_play {
+      if merging.always_agree(first, second, @standing.questions) {
+        agree_in_range(@survey.formula.inputs, first, second)
+      }
+    }
   }
   claim are_smallest(@survey.formula.inputs, @standing.in_play, @standing.questions)
 

@@ -183,6 +183,10 @@ pub data Section { inquiry: read Inquiry, questions: [Situation] }
 
 // Once it's filled in, the sheet is a file of answers.
 pub fn sheet(sections: [Section]) -> Text {
+  proved require every section in sections {
+    every situation in section.questions { section.inquiry.standing.questions.has(situation) }
+  }
+
   var paragraphs = List<Text>(), number = 0
   for section in sections {
     inquiry = section.inquiry

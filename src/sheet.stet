@@ -5,16 +5,56 @@
 // through its setting, so it's enough to track which pairs of settings can still score alike.
 import bitset { BitSet }
 import ./conventions { Settings, most_settings }
-import ./merging
-import ./narrowing { Inquiry }
+import ./merging { always_agree }
+import ./narrowing { Inquiry, fits_all }
+import ./rule { Rule }
 import ./situations { Situation }
-import ./ties { Tie }
+import ./survey { agree_in_range }
+import ./ties { Tie, gives }
+
+spec fn is_possible_under(inquiry: Inquiry, setting: Int, reading: Rule) -> Bool {
+  inquiry.settings.has(setting)
+    and gives(inquiry.survey, setting, reading)
+    and fits_all(reading, inquiry.answers)
+}
+
+// A version is a setting in play, and a reading for each member of the tie.
+spec data Version { setting: Int, readings: List<Rule> }
+
+spec fn is_version(tie: Tie, version: Version) -> Bool {
+  0 <= version.setting < most_settings
+    and tie.settings.has(version.setting)
+    and version.readings.size == tie.inquiries.size
+    and every at, inquiry in tie.inquiries {
+      is_possible_under(inquiry, version.setting, version.readings[at])
+    }
+}
+
+// Says that a designer who meant either version would fill in these questions the same way.
+spec fn answer_alike(first: Version, second: Version, questions: [List<Situation>]) -> Bool {
+  questions.size <= first.readings.size
+    and questions.size <= second.readings.size
+    and every at, asked in questions {
+      always_agree(first.readings[at], second.readings[at], asked)
+    }
+}
 
 // For each setting, the settings that it's paired with.
-type Pairs = List<Settings>
+type Pairs = List<Settings> where it.size == most_settings
+
+spec fn are_paired(pairs: Pairs, first: Int, second: Int) -> Bool {
+  0 <= first < most_settings
+    and 0 <= second < most_settings
+    and pairs[first].has(second)
+    and pairs[second].has(first)
+}
 
 // Returns the settings that are paired with any of these.
 fn partners(pairs: Pairs, settings: Settings) -> Settings {
+  claim every setting in 0..most_settings {
+    if settings.has(setting) { result.has_all(pairs[setting]) }
+  }
+
   var found = BitSet.new()
   for setting in 0..most_settings {
     if settings.has(setting) { found.add_all(pairs[setting]) }
@@ -25,6 +65,11 @@ fn partners(pairs: Pairs, settings: Settings) -> Settings {
 
 // Gathers the settings of each group's readings at its leader.
 fn by_leader(leaders: [Size], settings: [Settings]) -> List<Settings> {
+  claim result.size == leaders.size
+  claim every at, leader in leaders {
+    leader < result.size and result[leader].has_all(settings[at])
+  }
+
   var gathered = List.filled(leaders.size, BitSet.new())
   for at, leader in leaders { gathered[leader].add_all(settings[at]) }
   gathered
@@ -38,10 +83,28 @@ fn parts_alike_versions(
   given_by: [Settings],
   alike_to: [Settings],
 ) -> Bool {
+  proved require before.size == after.size == given_by.size == alike_to.size
+  proved require every a in 0..after.size { after[a] <= a and before[after[a]] == before[a] }
+  claim every a in 0..after.size {
+    every b in 0..after.size {
+      if before[a] == before[b] and after[b] < after[a] and alike_to[a].has_any(given_by[b]) {
+        result
+      }
+    }
+  }
+
   part_given_by = by_leader(after, given_by)
   part_alike_to = by_leader(after, alike_to)
   var earlier_parts = List.filled(before.size, BitSet.new())
   for at, group in before {
+    invariant earlier_parts.size == before.size
+    invariant every b in 0..at { earlier_parts[before[b]].has_all(part_given_by[b]) }
+    invariant every a in 0..at {
+      every b in 0..a {
+        before[a] != before[b] or not part_alike_to[a].has_any(part_given_by[b])
+      }
+    }
+
     if part_alike_to[at].has_any(earlier_parts[group]) { return true }
     earlier_parts[group].add_all(part_given_by[at])
   }
@@ -49,49 +112,214 @@ fn parts_alike_versions(
   false
 }
 
+// Returns the settings that give a reading in the same group as this setting does.
+fn agreeing_with(groups: [Settings], setting: Int) -> Settings {
+  claim every group in groups {
+    if group.has(setting) { result.has_all(group) }
+  }
+
+  var agreeing = BitSet.new()
+  for group in groups {
+    if group.has(setting) { agreeing.add_all(group) }
+  }
+
+  agreeing
+}
+
 // Keeps the pairs whose settings both give a reading in the same group.
 fn keep_agreeing(edit alike: Pairs, groups: [Settings]) {
+  claim every setting in 0..most_settings {
+    keeps(groups, setting, (old alike)[setting], alike[setting])
+  }
+
   for setting in 0..most_settings {
-    var agreeing = BitSet.new()
-    for group in groups {
-      if group.has(setting) { agreeing.add_all(group) }
+    invariant every done in 0..setting { keeps(groups, done, (old alike)[done], alike[done]) }
+    invariant every later in setting..most_settings { identical(alike[later], (old alike)[later]) }
+
+    alike[setting].retain_all(agreeing_with(groups, setting))
+  }
+}
+
+spec fn keeps(groups: [Settings], setting: Int, before: Settings, after: Settings) -> Bool {
+  every group in groups {
+    every other in 0..most_settings {
+      if group.has(setting) and group.has(other) and before.has(other) { after.has(other) }
+    }
+  }
+}
+
+// Splits the readings by each question in turn, and chooses those that part versions which score
+// alike so far. Returns them, and the leader of each reading's group in the end.
+fn split_by(
+  situations: [Situation],
+  readings: [Rule],
+  given_by: [Settings],
+  alike_to: [Settings],
+) -> (List<Situation>, List<Size>) {
+  proved require readings.size == given_by.size == alike_to.size
+  claim result.1.size == readings.size and every each in result.0 { situations.has(each) }
+  claim every a in 0..readings.size {
+    every b in 0..readings.size {
+      if result.1[a] == result.1[b] {
+        always_agree(readings[a], readings[b], situations)
+      } else if alike_to[a].has_any(given_by[b]) and alike_to[b].has_any(given_by[a]) {
+        not always_agree(readings[a], readings[b], result.0)
+      }
+    }
+  }
+
+  var leaders = List.filled(readings.size, Size(0)), chosen = List<Situation>()
+  for done, situation in situations {
+    invariant leaders.size == readings.size and every each in chosen { situations.has(each) }
+    invariant every a in 0..readings.size {
+      every b in 0..readings.size {
+        if leaders[a] == leaders[b] {
+          always_agree(readings[a], readings[b], situations[..done])
+        } else if alike_to[a].has_any(given_by[b]) and alike_to[b].has_any(given_by[a]) {
+          not always_agree(readings[a], readings[b], chosen)
+        }
+      }
     }
 
-    alike[setting].retain_all(agreeing)
+    scores = merging.scores_in(readings, situation) catch _ { panic("the survey has scored these") }
+    after = merging.split(leaders, scores)
+    if parts_alike_versions(leaders, after, given_by, alike_to) { chosen.push(situation) }
+    leaders = after
   }
+
+  (chosen, leaders)
+}
+
+// Returns the readings in play, and the settings that give each.
+fn in_play(inquiry: Inquiry) -> (List<Rule>, List<Settings>) {
+  claim result.0.size == result.1.size
+    and every reading in result.0 { inquiry.standing.in_play.has(reading) }
+  claim every setting in 0..most_settings {
+    every reading: Rule {
+      if is_possible_under(inquiry, setting, reading) {
+        any at in 0..result.0.size { result.0[at] == reading and result.1[at].has(setting) }
+      }
+    }
+  }
+
+  positions = narrowing.positions_in_play(inquiry.survey, inquiry.answers, inquiry.settings)
+  (
+    positions.map(at => inquiry.survey.readings[at]),
+    positions.map(at => inquiry.survey.given_by[at]),
+  )
 }
 
 // Chooses one formula's questions. `alike` pairs the settings that have versions which score the
 // same in all the formulas above it, and afterward in this one too.
 fn choose(inquiry: Inquiry, edit alike: Pairs) -> List<Situation> {
-  positions = narrowing.positions_in_play(inquiry.survey, inquiry.answers, inquiry.settings)
-  given_by = positions.map(at => inquiry.survey.given_by[at])
-  alike_to = given_by.map(settings => partners(alike, settings))
-
-  var leaders = List.filled(positions.size, Size(0)), chosen = List<Situation>()
-  for question in inquiry.standing.questions {
-    scores = inquiry.standing.in_play.map(reading => merging.known_score(reading, question))
-    after = merging.split(leaders, scores)
-    if parts_alike_versions(leaders, after, given_by, alike_to) { chosen.push(question) }
-    leaders = after
+  claim every question in result { inquiry.standing.questions.has(question) }
+  claim every first_setting in 0..most_settings {
+    every second_setting in 0..most_settings {
+      every first: Rule {
+        every second: Rule {
+          if are_paired(old alike, first_setting, second_setting)
+              and is_possible_under(inquiry, first_setting, first)
+              and is_possible_under(inquiry, second_setting, second)
+              and always_agree(first, second, result) {
+            agree_in_range(inquiry.survey.formula.inputs, first, second)
+              and are_paired(alike, first_setting, second_setting)
+          }
+        }
+      }
+    }
   }
 
-  keep_agreeing(edit alike, by_leader(leaders, given_by))
+  (readings, given_by) = in_play(inquiry)
+  alike_to = given_by.map(settings => partners(alike, settings))
+  (chosen, leaders) = split_by(inquiry.standing.questions, readings, given_by, alike_to)
+  groups = by_leader(leaders, given_by)
+  keep_agreeing(edit alike, groups)
+  prove every a in 0..readings.size {
+    every b in 0..readings.size {
+      every s in 0..most_settings {
+        every t in 0..most_settings {
+          if given_by[a].has(s)
+              and given_by[b].has(t)
+              and are_paired(old alike, s, t)
+              and always_agree(readings[a], readings[b], chosen) {
+            agree_in_range(inquiry.survey.formula.inputs, readings[a], readings[b])
+              and are_paired(alike, s, t)
+          }
+        }
+      }
+    }
+  } by {
+    prove alike_to[a].has(t) and alike_to[b].has(s)
+    prove alike_to[a].has_any(given_by[b]) and alike_to[b].has_any(given_by[a])
+    prove leaders[a] == leaders[b]
+    prove groups[leaders[a]].has_all(given_by[a]) and groups[leaders[b]].has_all(given_by[b])
+    prove groups[leaders[a]].has(s) and groups[leaders[a]].has(t)
+    prove keeps(groups, s, (old alike)[s], alike[s]) and keeps(groups, t, (old alike)[t], alike[t])
+  }
+
   chosen
 }
 
 // Returns the questions for each member of the tie, smallest first.
 pub fn questions(tie: Tie) -> List<List<Situation>> {
-  // This saves going through the readings of a formula that stands alone.
-  if tie.inquiries is [only] { return [only.standing.questions] }
+  claim result.size == tie.inquiries.size and every at, inquiry in tie.inquiries {
+    every question in result[at] { inquiry.standing.questions.has(question) }
+  }
 
-  var alike = List.filled_by(most_settings, setting => if tie.settings.has(setting) {
+  // Once the sheet is filled in, all the versions that are left are the same in every formula.
+  claim every first: Version {
+    every second: Version {
+      if is_version(tie, first)
+          and is_version(tie, second)
+          and answer_alike(first, second, result) {
+        every at, inquiry in tie.inquiries {
+          agree_in_range(inquiry.survey.formula.inputs, first.readings[at], second.readings[at])
+        }
+      }
+    }
+  }
+
+  // This saves going through the readings of a formula that stands alone.
+  if tie.inquiries is [only] {
+    prove every setting: Int {
+      every reading: Rule {
+        if is_possible_under(only, setting, reading) { only.standing.in_play.has(reading) }
+      }
+    }
+
+    return [only.standing.questions]
+  }
+
+  var alike: Pairs = List.filled_by(most_settings, setting => if tie.settings.has(setting) {
     tie.settings
   } else {
     BitSet.new()
   })
 
   var chosen = List<List<Situation>>()
-  for inquiry in tie.inquiries { chosen.push(choose(inquiry, edit alike)) }
+  for done, inquiry in tie.inquiries {
+    invariant chosen.size == done and every at in 0..done {
+      every question in chosen[at] { tie.inquiries[at].standing.questions.has(question) }
+    }
+
+    invariant every first: Version {
+      every second: Version {
+        if is_version(tie, first)
+            and is_version(tie, second)
+            and answer_alike(first, second, chosen) {
+          are_paired(alike, first.setting, second.setting) and every at in 0..done {
+            agree_in_range(
+              tie.inquiries[at].survey.formula.inputs,
+              first.readings[at],
+              second.readings[at],
+            )
+          }
+        }
+      }
+    }
+
+    chosen.push(choose(inquiry, edit alike))
+  }
+
   chosen
 }

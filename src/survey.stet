@@ -83,6 +83,9 @@ pub type Survey {
   pub readonly telling: List<Situation>,
 }
   claim @readings.size > 0 and @given_by.size == @readings.size
+  claim if @formula.conventions.size == 0 {
+    every settings in @given_by { settings.has(0) }
+  }
   claim every situation in @telling { is_in_range(@formula.inputs, situation) }
   claim are_smallest(@formula.inputs, @readings, @telling)
   claim every first in @readings {

@@ -54,6 +54,10 @@ pub fn settings_in_play(tied: [Survey], all_answers: [Answer]) -> Settings {
   settings
 }
 
+spec fn is_empty(settings: Settings) -> Bool {
+  every setting in 0..most_settings { not settings.has(setting) }
+}
+
 // Tied formulas, the answers about them, and the settings that those leave in play.
 pub type Tie { pub readonly inquiries: List<Inquiry>, pub readonly settings: Settings }
   claim every inquiry in @inquiries { identical(inquiry.settings, @settings) }
@@ -65,9 +69,16 @@ pub type Tie { pub readonly inquiries: List<Inquiry>, pub readonly settings: Set
         and every inquiry in @inquiries { allows(inquiry.survey, inquiry.answers, setting) })
   }
 
-  // Once answers clash, none of them wins.
-  claim if @settings.is_empty() {
-    every inquiry in @inquiries { inquiry.standing.verdict == :contradicted }
+  // Once answers clash, none of them wins. Until then, no formula is contradicted.
+  claim every inquiry in @inquiries {
+    (inquiry.standing.verdict == :contradicted) == is_empty(@settings)
+  }
+
+  // Without conventions, a formula's own answers are all that count.
+  claim if @inquiries is [only] and only.survey.formula.conventions.size == 0 {
+    every reading in only.survey.readings {
+      only.standing.in_play.has(reading) == narrowing.fits_all(reading, only.answers)
+    }
   }
 
 pub fn Tie.new(tied: [Survey], all_answers: [Answer]) -> Tie {
@@ -77,6 +88,12 @@ pub fn Tie.new(tied: [Survey], all_answers: [Answer]) -> Tie {
 
   settings = settings_in_play(tied, all_answers)
   Tie { inquiries: tied.map(survey => Inquiry.new(survey, all_answers, settings)), settings }
+}
+
+pub fn Tie.is_contradicted(self) -> Bool {
+  claim result == is_empty(@settings)
+
+  not @settings.has_any(all_settings())
 }
 
 // Returns the members whose own answers rule out some setting.
@@ -94,7 +111,7 @@ pub fn Tie.restricting(self) -> List<Size> {
   )
 }
 
-spec fn gives(survey: Survey, setting: Int, reading: Rule) -> Bool {
+pub spec fn gives(survey: Survey, setting: Int, reading: Rule) -> Bool {
   any at in 0..survey.readings.size {
     survey.readings[at] == reading and survey.given_by[at].has(setting)
   }
@@ -110,14 +127,28 @@ pub fn Tie.rules(self) -> List<Rule?> {
   }
 
   // One setting in play gives them all.
-  claim @settings.is_empty() or any setting in 0..most_settings {
+  claim is_empty(@settings) or any setting in 0..most_settings {
     @settings.has(setting) and every at, inquiry in @inquiries {
       if result[at] is some(rule) { gives(inquiry.survey, setting, rule) }
     }
   }
 
   var settings = copy @settings, rules = List<Rule?>()
-  for inquiry in @inquiries {
+  for done, inquiry in @inquiries {
+    invariant rules.size == done and every at in 0..done {
+      (rules[at] is not none) == (@inquiries[at].standing.verdict == :settled)
+        and if rules[at] is some(rule) { @inquiries[at].standing.in_play.has(rule) }
+    }
+
+    invariant is_empty(@settings) or not is_empty(settings)
+    invariant every setting: Int {
+      if settings.has(setting) {
+        @settings.has(setting) and every at in 0..done {
+          if rules[at] is some(rule) { gives(@inquiries[at].survey, setting, rule) }
+        }
+      }
+    }
+
     if inquiry.standing.verdict != :settled {
       rules.push(none)
       continue
@@ -125,6 +156,13 @@ pub fn Tie.rules(self) -> List<Rule?> {
 
     // Each setting in play gives some reading that fits, so there's always a first.
     first = narrowing.positions_in_play(inquiry.survey, inquiry.answers, settings)[0]
+    prove inquiry.survey.given_by[first].has_any(settings)
+    prove narrowing.is_in_play(
+      inquiry.survey,
+      inquiry.answers,
+      inquiry.settings,
+      inquiry.survey.readings[first],
+    )
     settings.retain_all(inquiry.survey.given_by[first])
     rules.push(inquiry.survey.readings[first])
   }
