@@ -97,7 +97,6 @@ fn parts_alike_versions(
   part_alike_to = by_leader(after, alike_to)
   var earlier_parts = List.filled(before.size, BitSet.new())
   for at, group in before {
-    invariant earlier_parts.size == before.size
     invariant every b in 0..at { earlier_parts[before[b]].has_all(part_given_by[b]) }
     invariant every a in 0..at {
       every b in 0..a {
@@ -132,12 +131,7 @@ fn keep_agreeing(edit alike: Pairs, groups: [Settings]) {
     keeps(groups, setting, (old alike)[setting], alike[setting])
   }
 
-  for setting in 0..most_settings {
-    invariant every done in 0..setting { keeps(groups, done, (old alike)[done], alike[done]) }
-    invariant every later in setting..most_settings { identical(alike[later], (old alike)[later]) }
-
-    alike[setting].retain_all(agreeing_with(groups, setting))
-  }
+  for setting in 0..most_settings { alike[setting].retain_all(agreeing_with(groups, setting)) }
 }
 
 spec fn keeps(groups: [Settings], setting: Int, before: Settings, after: Settings) -> Bool {
@@ -170,7 +164,6 @@ fn split_by(
 
   var leaders = List.filled(readings.size, Size(0)), chosen = List<Situation>()
   for done, situation in situations {
-    invariant leaders.size == readings.size and every each in chosen { situations.has(each) }
     invariant every a in 0..readings.size {
       every b in 0..readings.size {
         if leaders[a] == leaders[b] {
@@ -234,6 +227,8 @@ fn choose(inquiry: Inquiry, edit alike: Pairs) -> List<Situation> {
   (chosen, leaders) = split_by(inquiry.standing.questions, readings, given_by, alike_to)
   groups = by_leader(leaders, given_by)
   keep_agreeing(edit alike, groups)
+
+  // Alike versions that the chosen questions don't part end in one group, so they stay paired.
   prove every a in 0..readings.size {
     every b in 0..readings.size {
       every s in 0..most_settings {
@@ -249,10 +244,7 @@ fn choose(inquiry: Inquiry, edit alike: Pairs) -> List<Situation> {
       }
     }
   } by {
-    prove alike_to[a].has(t) and alike_to[b].has(s)
-    prove alike_to[a].has_any(given_by[b]) and alike_to[b].has_any(given_by[a])
     prove leaders[a] == leaders[b]
-    prove groups[leaders[a]].has_all(given_by[a]) and groups[leaders[b]].has_all(given_by[b])
     prove groups[leaders[a]].has(s) and groups[leaders[a]].has(t)
     prove keeps(groups, s, (old alike)[s], alike[s]) and keeps(groups, t, (old alike)[t], alike[t])
   }
