@@ -174,7 +174,11 @@ pub fn Formula.settings_by_reading(self) -> Map<Rule, Settings> {
   }
 }
 
-pub fn Formula.readings(self) -> List<Rule> { @settings_by_reading().keys() }
+pub fn Formula.readings(self) -> List<Rule> {
+  claim result.size > 0
+
+  @settings_by_reading().keys()
+}
 
 // Says whether listing and scoring the readings may take more than a few seconds, as it will after
 // a slip in a range or with a long `any order`.
