@@ -15,7 +15,7 @@
    one that a tied formula's answers ruled out, and that equals the rule on every input in range.
 7. An answer that was given is never lost or changed.
 8. Unless the designer says `next` or quits, `ask` leaves a formula open only when every situation
-   that could narrow it has been skipped.
+   of its own that could narrow it has been skipped.
 9. The printed rules of tied formulas all hold under one setting that fits every answer.
 10. If the whole sheet is filled in without contradiction, every formula is settled.
 11. Answers that clash across formulas are shown together, and none of them wins.

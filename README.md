@@ -17,7 +17,8 @@ rest. From the answers it prints one exact rule and its test cases.
 Every command takes any number of answer files after the rulebook, and `--formula NAME` to work on
 one formula. `rule --json` prints for a test suite, with yes and no as 1 and 0, and scores as text.
 Each `formula` comes with its `inputs` and their ranges, its `steps`, what its `roundings` mean, how
-many other readings in play it's `merged_with`, and its `tests`.
+many other readings in play it's `merged_with`, the options in play of its `conventions` if it names
+any, and its `tests`.
 
 A sheet has enough questions to settle every formula in one round. `ask` usually needs fewer, since
 it chooses each one by the answers so far. The designer replaces each `?`:
@@ -87,7 +88,7 @@ Mark what's uncertain like this:
 A formula is refused if its choices and orders can be taken in more than 500,000 ways, as ten lines in
 one `any order` can. Ways that come out as the same steps each count. To get under the limit, put
 fewer lines in an `any order`, settle some choices, or link them with a name. Under `--formula`, only
-that formula counts.
+that formula and those tied to it count.
 
 The time grows with readings times situations: 1,920 readings in 10,000 situations take about three
 seconds. Ranges have no limit, but you get a warning first if a formula is much larger than that.
@@ -95,26 +96,78 @@ Memory grows with the readings and not the situations: nine lines in `any order`
 readings, and take nearly 2 GB. If memory runs out, it exits with 102 or the system kills it. A
 `skip` may search the ranges again, which can take as long as it did to find the first question.
 
+## Conventions for the whole game
+
+    convention usual = {down | up | toward_zero}
+    convention bonus = {before | after}
+
+    formula income
+      input coins 0..5
+      start with coins, halve, round usual
+
+    formula harvest
+      input grain 0..3
+      start with grain
+      {bonus: add 1, halve | halve, add 1}, round usual
+
+Conventions go above the first formula. The options are different words, and `?` lists the eight ways
+to round, in the order above. In any formula, `{NAME: x | y}` takes the position of NAME's option, and
+if every option is a way to round or `exact`, NAME can stand as a HOW. The conventions' numbers of
+options may multiply to at most 1,024. A formula can't use a convention's name for an input or a
+named rounding.
+
+Formulas are *tied* if they name the same convention, or are both tied to a third. A *setting* takes
+one option for each of their conventions, and is in play if each of them has a reading under it that
+fits its own answers. A reading is in play if it fits its formula's answers and a setting in play
+gives it, so an answer can settle another formula, earlier or later. A rule has a line for each
+convention that its formula names, such as ``The convention `usual` is down or toward_zero.``
+
+A *version* is a setting in play, with a fitting reading that it gives for each tied formula. For each
+two versions, the sheet asks only in the first formula where their scores differ. An open formula
+that's left with no question gets the line `# NAME: the questions above will settle it.` `ask`, the
+sheet under `--formula`, and the message about an open formula choose from all of its readings in play.
+
+If no setting is in play, none of the tied formulas gets a rule. Each one's own clashes are shown, and
+if several of them rule out some setting, so are all of their answers:
+
+    income, harvest: no setting of the conventions fits all of these answers together:
+      The answers about income allow `usual` to be down or toward_zero:
+        ann.txt:1  income: coins=1 => 0
+      The answers about harvest allow `usual` to be up, and `bonus` to be after:
+        bob.txt:1  harvest: grain=1 => 2
+
+`--formula` prints and asks about one formula. Answers about those tied to it count, their clashes are
+shown, and if one of them is refused, so is the run. Twenty tied formulas, each with 256 readings and
+1,000 situations, take about a second.
+
 ## What's proved and what's tested
 
-These are proved, for the readings that were listed and the scores that were worked out for them:
+These are proved, for the readings that were listed, the scores and settings that were worked out for
+them, and the formulas that were found to be tied:
 
 - Every situation in range is tried, and readings are merged only if they agree in all of them. The
   groups hold every reading in play, and a question tells any two groups apart.
-- An answer counts for just the formula that it names. A reading is in play exactly when it fits
-  every such answer.
+- A formula's own answers are just those that name it. A setting is in play exactly when each tied
+  formula has a reading under it that fits its own answers. A reading is in play exactly when it fits
+  them and such a setting gives it, or without conventions, exactly when it fits them.
 - Every question, also after a skip, is in range, hasn't been answered, and separates two readings
   that are in play when it's chosen. If any situation in range tells two of those readings apart, so
-  does a question for the sheet whose inputs add up to no more, ignoring signs. Lower totals come first.
-- `ask` chooses the first of those that wasn't skipped, or else a situation with the lowest total of
-  those that separate two readings and weren't skipped. It stops asking about a formula only when
-  there's none, or after `next` or `quit`, and it saves only after a reply that's a score.
-- Answers count as contradictory exactly when no reading fits them all, and then at least one
-  conflict is found. Each conflict is either all the answers about a situation that was given two
-  scores, or answers that no reading fits, with none to spare. If some answers can't all be right,
-  and it takes each of them to show that, then each is in a conflict.
-- A rule counts as settled only if it fits every answer, and every other reading that does agrees
-  with it on every input in range. Only a settled rule is passed to the code that prints one.
+  does one of the formula's questions whose inputs add up to no more, ignoring signs. Lower totals come
+  first.
+- The sheet's questions are among those. Any two versions that give the same scores for all of them
+  agree in every tied formula, on every input in range.
+- `ask` chooses the first of a formula's questions that wasn't skipped, or else a situation with the
+  lowest total of those that separate two readings and weren't skipped. It stops asking about a formula
+  only when there's none, or after `next` or `quit`, and it saves only after a reply that's a score.
+- A formula counts as contradicted exactly when no setting is in play, and then so do all that are tied
+  to it. The formulas that are picked for a clash are exactly those that rule out some setting.
+- A conflict is found among a formula's own answers exactly when no reading fits them all. Each is
+  either all the answers about a situation that was given two scores, or answers that no reading fits,
+  with none to spare. If some of them can't all be right, and it takes each to show that, then each is
+  in a conflict.
+- A formula counts as settled only if it has readings in play, and they all agree on every input in
+  range. The code that prints a rule is only passed such a reading, and one setting in play gives
+  all the rules that are chosen for tied formulas.
 - The rule passes its test cases, and every reading that differs from it fails one. Every answered
   situation is a test case, and the other cases are in range.
 - Once a formula has been read, it's refused exactly when a reading has no score somewhere in range.
@@ -143,6 +196,15 @@ has from none to seven inputs, any of which may be yes/no, and at most 128 situa
 - That a large range, which is searched a half at a time, gives the same questions in a tie.
 - That the conflicts are printed whole, against a search of every subset of the answers.
 
+These are tested on drawn games of two to five formulas and three conventions, against a model that
+lists every setting and version, or for the first two, on drawn rulebooks:
+
+- Which formulas are tied, and which settings give each reading.
+- That a formula alone has the same readings with a convention as with a choice of its own.
+- That the sheet has just the smallest situation for each two versions, where they first differ.
+- That the commands print what was chosen, also under `--formula`: the readings, the questions, the
+  rules, the options in play, and the answers in a clash with the options that they allow.
+
 These are tested on chosen cases:
 
 - Reading answer files, the messages for mistakes, the rest of the text, and the exit codes.
@@ -150,6 +212,7 @@ These are tested on chosen cases:
   or a second run.
 - That `next` goes on to the next formula, and `ask` comes back to one that a correction reopens.
 - That a million situations take little memory, also after a skip, and 100,000 answers take little time.
+- That twenty tied formulas with 1,024 settings take little time.
 - That every command refuses a formula that's over the limit, quickly and in little memory.
 
 Division by zero, and a number that outgrows 64 bits, are checked at run time. The formula is then
