@@ -1,8 +1,10 @@
 # Notes
 
 ## Open questions about the spec
-- **May a formula have the same name as a convention?** It may for now, as it may share an input's
-  name. Only an input, a named rounding or another convention counts as declaring the name again.
+- **What if only an avoided situation can tell two readings apart?** The ticket on `avoid` doesn't say,
+  and leaving it out would break rule 2, 4, 6, 8 or 10 below. So for now it's still asked or tested, as
+  a last resort, and nothing marks it as avoided. If such readings should be merged instead, those
+  rules have to say "every situation that isn't avoided".
 
 ## Rules that must always hold
 1. Every question, also after a skip, is in range and separates two readings that are still in play.
@@ -19,22 +21,34 @@
 9. The printed rules of tied formulas all hold under one setting that fits every answer.
 10. If the whole sheet is filled in without contradiction, every formula is settled.
 11. Answers that clash across formulas are shown together, and none of them wins.
+12. Avoiding a situation never changes a reading's score, or what an answer means.
 
 ## Other rules that a user would notice
 - The smallest situation is the one whose inputs add up to the least, ignoring signs, with yes counted
   as 1. Small questions are preferred to few questions.
 - Between situations with equal totals, the one with fewer negative inputs comes first, then the one
   with fewer inputs that aren't 0, and then the one whose earlier inputs are lower.
+- Wherever the smallest situation is chosen or comes first, every one that isn't avoided counts as
+  smaller than every one that is. So a formula's avoided questions come after its others.
+- The sheet has an avoided situation only for two versions that no other situation tells apart, in any
+  tied formula. Under `--formula`, and in the message about an open formula, only its own count.
+- If an open formula has no question on the sheet, and two of its readings in play differ only where
+  it's avoided, its line goes at the end, below all the questions that may settle it.
+- Every `avoid` line needs a value everywhere in range, even where another line holds. Within a line,
+  `and` and `or` stop as soon as the result is known, as in `if`. A named rounding is refused there
+  even if it's just one way, and so is a choice with one option.
 - An answer gives a score only for the formula that it names. It narrows another only by ruling out
   settings of the conventions that tie them.
 - A formula names a convention wherever the name is written, even in a `rounding` that it never uses.
   A convention that no formula names still counts toward the limit of 1,024. `maybe` can't name one.
+- A formula may have the same name as a convention or an input. `avoid` can still be a name.
 - A score may be a fraction. A formula whose score has to be whole ends with a `round` step.
 - Ranges have a warning and no limit, so a slip such as `0..999999999` runs for a minute or more.
 - Toward the limit of 500,000 ways, linked choices count once, a choice inside an option counts only
   where that option is taken, and a named rounding counts only where it's used. The first formula
   that's over the limit is refused before any formula is worked on.
-- If any reading divides by zero, the formula is refused, with the reading and the situation.
+- If any reading divides by zero, even in an avoided situation, the formula is refused, with the
+  reading and the situation.
 - Of readings that were merged, the printed rule is the one whose options were written first. An
   earlier choice counts before a later one, a named rounding counts where it's first used, and
   skipping a `maybe` is its first option. In text, the rule comes with a note that the others may
@@ -58,11 +72,15 @@
   situation is smaller. Once they all have been, it puts the smallest situation that hasn't been
   skipped in this run and separates two readings in play. Neither `skip` nor `next` is saved or rules
   out a reading.
+- `ask` goes through that order for the situations that aren't avoided, and only then for those that
+  are. While a tied formula in this run has a question left that isn't avoided, it goes on, and comes
+  back at the end if it still has to.
 - A file of answers counts once, however often it's named. `ask` reads its `--save` file again before
   each question, and the other files only when it starts. If a correction there reopens a formula
   that it has passed, it comes back to that one at the end, unless the designer said `next` to it.
 - The test cases are the answered situations, the smallest situation where each two readings differ,
-  and the ends of the ranges.
+  and the ends of the ranges. An avoided one is left out, unless it was answered, or a reading that
+  fails there would pass all the cases before it.
 - `round` needs a way to round, and `nearest` isn't one. A condition can't mix `and` with `or`.
 - Names are ASCII letters, digits and `_`, and have to be declared above their use.
 - Lines end with LF or CR LF. Any other line break is refused, even in a comment.
