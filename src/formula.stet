@@ -12,6 +12,7 @@ pub data Formula {
   inputs: List<Input> = [],
   steps: List<OpenStep> = [],
   conventions: List<Convention> = [],  // These are the ones that it names, in declared order.
+  avoid: List<Condition> = [],         // A situation is avoided if any of these holds.
 }
 
 // Choices that have the same id are linked: a reading takes the same position in each.
@@ -109,6 +110,12 @@ fn Picker.condition(edit self, open: OpenCondition) -> Condition {
     :both(first, second) => :both(@condition(first), @condition(second))
     :either(first, second) => :either(@condition(first), @condition(second))
   }
+}
+
+// A condition with no choices in it has just this reading.
+pub fn OpenCondition.first_reading(self) -> Condition {
+  var picker = Picker {}
+  picker.condition(self)
 }
 
 fn Picker.steps(edit self, open: [OpenStep]) -> List<Step> {

@@ -2,7 +2,7 @@
 import ./conventions { Convention, most_settings }
 import ./formula { Choice, Formula, OpenCondition, OpenExpression, OpenRounding, OpenStep }
 import ./fraction { Rounding }
-import ./rule { Comparison, Operator }
+import ./rule { Comparison, Condition, Operator }
 import ./situations { Input }
 import ./tokens { Mistake, Tokens }
 
@@ -131,6 +131,10 @@ fn Reader.step(edit self) -> OpenStep {
     fail @tokens.mistake("a convention has to be declared above the first formula")
   }
 
+  if @tokens.sees("avoid") {
+    fail @tokens.mistake("`avoid` isn't a step, so it needs its own line, outside any `any order`")
+  }
+
   fail @tokens.unexpected("a step, such as `add 1`, `halve` or `round ?`")
 }
 
@@ -190,7 +194,7 @@ fn Reader.input(edit self) -> Input {
 
 // Reads the lines below `formula NAME`.
 fn Reader.formula(edit self, name: Str) -> Formula {
-  var quotes = List<Text>(), steps = List<OpenStep>()
+  var quotes = List<Text>(), steps = List<OpenStep>(), avoid = List<Condition>()
   while not @is_at_formula_end() {
     if @tokens.eat("says") {
       quotes.push(@tokens.need_kind(:quoted, "the rulebook's words, in quotes"))
@@ -202,6 +206,8 @@ fn Reader.formula(edit self, name: Str) -> Formula {
       @tokens.need("=")
       rounding = @rounding()
       @roundings[rounding_name] = rounding
+    } else if @tokens.eat("avoid") {
+      avoid.push(@avoid_condition())
     } else {
       steps.append(@steps())
     }
@@ -210,7 +216,7 @@ fn Reader.formula(edit self, name: Str) -> Formula {
   }
 
   used = @conventions.filter(each => @used_conventions.has(each.id))
-  Formula { name, quotes, inputs: @inputs, steps, conventions: used }
+  Formula { name, quotes, inputs: @inputs, steps, conventions: used, avoid }
 }
 
 pub fn parse(text: Str) -> List<Formula> {

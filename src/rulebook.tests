@@ -222,3 +222,60 @@ test "the conventions' options may multiply to 1,024, whether or not they're use
   expect mistake_in("{three}convention u = \{x | y | z}\n{header}halve")
     == "4: with `u`, the conventions' numbers of options multiply to 1,536, and the limit is 1,024"
 }
+
+test "a formula may have the same name as a convention" {
+  expect parse("{two_conventions}formula usual\nround usual")[0].readings().size == 3
+}
+
+test "an `avoid` line has a condition as `if` does, and isn't a step" {
+  text = each("not storm and a > 1", "storm or round(a / 2, up) = 1", "round(a / 2, exact) != 1")
+  [:when(condition, _)] =
+    parse("{header}if {text}: halve")[0].readings()[0].steps else panic("it has one step")
+
+  lines = "avoid {text}\nhalve\navoid storm\ndouble"
+  expect parse(header + lines)[0].avoid == [condition, :is_set(1, true)]
+  expect readings_of(lines) == ["halve, double"]
+  expect mistake_in("{header}avoid {text}") == "1: `f` has no steps"
+}
+
+test "an `avoid` line stands alone, below the inputs that it uses" {
+  message = "`avoid` isn't a step, so it needs its own line, outside any `any order`"
+  for line in [
+    "halve, avoid storm",
+    "if storm: avoid a > 1",
+    "maybe: avoid storm",
+    "\{avoid storm}",
+  ] {
+    expect mistake_in(header + line) == "4: {message}"
+  }
+
+  expect mistake_in("{header}any order\nhalve\navoid storm\nend") == "6: {message}"
+  expect mistake_in("{header}avoid storm, halve")
+    == "4: expected the end of the line, but found `,`"
+  expect mistake_in("{header}avoid b > 1\ninput b 0..2\nhalve")
+    == "4: `b` isn't an input that's declared above"
+  expect mistake_in("{header}avoid storm and a > 1 or a = 0")
+    == "4: `and` can't be mixed with `or`, so write several `avoid` lines"
+}
+
+test "an `avoid` line can't use the score, or anything uncertain" {
+  (condition, part) = each(
+    ("storm or -score > 1", "`score`"),
+    ("a > \{1 | 2}", "a choice"),
+    ("a > \{1}", "a choice"),
+    ("a > \{\n1\n| 2}", "a choice"),
+    ("a > \{bonus: 1 | 2}", "a choice"),
+    ("round(a / 2, \{up | down}) = 1", "a choice"),
+    ("round(a / 2, ?) = 1", "`?`"),
+    ("round(a / 2, mine) = 1", "the named rounding `mine`"),
+    ("round(a / 2, usual) = 1", "the convention `usual`"),
+  )
+
+  expect mistake_in("{two_conventions}{header}rounding mine = up\navoid {condition}\nhalve")
+    == "7: an `avoid` line has to be the same in every reading, so it can't use {part}"
+}
+
+test "`avoid` can still be a name" {
+  expect mistake_in("formula avoid\ninput avoid yes/no\navoid avoid\nadd avoid") == "none"
+  expect readings_of("\{avoid: halve | double}") == ["halve", "double"]
+}

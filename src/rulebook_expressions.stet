@@ -85,7 +85,7 @@ fn Reader.single_condition(edit self) -> OpenCondition {
 }
 
 // Mixing `and` with `or` is refused, since people disagree about which comes first.
-fn Reader.condition(edit self) -> OpenCondition {
+fn Reader.condition(edit self, instead: Str = "`if a or b: if c: …`") -> OpenCondition {
   var joined = @single_condition()
   if @tokens.sees("and") {
     while @tokens.eat("and") { joined = :both(joined, @single_condition()) }
@@ -94,8 +94,30 @@ fn Reader.condition(edit self) -> OpenCondition {
   }
 
   if @tokens.sees("and") or @tokens.sees("or") {
-    fail @tokens.mistake("`and` can't be mixed with `or`, so write `if a or b: if c: …`")
+    fail @tokens.mistake("`and` can't be mixed with `or`, so write {instead}")
   }
 
   joined
+}
+
+// Says what a word or a symbol stands for, if that could depend on the reading.
+fn Reader.open_part(self, text: Str) -> Text? {
+  if text is "score" | "?" { return "`{text}`" }
+  if text == "\{" { return "a choice" }
+  if @roundings.has(text) { return "the named rounding `{text}`" }
+  if @conventions.any(each => each.name == text) { return "the convention `{text}`" }
+  none
+}
+
+// This looks at the words first, as a named rounding may leave no trace once it has been read.
+fn Reader.avoid_condition(edit self) -> Condition {
+  for token in @tokens.rest_of_line() {
+    if token.kind != :quoted and @open_part(token.text) is some(open) {
+      fail @tokens.mistake(
+        "an `avoid` line has to be the same in every reading, so it can't use {open}"
+      )
+    }
+  }
+
+  @condition(instead: "several `avoid` lines").first_reading()
 }

@@ -87,6 +87,11 @@ pub fn Tokens.new(text: Str) -> Tokens {
 
 pub fn Tokens.next(self) -> read Token { @all[@at] }
 
+pub fn Tokens.rest_of_line(self) -> [Token] {
+  rest = @all[@at..]
+  rest[..rest.find_where(token => token.kind == :line_end) else rest.size]
+}
+
 // Returns whether these words and symbols come next. They're separated by spaces in `phrase`.
 pub fn Tokens.sees(self, phrase: Str) -> Bool {
   for offset, part in phrase.words().list() {
