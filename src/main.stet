@@ -4,6 +4,7 @@ import io
 import json
 import system
 import ./answers { Answer }
+import ./avoiding
 import ./choosing
 import ./formula { Formula }
 import ./fraction { Fraction }
@@ -150,6 +151,10 @@ fn survey_chosen(formulas: [Formula], name: Text?) -> Surveyed {
       io.print_error(
         "{each.name}: this may take a long time. Smaller ranges or fewer choices would shorten it."
       )
+    }
+
+    if avoiding.find_undefined(each.avoid, each.inputs) is some(problem) {
+      fail bad_input("{each.name}: {report.undefined(each.inputs, problem)}")
     }
 
     if place.member == 0 { tied.push([]) }

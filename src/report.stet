@@ -1,6 +1,7 @@
 // The text that the commands print.
 import unicode
 import ./answers
+import ./avoiding { Undefined }
 import ./conflicts { Conflict }
 import ./conventions { Convention, Settings }
 import ./fraction { Fraction }
@@ -30,14 +31,18 @@ pub fn readings(inquiry: Inquiry) -> Text {
   text
 }
 
-pub fn unscorable(inputs: [Input], problem: Unscorable) -> Text {
-  place = if inputs.is_empty() {
-    ""
-  } else {
-    " when {situations.describe(inputs, problem.situation)}"
-  }
+fn when_text(inputs: [Input], situation: [Int]) -> Text {
+  if inputs.is_empty() { "" } else { " when {situations.describe(inputs, situation)}" }
+}
 
+pub fn unscorable(inputs: [Input], problem: Unscorable) -> Text {
+  place = when_text(inputs, problem.situation)
   "the reading `{wording.rule_text(inputs, problem.reading)}` {problem.error.message}{place}"
+}
+
+pub fn undefined(inputs: [Input], problem: Undefined) -> Text {
+  place = when_text(inputs, problem.situation)
+  "`avoid {wording.condition_text(inputs, problem.condition)}` {problem.error.message}{place}"
 }
 
 // Gives each score that these readings lead to, lowest first, with the first reading that does.

@@ -92,7 +92,7 @@ fn Expression.value(self, situation: [Int], score: Fraction) -> Fraction {
   }
 }
 
-fn Condition.holds(self, situation: [Int], score: Fraction) -> Bool {
+pub fn Condition.holds(self, situation: [Int], score: Fraction) -> Bool {
   match self {
     :is_set(input, to) => (situation[input] != 0) == to
     :compare(comparison, left, right) =>

@@ -43,7 +43,7 @@ fn expression_text(inputs: [Input], expression: Expression) -> Text {
 }
 
 // A rulebook can't mix `and` with `or`, so a condition needs no parentheses.
-fn condition_text(inputs: [Input], condition: Condition) -> Text {
+pub fn condition_text(inputs: [Input], condition: Condition) -> Text {
   match condition {
     :is_set(input, to) => if to { inputs[input].name } else { "not {inputs[input].name}" }
     :compare(comparison, left, right) =>
