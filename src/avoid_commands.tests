@@ -1,6 +1,6 @@
 // Runs the real commands on chosen rulebooks that have `avoid` lines.
 import server/scenarios { run_command, write_file }
-import ./main { refused, with_tool }
+import ./main { printed, refused, with_tool }
 
 const majority = """
   formula majority
@@ -50,5 +50,133 @@ test "a reading needs a score even where it's avoided" with scenarios {
     write_file("rules", "formula f\ninput a 0..3\navoid a = 0\nadd 6 / a")
     expect run_command("rule rules")
       == refused("f: the reading `add 6 / a` divides by zero when a=0")
+  })
+}
+
+test "the sheet has the smallest situations that aren't avoided" with scenarios {
+  with_tool(() => {
+    write_file("rules", majority)
+    expect run_command("questions rules") == printed("""
+      # Replace the ? after each => with the score, even if it isn't listed, or leave it if unsure.
+
+      # majority: 3 distinct readings are in play.
+
+      # 1. What is the score in this situation?
+      #   players:  2
+      #   tied:     2
+      #   prize:    7
+      # It could be:
+      #   3  start with prize / tied → 3.5, round down → 3
+      #   4  start with prize / tied → 3.5, round up → 4
+      majority: players=2 tied=2 prize=7 => ?
+
+      # 2. What is the score in this situation?
+      #   players:  3
+      #   tied:     3
+      #   prize:    7
+      # It could be:
+      #   2  start with prize / tied → 7/3, round down → 2
+      #   3  start with prize / tied → 7/3, round up → 3
+      majority: players=3 tied=3 prize=7 => ?
+      """)
+  })
+}
+
+test "the message about an open formula gives a situation that isn't avoided" with scenarios {
+  with_tool(() => {
+    write_file("rules", majority)
+    write_file("ann", "majority: players=2 tied=2 prize=7 => 4\n")
+    result = run_command("rule rules ann")
+    expect result.exit_code == 3 and result.stdout == ""
+    expect result.stderr.ends_with("  majority: players=3 tied=3 prize=7 => ?\n")
+  })
+}
+
+test "each tied formula avoids its own situations" with scenarios {
+  with_tool(() => {
+    write_file(
+      "rules",
+      """
+        convention usual = \{down | up | half_up}
+
+        formula income
+          input coins 0..6
+          input bank yes/no
+          avoid not bank and coins > 0
+          avoid coins = 1
+          start with coins, halve, round usual
+
+        formula tax
+          input gold 0..6
+          start with gold / 3, round usual
+          avoid gold = 1 or gold = 2
+        """,
+    )
+
+    expect run_command("questions rules") == printed("""
+      # Replace the ? after each => with the score, even if it isn't listed, or leave it if unsure.
+
+      # income: 2 distinct readings are in play.
+
+      # 1. What is the score in this situation?
+      #   coins:  3
+      #   bank:   yes
+      # It could be:
+      #   1  start with coins → 3, halve → 1.5, round down → 1
+      #   2  start with coins → 3, halve → 1.5, round up → 2
+      income: coins=3 bank=yes => ?
+
+      # tax: 3 distinct readings are in play.
+
+      # 2. What is the score in this situation?
+      #   gold:  4
+      # It could be:
+      #   1  start with gold / 3 → 4/3, round down → 1
+      #   2  start with gold / 3 → 4/3, round up → 2
+      tax: gold=4 => ?
+      """)
+  })
+}
+
+// The cap only matters where it's avoided.
+const capped = """
+  formula f
+    input a 0..5
+    avoid a < 3
+    start with a, halve, round \{down | up}
+    maybe: at least 1
+
+  """
+
+fn blanks(command: Str) -> List<Text> {
+  run_command(command).stdout
+    .lines()
+    .filter_map(line => line.strip_suffix(" => ?").map(each => copy each))
+}
+
+test "readings that differ only where it's avoided aren't merged, and are asked about last"
+    with scenarios {
+  with_tool(() => {
+    write_file("plain", capped.replace("avoid a < 3", ""))
+    write_file("rules", capped)
+    expect run_command("readings rules") == run_command("readings plain")
+    expect blanks("questions rules") == ["f: a=3", "f: a=0"]
+
+    write_file("ann", "f: a=3 => 2")
+    result = run_command("rule rules ann")
+    expect result.exit_code == 3 and result.stderr.ends_with("  f: a=0 => ?\n")
+  })
+}
+
+test "an answer about an avoided situation can contradict another" with scenarios {
+  with_tool(() => {
+    write_file("plain", majority.replace("avoid tied > players", ""))
+    write_file("rules", majority)
+    write_file(
+      "ann",
+      "majority: players=2 tied=3 prize=7 => 3\nmajority: players=2 tied=2 prize=7 => 3",
+    )
+    result = run_command("rule rules ann")
+    expect result.exit_code == 1 and result == run_command("rule plain ann")
   })
 }

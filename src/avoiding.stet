@@ -1,7 +1,7 @@
 // The situations that can't come up in play, by a formula's `avoid` lines.
 import ./fraction { ArithmeticError }
 import ./rule { Condition }
-import ./situations { Input, Situation, is_in_range }
+import ./situations { Input, Situation, is_in_range, is_smallest_first, magnitude }
 
 type Truth = holds | does_not_hold | failed(ArithmeticError)
 
@@ -9,6 +9,41 @@ type Truth = holds | does_not_hold | failed(ArithmeticError)
 fn truth(condition: Condition, situation: [Int]) -> Truth {
   holds = condition.holds(situation, fraction.whole(0)) catch error { return :failed(error) }
   if holds { :holds } else { :does_not_hold }
+}
+
+pub fn is_avoided(avoid: [Condition], situation: [Int]) -> Bool {
+  avoid.any(condition => truth(condition, situation) == :holds)
+}
+
+// Says that the first situation is at least as good to ask about as the second. Any that isn't
+// avoided beats any that is, and otherwise the lower total wins.
+pub spec fn is_no_worse(avoid: [Condition], first: [Int], second: [Int]) -> Bool {
+  if is_avoided(avoid, first) == is_avoided(avoid, second) {
+    magnitude(first) <= magnitude(second)
+  } else {
+    is_avoided(avoid, second)
+  }
+}
+
+pub spec fn is_best_first(avoid: [Condition], situations: [Situation]) -> Bool {
+  every b in 0..situations.size {
+    every a in 0..b { is_no_worse(avoid, situations[a], situations[b]) }
+  }
+}
+
+// The avoided situations are moved and not dropped, since some readings may differ nowhere else.
+pub fn avoided_last(avoid: [Condition], take by_size: List<Situation>) -> List<Situation> {
+  proved require is_smallest_first(by_size)
+  claim every situation: List<Int> { result.has(situation) == (old by_size).has(situation) }
+  claim is_best_first(avoid, result)
+
+  if avoid.is_empty() { return by_size }
+  var possible = List<Situation>(), avoided = List<Situation>()
+  for situation in take by_size {
+    if is_avoided(avoid, situation) { avoided.push(situation) } else { possible.push(situation) }
+  }
+
+  possible + avoided
 }
 
 // A condition has no value in some situation.

@@ -1,7 +1,8 @@
 // Merges the readings that always agree, and finds the situations that tell the others apart.
+import ./avoiding { is_best_first, is_no_worse }
 import ./fraction { ArithmeticError, Fraction }
-import ./rule { Rule }
-import ./situations { Situation, is_smallest_first, magnitude }
+import ./rule { Condition, Rule }
+import ./situations { Situation }
 
 // A reading has no score in some situation.
 pub data Unscorable { reading: Rule, situation: Situation, error: ArithmeticError }
@@ -46,15 +47,16 @@ pub spec fn separates(readings: [Rule], situation: [Int]) -> Bool {
   }
 }
 
-// Says that if the situation tells these readings apart, then so does a question that's no larger.
+// Says that if the situation tells these readings apart, then so does a question that's no worse.
 pub spec fn is_covered(
+  avoid: [Condition],
   first: Rule,
   second: Rule,
   situation: [Int],
   questions: [Situation],
 ) -> Bool {
   agree(first, second, situation) or any question in questions {
-    not agree(first, second, question) and magnitude(question) <= magnitude(situation)
+    not agree(first, second, question) and is_no_worse(avoid, question, situation)
   }
 }
 
@@ -125,8 +127,12 @@ pub fn split(leaders: [Size], scores: [Fraction]) -> List<Size> {
 
 // All readings start in one group, which each situation in turn may split. That takes no table of
 // every score, and compares the scores themselves and not a hash of them.
-pub fn merge(readings: [Rule], situations: [Situation]) -> Merged {
-  proved require is_smallest_first(situations)
+pub fn merge(
+  readings: [Rule],
+  situations: [Situation],
+  avoid: ProofOnly<List<Condition>>,
+) -> Merged {
+  proved require is_best_first(avoid, situations)
   claim if succeeds { result.leaders.size == readings.size }
   claim if succeeds {
     every a in 0..readings.size {
@@ -153,12 +159,14 @@ pub fn merge(readings: [Rule], situations: [Situation]) -> Merged {
     }
   }
 
-  // No smaller situation would do to tell any two readings apart.
-  claim if succeeds { is_smallest_first(result.telling) }
+  // No better situation would do to tell any two readings apart.
+  claim if succeeds { is_best_first(avoid, result.telling) }
   claim if succeeds {
     every first in readings {
       every second in readings {
-        every situation in situations { is_covered(first, second, situation, result.telling) }
+        every situation in situations {
+          is_covered(avoid, first, second, situation, result.telling)
+        }
       }
     }
   }
@@ -192,14 +200,16 @@ pub fn merge(readings: [Rule], situations: [Situation]) -> Merged {
 
     // A reading with no score would have ended the loop.
     invariant every earlier in situations[..at] { all_score(readings, earlier) }
-    invariant is_smallest_first(telling)
+    invariant is_best_first(avoid, telling)
     invariant every a in 0..readings.size {
       every b in 0..readings.size {
-        every earlier in situations[..at] { is_covered(readings[a], readings[b], earlier, telling) }
+        every earlier in situations[..at] {
+          is_covered(avoid, readings[a], readings[b], earlier, telling)
+        }
       }
     }
 
-    prove every each in telling { magnitude(each) <= magnitude(situation) }
+    prove every each in telling { is_no_worse(avoid, each, situation) }
     scores = scores_in(readings, situation)
     if splits_a_group(leaders, scores) {
       leaders = split(leaders, scores)

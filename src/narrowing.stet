@@ -85,7 +85,7 @@ pub data Standing {
   verdict: Verdict,
   in_play: List<Rule>,
   groups: List<Group>,         // These divide up the readings in play.
-  questions: List<Situation>,  // The smallest comes first.
+  questions: List<Situation>,  // The smallest comes first, and any that are avoided come last.
 }
 
 spec fn is_led_by(readings: [Rule], leaders: [Size], leader: Size, reading: Rule) -> Bool {
@@ -144,6 +144,7 @@ fn groups_of(readings: [Rule], leaders: [Size]) -> List<Group> {
 // The answers have to be about the survey's formula. `settings` are those in play.
 pub fn narrow(survey: Survey, answers: [Answer], settings: Settings) -> Standing {
   spec inputs = survey.formula.inputs
+  spec avoid = survey.formula.avoid
 
   // A reading is in play exactly when it fits every answer, and a setting in play gives it.
   claim every reading in result.in_play {
@@ -154,13 +155,13 @@ pub fn narrow(survey: Survey, answers: [Answer], settings: Settings) -> Standing
     if is_in_play(survey, answers, settings, reading) { result.in_play.has(reading) }
   }
 
-  // Every question can come up in a game, and separates two readings in play.
+  // Every question is in range, and separates two readings in play.
   claim every question in result.questions {
     is_in_range(inputs, question) and separates(result.in_play, question)
   }
 
-  // No two readings in play could be told apart by a smaller question.
-  claim are_smallest(inputs, result.in_play, result.questions)
+  // No two readings in play could be told apart by a better question.
+  claim are_smallest(inputs, avoid, result.in_play, result.questions)
 
   // The designer is never asked something that they've answered.
   claim every answer in answers { not result.questions.has(answer.situation) }
@@ -215,10 +216,12 @@ pub fn narrow(survey: Survey, answers: [Answer], settings: Settings) -> Standing
   }
 
   in_play = readings_in_play(survey, answers, settings)
-  merged = merging.merge(in_play, survey.telling) catch _ { panic("the survey has scored these") }
+  merged = merging.merge(in_play, survey.telling, proof_only(survey.formula.avoid)) catch _ {
+    panic("the survey has scored these")
+  }
 
   // Without this step, the proof takes over a minute.
-  proof stay_smallest(inputs, survey.readings, survey.telling, in_play, merged.telling)
+  proof stay_smallest(inputs, avoid, survey.readings, survey.telling, in_play, merged.telling)
   prove every first in in_play {
     every second in in_play {
       if are_led_apart(in_play, merged.leaders, first, second) {
@@ -266,7 +269,9 @@ pub type Inquiry {
       }
     }
   }
-  claim are_smallest(@survey.formula.inputs, @standing.in_play, @standing.questions)
+  claim are_smallest(
+    @survey.formula.inputs, @survey.formula.avoid, @standing.in_play, @standing.questions,
+  )
 
 // Takes the answers that are about the survey's formula, and ignores the others.
 pub fn about(survey: Survey, all_answers: [Answer]) -> List<Answer> {

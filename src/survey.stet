@@ -1,9 +1,10 @@
 // What trying every reading of a formula in every situation has shown.
+import ./avoiding { is_best_first }
 import ./conventions { Settings }
 import ./formula { Formula }
 import ./merging { agree, always_agree, is_covered }
-import ./rule { Rule }
-import ./situations { Input, Situation, is_in_range, is_smallest_first }
+import ./rule { Condition, Rule }
+import ./situations { Input, Situation, is_in_range }
 
 pub spec fn agree_in_range(inputs: [Input], first: Rule, second: Rule) -> Bool {
   every situation: List<Int> {
@@ -11,12 +12,17 @@ pub spec fn agree_in_range(inputs: [Input], first: Rule, second: Rule) -> Bool {
   }
 }
 
-// Says that if a situation in range tells two readings apart, so does a question that's no larger.
-pub spec fn are_smallest(inputs: [Input], readings: [Rule], questions: [Situation]) -> Bool {
-  is_smallest_first(questions) and every first in readings {
+// Says that if a situation in range tells two readings apart, so does a question that's no worse.
+pub spec fn are_smallest(
+  inputs: [Input],
+  avoid: [Condition],
+  readings: [Rule],
+  questions: [Situation],
+) -> Bool {
+  is_best_first(avoid, questions) and every first in readings {
     every second in readings {
       every situation: List<Int> {
-        if is_in_range(inputs, situation) { is_covered(first, second, situation, questions) }
+        if is_in_range(inputs, situation) { is_covered(avoid, first, second, situation, questions) }
       }
     }
   }
@@ -25,30 +31,33 @@ pub spec fn are_smallest(inputs: [Input], readings: [Rule], questions: [Situatio
 // Questions that are picked from the smallest ones are still the smallest for fewer readings.
 pub proof fn stay_smallest(
   inputs: [Input],
+  avoid: [Condition],
   readings: [Rule],
   telling: [Situation],
   fewer: [Rule],
   picked: [Situation],
 ) {
-  require are_smallest(inputs, readings, telling), is_smallest_first(picked)
+  require are_smallest(inputs, avoid, readings, telling), is_best_first(avoid, picked)
   require every reading in fewer { readings.has(reading) }
   require every first in fewer {
     every second in fewer {
-      every situation in telling { is_covered(first, second, situation, picked) }
+      every situation in telling { is_covered(avoid, first, second, situation, picked) }
     }
   }
 
-  claim are_smallest(inputs, fewer, picked)
+  claim are_smallest(inputs, avoid, fewer, picked)
 }
 
-// For each two readings that differ, this finds the smallest situation where they do. Ranges with
-// more than `most_listed` situations are searched a half at a time, to keep the memory small.
+// For each two readings that differ, this finds the smallest situation where they do, which is only
+// an avoided one if they differ in no other. Ranges with more than `most_listed` situations are
+// searched a half at a time, to keep the memory small.
 fn find_telling(
   readings: [Rule],
   inputs: [Input],
+  avoid: [Condition],
   most_listed: Size = situations.most_listed,
 ) -> List<Situation> {
-  claim if succeeds { are_smallest(inputs, readings, result) }
+  claim if succeeds { are_smallest(inputs, avoid, readings, result) }
   claim if succeeds {
     every situation in result { is_in_range(inputs, situation) }
   }
@@ -66,13 +75,14 @@ fn find_telling(
   is_small = situations.count(inputs) is some(count) and count <= most_listed
   candidates = if not is_small and situations.halves(inputs) is some((lower, upper)) {
     situations.sorted_by_size(
-      find_telling(readings, lower, most_listed) + find_telling(readings, upper, most_listed)
+      find_telling(readings, lower, avoid, most_listed)
+        + find_telling(readings, upper, avoid, most_listed)
     )
   } else {
     situations.smallest_first(inputs)
   }
 
-  merging.merge(readings, candidates).telling
+  merging.merge(readings, avoiding.avoided_last(avoid, candidates), proof_only(avoid)).telling
 }
 
 // Only the telling situations are kept, since they're enough to compare any two of the readings.
@@ -87,7 +97,7 @@ pub type Survey {
     every settings in @given_by { settings.has(0) }
   }
   claim every situation in @telling { is_in_range(@formula.inputs, situation) }
-  claim are_smallest(@formula.inputs, @readings, @telling)
+  claim are_smallest(@formula.inputs, @formula.avoid, @readings, @telling)
   claim every first in @readings {
     every second in @readings {
       if always_agree(first, second, @telling) { agree_in_range(@formula.inputs, first, second) }
@@ -119,7 +129,7 @@ pub fn Survey.new(take formula: Formula) -> Survey {
 
   found = formula.settings_by_reading()
   (readings, given_by) = (found.keys(), found.values())
-  telling = find_telling(readings, formula.inputs)
+  telling = find_telling(readings, formula.inputs, formula.avoid)
   Survey { formula, readings, given_by, telling }
 }
 
