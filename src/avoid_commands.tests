@@ -1,5 +1,5 @@
 // Runs the real commands on chosen rulebooks that have `avoid` lines.
-import server/scenarios { run_command, write_file }
+import server/scenarios { read_file, run_command, write_file }
 import ./main { printed, refused, with_tool }
 
 const majority = """
@@ -178,5 +178,48 @@ test "an answer about an avoided situation can contradict another" with scenario
     )
     result = run_command("rule rules ann")
     expect result.exit_code == 1 and result == run_command("rule plain ann")
+  })
+}
+
+fn asked_about_tie(players: Int) -> Text {
+  """
+    majority: 2 distinct readings are in play.
+    What is the score in this situation?
+      players:  {players}
+      tied:     3
+      prize:    7
+    It could be:
+      2  start with prize / tied → 7/3, round half_up → 2
+      3  start with prize / tied → 7/3, round up → 3
+    """
+    + "\nScore, skip, next or quit: \n"
+}
+
+test "after a skip, ask puts the smallest other situation that isn't avoided" with scenarios {
+  with_tool(() => {
+    write_file("rules", majority)
+    write_file("ann.txt", "majority: players=2 tied=2 prize=7 => 4\n")
+    expect run_command("ask rules ann.txt --save saved.txt", input: "skip\n2\n") == printed(
+      "{asked_about_tie(3)}{asked_about_tie(4)}majority: settled, with nothing to ask.\n"
+    )
+
+    expect read_file("saved.txt") == "majority: players=4 tied=3 prize=7 => 2\n"
+  })
+}
+
+// Lists the value of `a` in each question that `ask` put.
+fn values_put(stdout: Str) -> Text {
+  stdout.lines().filter_map(line => line.strip_prefix("  a:  ")).join(" ")
+}
+
+test "ask puts an avoided situation only once all the others are skipped" with scenarios {
+  with_tool(() => {
+    write_file("rules", capped)
+    skipping = run_command("ask rules --save ann", input: "skip\n".repeat(9))
+    expect skipping.exit_code == 3 and values_put(skipping.stdout) == "3 5 0 1"
+
+    answering = run_command("ask rules --save ann", input: "1\nskip\n0\n")
+    expect answering.exit_code == 0 and values_put(answering.stdout) == "3 0 1"
+    expect read_file("ann") == "f: a=3 => 1\nf: a=1 => 0\n"
   })
 }

@@ -1,8 +1,9 @@
 // Chooses the question that `ask` puts next, given those that the designer has skipped.
+import ./avoiding { is_avoided, is_no_worse }
 import ./merging { outcome, separates }
 import ./narrowing { Inquiry }
-import ./rule { Rule }
-import ./situations { Input, Situation, is_in_range, magnitude }
+import ./rule { Condition, Rule }
+import ./situations { Input, Situation, is_in_range }
 
 spec fn can_ask(
   readings: [Rule],
@@ -24,33 +25,42 @@ fn disagree(readings: [Rule], situation: [Int]) -> Bool {
 fn find_smallest(
   readings: [Rule],
   inputs: [Input],
+  avoid: [Condition],
   skipped: Set<Situation>,
   most_listed: Size = situations.most_listed,
 ) -> Situation? {
   claim if result is some(found) { can_ask(readings, inputs, skipped, found) }
   claim every other: Situation {
     if can_ask(readings, inputs, skipped, other) {
-      result is some(found) and magnitude(found) <= magnitude(other)
+      result is some(found) and is_no_worse(avoid, found, other)
     }
   }
 
   is_small = situations.count(inputs) is some(count) and count <= most_listed
   candidates = if not is_small and situations.halves(inputs) is some((lower, upper)) {
     var best = List<Situation>()
-    if find_smallest(readings, lower, skipped, most_listed) is some(found) { best.push(found) }
-    if find_smallest(readings, upper, skipped, most_listed) is some(found) { best.push(found) }
+    if find_smallest(readings, lower, avoid, skipped, most_listed) is some(found) {
+      best.push(found)
+    }
+
+    if find_smallest(readings, upper, avoid, skipped, most_listed) is some(found) {
+      best.push(found)
+    }
+
     situations.sorted_by_size(best)
   } else {
     situations.smallest_first(inputs)
   }
 
-  candidates.first_where(each => not skipped.has(each) and disagree(readings, each))
+  avoiding.avoided_last(avoid, candidates)
+    .first_where(each => not skipped.has(each) and disagree(readings, each))
 }
 
 // Returns none if there's nothing left to ask.
 pub fn next_question(inquiry: Inquiry, skipped: Set<Situation>) -> Situation? {
   spec in_play = inquiry.standing.in_play
   spec inputs = inquiry.survey.formula.inputs
+  spec avoid = inquiry.survey.formula.avoid
 
   // A question is in range, separates two readings in play, and wasn't skipped or answered.
   claim if result is some(question) {
@@ -63,21 +73,41 @@ pub fn next_question(inquiry: Inquiry, skipped: Set<Situation>) -> Situation? {
     every other: Situation { not can_ask(in_play, inputs, skipped, other) }
   }
 
-  // The present questions come first, and then the smallest of the other situations.
-  claim match inquiry.standing.questions.first_where(each => not skipped.has(each)) {
-    some(present) => result == present
-    none => every other: Situation {
-      if result is some(question) and can_ask(in_play, inputs, skipped, other) {
-        magnitude(question) <= magnitude(other)
+  // The designer is only asked about an avoided situation when no other would help.
+  claim every other: Situation {
+    if result is some(question)
+        and is_avoided(avoid, question)
+        and can_ask(in_play, inputs, skipped, other) {
+      is_avoided(avoid, other)
+    }
+  }
+
+  // Apart from that, the present questions come first, and then the smallest of the others.
+  claim if result is some(question) {
+    match inquiry.standing.questions.first_where(each => not skipped.has(each)) {
+      some(present) if is_avoided(avoid, question) or not is_avoided(avoid, present) =>
+        question == present
+      else => every other: Situation {
+        if can_ask(in_play, inputs, skipped, other) { is_no_worse(avoid, question, other) }
       }
     }
   }
 
   // This saves searching the ranges of a formula that's settled or contradicted.
-  if inquiry.standing.questions.is_empty() { return none }
-  if inquiry.standing.questions.first_where(each => not skipped.has(each)) is some(present) {
-    return present
+  first = try inquiry.standing.questions.first()
+  formula = inquiry.survey.formula
+  present = inquiry.standing.questions.first_where(each => not skipped.has(each))
+
+  // If even the first question is avoided, so is every situation that separates two readings.
+  if present is some(question)
+      and (not is_avoided(formula.avoid, question) or is_avoided(formula.avoid, first)) {
+    return question
   }
 
-  find_smallest(inquiry.standing.in_play, inquiry.survey.formula.inputs, skipped)
+  smallest = try find_smallest(inquiry.standing.in_play, formula.inputs, formula.avoid, skipped)
+  if is_avoided(formula.avoid, smallest) and present is some(question) {
+    question
+  } else {
+    smallest
+  }
 }

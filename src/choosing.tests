@@ -11,19 +11,21 @@ test "searching by halves finds the model's situations in order, ties included" 
   most_listed = rng.below(24)
   for at, situation in drawn.situations {
     if rows.all(row => row[at] == rows[0][at]) { continue }
-    expect (drawn.text, find_smallest(readings, formula.inputs, skipped, most_listed))
-      == (drawn.text, some(situation))
+    expect (
+      drawn.text,
+      find_smallest(readings, formula.inputs, formula.avoid, skipped, most_listed),
+    ) == (drawn.text, some(situation))
     skipped.add(situation)
   }
 
-  expect find_smallest(readings, formula.inputs, skipped, most_listed) is none
+  expect find_smallest(readings, formula.inputs, formula.avoid, skipped, most_listed) is none
 }
 
 // Fails if the search takes more than 16 MB.
 fn smallest_in_little_memory(lines: Str, skipped: Situation) -> Situation? {
   tasks.isolated(limits: tasks.Limits { memory: 16 << 20 }, () => {
     formula = rulebook.parse("formula f\n{lines}")[0]
-    find_smallest(formula.readings(), formula.inputs, Set.of([skipped]))
+    find_smallest(formula.readings(), formula.inputs, formula.avoid, Set.of([skipped]))
   })
 }
 
