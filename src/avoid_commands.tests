@@ -223,3 +223,85 @@ test "ask puts an avoided situation only once all the others are skipped" with s
     expect read_file("ann") == "f: a=3 => 1\nf: a=1 => 0\n"
   })
 }
+
+test "the test cases leave out what's avoided, unless it was answered" with scenarios {
+  with_tool(() => {
+    write_file("rules", majority)
+    write_file("ann.txt", "majority: players=2 tied=2 prize=7 => 4\n")
+    write_file("saved.txt", "majority: players=4 tied=3 prize=7 => 2\n")
+    expect run_command("rule rules ann.txt saved.txt") == printed("""
+      majority, for players 2..4, tied 1..4, prize 6..9
+        The score begins at 0, and keeps its exact fraction unless a step rounds it.
+          1. start with prize / tied
+          2. round half_up
+        `half_up` rounds a number to the nearest whole number, and a half to the one above.
+
+        Test cases:
+          players  tied  prize  score  why
+                2     2      7      4  answered at ann.txt:1
+                4     3      7      2  answered at saved.txt:1
+                3     3      7      2  readings differ here
+                2     1      6      6  ends of the ranges
+                4     1      6      6  ends of the ranges
+                2     1      9      9  ends of the ranges
+                4     4      9      2  ends of the ranges
+      """)
+
+    write_file("bob.txt", "majority: players=2 tied=3 prize=7 => 3\n")
+    expect run_command("rule rules bob.txt") == printed("""
+      majority, for players 2..4, tied 1..4, prize 6..9
+        The score begins at 0, and keeps its exact fraction unless a step rounds it.
+          1. start with prize / tied
+          2. round up
+        `up` rounds a number to the whole number at or above it.
+
+        Test cases:
+          players  tied  prize  score  why
+                2     3      7      3  answered at bob.txt:1
+                2     2      7      4  readings differ here
+                3     3      7      3  readings differ here
+                2     1      6      6  ends of the ranges
+                4     1      6      6  ends of the ranges
+                2     1      9      9  ends of the ranges
+                4     4      9      3  ends of the ranges
+      """)
+  })
+}
+
+fn cases_of(command: Str) -> List<Text> {
+  table = run_command(command).stdout.cut_text("why\n").1 else panic("there's no rule")
+  table.lines().map(line => line.words().list().join(" "))
+}
+
+test "an avoided situation is tested only if a rejected reading would pass without it"
+    with scenarios {
+  with_tool(() => {
+    write_file(
+      "rules",
+      """
+        convention floor = \{zero | one}
+        formula f
+          input a 0..5
+          avoid a < 3
+          start with a, halve, round down, at least \{floor: 0 | 1}
+        formula g
+          start with \{floor: 0 | 1}
+        """,
+    )
+
+    write_file("tied", "g: => 1")
+    expect cases_of("rule rules tied -f f")
+      == ["0 1 readings differ here", "5 2 ends of the ranges"]
+
+    write_file("own", "f: a=1 => 1")
+    expect cases_of("rule rules own -f f") == ["1 1 answered at own:1", "5 2 ends of the ranges"]
+  })
+}
+
+test "a formula that's avoided everywhere still gets its rule" with scenarios {
+  with_tool(() => {
+    write_file("rules", "formula f\ninput a 0..2\navoid a >= 0\nadd a")
+    expect cases_of("rule rules").is_empty()
+    expect run_command("rule rules --json").stdout.contains(`"tests": []`)
+  })
+}

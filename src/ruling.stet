@@ -2,6 +2,7 @@
 import json { Json }
 import unicode
 import ./answers { Answer }
+import ./avoiding { is_avoided }
 import ./fraction { Fraction, Rounding }
 import ./merging { outcome }
 import ./narrowing { Inquiry }
@@ -26,6 +27,27 @@ spec fn passes(reading: Rule, cases: [TestCase]) -> Bool {
   every case in cases { outcome(reading, case.situation) == :points(case.score) }
 }
 
+fn score_alike(first: Rule, second: Rule, situation: [Int]) -> Bool {
+  outcome(first, situation) == outcome(second, situation)
+}
+
+// Returns the avoided situations that it takes to fail the readings which pass all that's `tested`.
+fn last_resorts(survey: Survey, rule: Rule, tested: Set<Situation>) -> List<Situation> {
+  avoided = survey.telling.filter(each => is_avoided(survey.formula.avoid, each))
+  if avoided.is_empty() { return [] }
+
+  var passing = survey.readings.filter(other => tested.all(each => score_alike(rule, other, each)))
+  var needed = List<Situation>()
+  for situation in avoided {
+    if passing.any(other => not score_alike(rule, other, situation)) {
+      needed.push(situation)
+      passing.retain(other => score_alike(rule, other, situation))
+    }
+  }
+
+  needed
+}
+
 pub fn test_cases(survey: Survey, answers: [Answer], rule: Rule) -> List<TestCase> {
   claim passes(rule, result)
 
@@ -47,9 +69,11 @@ pub fn test_cases(survey: Survey, answers: [Answer], rule: Rule) -> List<TestCas
       or any answer in answers { answer.situation == case.situation }
   }
 
+  avoid = survey.formula.avoid
   var chosen = Set.of(answers.map(answer => answer.situation))
-  chosen.extend(survey.telling)
-  chosen.extend(extremes(survey.formula.inputs))
+  chosen.extend(survey.telling.filter(each => not is_avoided(avoid, each)))
+  chosen.extend(last_resorts(survey, rule, chosen))
+  chosen.extend(extremes(survey.formula.inputs).filter(each => not is_avoided(avoid, each)))
   cases = chosen.keys()
     .map(situation => TestCase { situation, score: merging.known_score(rule, situation) })
 
