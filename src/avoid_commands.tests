@@ -305,3 +305,32 @@ test "a formula that's avoided everywhere still gets its rule" with scenarios {
     expect run_command("rule rules --json").stdout.contains(`"tests": []`)
   })
 }
+
+// Only avoided situations of `loan` say how to round, and `income` can't tell the last two ways
+// apart.
+const loan = """
+  convention usual = \{up | down | toward_zero}
+
+  formula loan
+    input a -3..3
+    avoid a != 0
+    start with a, halve, round usual
+
+  formula income
+    input a 2..5
+    start with a, halve, round usual
+
+  """
+
+test "the sheet asks in a later tied formula, where that saves an avoided question" with scenarios {
+  with_tool(() => {
+    write_file("rules", loan)
+    expect blanks("questions rules") == ["loan: a=-1", "income: a=3"]
+    expect blanks("questions rules -f loan") == ["loan: a=1", "loan: a=-1"]
+
+    write_file("rules", loan.replace(" | toward_zero", ""))
+    expect blanks("questions rules") == ["income: a=3"]
+    expect run_command("questions rules").stdout
+      .ends_with("income: a=3 => ?\n\n# loan: the questions above will settle it.\n")
+  })
+}

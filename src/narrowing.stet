@@ -1,6 +1,7 @@
 // Narrows a formula's readings by the answers, and works out what's left to ask.
 import bitset { BitSet }
 import ./answers { Answer }
+import ./avoiding
 import ./conventions { Settings }
 import ./merging { agree, outcome, separates }
 import ./rule { Rule }
@@ -272,6 +273,10 @@ pub type Inquiry {
   claim are_smallest(
     @survey.formula.inputs, @survey.formula.avoid, @standing.in_play, @standing.questions,
   )
+
+pub fn Inquiry.avoids(self, situation: [Int]) -> Bool {
+  avoiding.is_avoided(@survey.formula.avoid, situation)
+}
 
 // Takes the answers that are about the survey's formula, and ignores the others.
 pub fn about(survey: Survey, all_answers: [Answer]) -> List<Answer> {

@@ -192,11 +192,14 @@ pub fn sheet(sections: [Section]) -> Text {
     every situation in section.questions { section.inquiry.standing.questions.has(situation) }
   }
 
-  var paragraphs = List<Text>(), number = 0
+  var paragraphs = List<Text>(), closing = List<Text>(), number = 0
   for section in sections {
     inquiry = section.inquiry
     if inquiry.standing.verdict == :open and section.questions.is_empty() {
-      paragraphs.push("# {inquiry.survey.formula.name}: the questions above will settle it.\n")
+      // An avoided question may have given way to one about a later formula.
+      waits = inquiry.standing.questions.any(each => inquiry.avoids(each))
+      edit place = if waits { closing } else { paragraphs }
+      place.push("# {inquiry.survey.formula.name}: the questions above will settle it.\n")
       continue
     }
 
@@ -215,7 +218,7 @@ pub fn sheet(sections: [Section]) -> Text {
     )
   }
 
-  paragraphs.join("\n")
+  (paragraphs + closing).join("\n")
 }
 
 pub fn unsettled(inquiry: Inquiry) -> Text {

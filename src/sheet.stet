@@ -1,5 +1,5 @@
 // Chooses a sheet's questions. Two versions of some tied formulas are only told apart in the first
-// formula where their scores differ.
+// formula where their scores differ. Avoided situations only count if they differ nowhere else.
 //
 // There are far too many versions to list. But a version's readings depend on each other only
 // through its setting, so it's enough to track which pairs of settings can still score alike.
@@ -203,9 +203,9 @@ fn in_play(inquiry: Inquiry) -> (List<Rule>, List<Settings>) {
 }
 
 // Chooses one formula's questions. `alike` pairs the settings that have versions which score the
-// same in all the formulas above it, and afterward in this one too.
-fn choose(inquiry: Inquiry, edit alike: Pairs) -> List<Situation> {
-  claim every question in result { inquiry.standing.questions.has(question) }
+// same in all the candidates so far, and afterward in these too.
+fn choose(inquiry: Inquiry, candidates: [Situation], edit alike: Pairs) -> List<Situation> {
+  claim every question in result { candidates.has(question) }
   claim every first_setting in 0..most_settings {
     every second_setting in 0..most_settings {
       every first: Rule {
@@ -214,7 +214,7 @@ fn choose(inquiry: Inquiry, edit alike: Pairs) -> List<Situation> {
               and is_possible_under(inquiry, first_setting, first)
               and is_possible_under(inquiry, second_setting, second)
               and always_agree(first, second, result) {
-            agree_in_range(inquiry.survey.formula.inputs, first, second)
+            always_agree(first, second, candidates)
               and are_paired(alike, first_setting, second_setting)
           }
         }
@@ -224,7 +224,7 @@ fn choose(inquiry: Inquiry, edit alike: Pairs) -> List<Situation> {
 
   (readings, given_by) = in_play(inquiry)
   alike_to = given_by.map(settings => partners(alike, settings))
-  (chosen, leaders) = split_by(inquiry.standing.questions, readings, given_by, alike_to)
+  (chosen, leaders) = split_by(candidates, readings, given_by, alike_to)
   groups = by_leader(leaders, given_by)
   keep_agreeing(edit alike, groups)
 
@@ -237,8 +237,7 @@ fn choose(inquiry: Inquiry, edit alike: Pairs) -> List<Situation> {
               and given_by[b].has(t)
               and are_paired(old alike, s, t)
               and always_agree(readings[a], readings[b], chosen) {
-            agree_in_range(inquiry.survey.formula.inputs, readings[a], readings[b])
-              and are_paired(alike, s, t)
+            always_agree(readings[a], readings[b], candidates) and are_paired(alike, s, t)
           }
         }
       }
@@ -252,7 +251,54 @@ fn choose(inquiry: Inquiry, edit alike: Pairs) -> List<Situation> {
   chosen
 }
 
-// Returns the questions for each member of the tie, smallest first.
+// Goes through the tie's members in order, and chooses among each one's candidates.
+fn choose_in_turn(
+  tie: Tie,
+  candidates: [List<Situation>],
+  edit alike: Pairs,
+) -> List<List<Situation>> {
+  proved require candidates.size == tie.inquiries.size
+  claim result.size == candidates.size and every at in 0..result.size {
+    every question in result[at] { candidates[at].has(question) }
+  }
+
+  claim every first: Version {
+    every second: Version {
+      if is_version(tie, first)
+          and is_version(tie, second)
+          and are_paired(old alike, first.setting, second.setting)
+          and answer_alike(first, second, result) {
+        are_paired(alike, first.setting, second.setting) and answer_alike(first, second, candidates)
+      }
+    }
+  }
+
+  var chosen = List<List<Situation>>()
+  for done, inquiry in tie.inquiries {
+    invariant chosen.size == done and every at in 0..done {
+      every question in chosen[at] { candidates[at].has(question) }
+    }
+
+    invariant every first: Version {
+      every second: Version {
+        if is_version(tie, first)
+            and is_version(tie, second)
+            and are_paired(old alike, first.setting, second.setting)
+            and answer_alike(first, second, chosen) {
+          are_paired(alike, first.setting, second.setting) and every at in 0..done {
+            always_agree(first.readings[at], second.readings[at], candidates[at])
+          }
+        }
+      }
+    }
+
+    chosen.push(choose(inquiry, candidates[done], edit alike))
+  }
+
+  chosen
+}
+
+// Returns the questions for each member of the tie, in the order of its own questions.
 pub fn questions(tie: Tie) -> List<List<Situation>> {
   claim result.size == tie.inquiries.size and every at, inquiry in tie.inquiries {
     every question in result[at] { inquiry.standing.questions.has(question) }
@@ -288,30 +334,17 @@ pub fn questions(tie: Tie) -> List<List<Situation>> {
     BitSet.new()
   })
 
-  var chosen = List<List<Situation>>()
-  for done, inquiry in tie.inquiries {
-    invariant chosen.size == done and every at in 0..done {
-      every question in chosen[at] { tie.inquiries[at].standing.questions.has(question) }
-    }
+  all = tie.inquiries.map(inquiry => inquiry.standing.questions)
+  possible = tie.inquiries.map(
+    inquiry => inquiry.standing.questions.filter(each => not inquiry.avoids(each))
+  )
+  preferred = choose_in_turn(tie, possible, edit alike)
+  if possible == all { return preferred }
 
-    invariant every first: Version {
-      every second: Version {
-        if is_version(tie, first)
-            and is_version(tie, second)
-            and answer_alike(first, second, chosen) {
-          are_paired(alike, first.setting, second.setting) and every at in 0..done {
-            agree_in_range(
-              tie.inquiries[at].survey.formula.inputs,
-              first.readings[at],
-              second.readings[at],
-            )
-          }
-        }
-      }
-    }
-
-    chosen.push(choose(inquiry, edit alike))
-  }
-
-  chosen
+  // The versions that are still alike differ only in avoided situations, if at all.
+  remaining = choose_in_turn(tie, all, edit alike)
+  List.filled_by(
+    all.size,
+    at => all[at].filter(each => preferred[at].has(each) or remaining[at].has(each)),
+  )
 }
