@@ -334,3 +334,28 @@ test "the sheet asks in a later tied formula, where that saves an avoided questi
       .ends_with("income: a=3 => ?\n\n# loan: the questions above will settle it.\n")
   })
 }
+
+test "ask tries a tied formula before an avoided question, and comes back if it has to"
+    with scenarios {
+  (input, values, exit_code) = each(
+    ("2\n", "3", 0),
+    ("1\n-1\n", "3 -1", 0),
+    ("next\n0\n-1\n", "3 1 -1", 0),
+    ("skip\n".repeat(9), "3 5 1 -1 3 -3", 3),
+    ("quit\n", "3", 3),
+  )
+
+  with_tool(() => {
+    write_file("rules", loan)
+    result = run_command("ask rules --save ann", input: input)
+    expect values_put(result.stdout) == values and result.exit_code == exit_code
+  })
+}
+
+test "under --formula, ask doesn't wait for a tied formula" with scenarios {
+  with_tool(() => {
+    write_file("rules", loan)
+    expect run_command("ask rules --save ann -f loan", input: "1\n").exit_code == 0
+    expect read_file("ann") == "loan: a=1 => 1\n"
+  })
+}

@@ -60,26 +60,47 @@ fn Interview.answers(self) -> List<Answer> {
 // What the designer has put off in this run, for one formula. `next` sets all of it aside.
 type PutOff { skipped: Set<Situation> = Set(), is_set_aside: Bool = false }
 
-// Asks about one of some tied formulas until there's nothing left to ask, or the designer moves on.
+// Says whether a formula that's tied to the one shown `at` has a question that isn't avoided. Its
+// answer may make an avoided question needless.
+fn can_ask_elsewhere(surveyed: Surveyed, at: Size, given: [Answer], put_off: [PutOff]) -> Bool {
+  tie = surveyed.shown[at].tie
+  if surveyed.tied[tie].size == 1 { return false }
+
+  inquiries = Tie.new(surveyed.tied[tie], given).inquiries
+  for other, place in surveyed.shown {
+    if other == at or place.tie != tie or put_off[other].is_set_aside { continue }
+    question = choosing.next_question(inquiries[place.member], put_off[other].skipped) else continue
+    if not inquiries[place.member].avoids(question) { return true }
+  }
+
+  false
+}
+
+// Asks about the formula shown `at` until there's nothing to ask for now, or the designer moves on.
 // Returns false if they quit.
-fn Interview.ask_about(self, tied: [Survey], member: Size, edit put_off: PutOff) -> Bool {
-  // Only the designer can leave a formula that still has a question.
+fn Interview.ask_about(self, surveyed: Surveyed, at: Size, edit put_off: [PutOff]) -> Bool {
+  // Only the designer can leave a formula that still has a question, unless that can wait.
   claim if succeeds {
     last read_reply returned :next
       or last read_reply returned :quit
       or last choosing.next_question returned none
+      or last can_ask_elsewhere returned true
   }
 
+  claim if succeeds and not result { last read_reply returned :quit }
   claim before save_answer(_, _) { last read_reply returned :score(_) }
 
-  survey = tied[member]
+  tied = surveyed.tied[surveyed.shown[at].tie]
+  survey = tied[surveyed.shown[at].member]
   loop {
     given = @answers()
     inquiry = Inquiry.new(copy survey, given, ties.settings_in_play(tied, given))
-    situation = choosing.next_question(inquiry, put_off.skipped) else {
+    situation = choosing.next_question(inquiry, put_off[at].skipped) else {
       if inquiry.standing.verdict != :open { print("{report.introduction(inquiry)}\n") }
       return true
     }
+
+    if inquiry.avoids(situation) and can_ask_elsewhere(surveyed, at, given, put_off) { return true }
 
     print(report.introduction(inquiry) + report.question(inquiry, situation))
     reply = read_reply(inquiry, situation)
@@ -90,9 +111,9 @@ fn Interview.ask_about(self, tied: [Survey], member: Size, edit put_off: PutOff)
     print("\n")
     match reply {
       :score(_) => {}
-      :skip => put_off.skipped.add(situation)
+      :skip => put_off[at].skipped.add(situation)
       :next => {
-        put_off.is_set_aside = true
+        put_off[at].is_set_aside = true
         return true
       }
       :quit => return false
@@ -110,23 +131,38 @@ fn sync_if_present(path: Path) {
   }
 }
 
+// Returns the shown formulas that still have a question, and that the designer hasn't set aside.
+fn still_due(narrowed: Narrowed, put_off: [PutOff]) -> List<Size> {
+  claim every at, place in narrowed.shown {
+    result.has(at)
+      or put_off[at].is_set_aside
+      or choosing.next_question(narrowed.inquiry(place), put_off[at].skipped) is none
+  }
+
+  positions: List<Size> = List.filled_by(narrowed.shown.size, at => at)
+  positions.filter(
+    at => not put_off[at].is_set_aside
+      and choosing.next_question(narrowed.inquiry(narrowed.shown[at]), put_off[at].skipped)
+        is not none
+  )
+}
+
 fn Interview.run(self, surveyed: Surveyed) -> Exit {
+  // A question that had to wait is never forgotten.
+  claim if succeeds {
+    last Interview.ask_about returned false or last still_due returned []
+  }
+
   sync_if_present(@save_path)
-  Surveyed { tied, shown } = surveyed
-  positions = List.filled_by(shown.size, at => at)
-  var put_off = List.filled(shown.size, PutOff {}), due = copy positions
+  var put_off = List.filled(surveyed.shown.size, PutOff {})
+  var due: List<Size> = List.filled_by(surveyed.shown.size, at => at)
   loop {
-    has_quit =
-      not due.all(at => @ask_about(tied[shown[at].tie], shown[at].member, edit put_off[at]))
+    has_quit = not due.all(at => @ask_about(surveyed, at, edit put_off))
     narrowed = surveyed.narrowed(@answers())
     if has_quit { return show_unfinished(narrowed) }
 
-    // A correction to the file can reopen a formula that this run has already passed.
-    due = positions.filter(
-      at => not put_off[at].is_set_aside
-        and choosing.next_question(narrowed.inquiry(shown[at]), put_off[at].skipped) is not none
-    )
-
+    // A formula that this run has passed may be waiting, or a correction may have reopened it.
+    due = still_due(narrowed, put_off)
     if due.is_empty() { return show_unfinished(narrowed) }
   }
 }
