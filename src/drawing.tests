@@ -269,7 +269,8 @@ fn everywhere(inputs: [Input]) -> List<List<Int>> {
 pub data Drawn {
   text: Text,
   inputs: List<Input>,
-  situations: List<List<Int>>,  // The smallest comes first.
+  situations: List<List<Int>>,  // The smallest comes first, and any that are avoided come last.
+  avoided_count: Size = 0,
 
   // Each reading is one line of steps, with no choices in it. Earlier choices change more slowly.
   readings: List<Text>,
@@ -315,10 +316,56 @@ pub fn draw(edit rng: random.Rng) -> Drawn {
   }
 }
 
-// Draws until the model has a score for every reading in every situation.
+pub fn Drawn.is_avoided(self, at: Size) -> Bool { at >= @situations.size - @avoided_count }
+
+// Draws a condition that's the same in every reading.
+fn draw_certain(edit rng: random.Rng, inputs: [Input]) -> Text {
+  loop {
+    var drawer = Drawer { rng: random.new(rng.next()), inputs, usual: plain("down") }
+    text = (drawer.condition(rng.below(2)) catch TooManyReadings {} { continue }).text
+    if ["score", "\{", "?"].all(part => not text.contains(part)) { return text }
+  }
+}
+
+// Gives a condition for each situation where two of the readings differ.
+fn Drawn.differences(self, edit rng: random.Rng) -> List<Text> {
+  rows = @rows()
+  (first, second) = (rows[0], rows[rng.below(rows.size)])
+  var conditions = List<Text>()
+  for at, values in @situations {
+    parts = List.filled_by(values.size, place => "{@inputs[place].name} = {values[place]}")
+    if first[at] != second[at] and not parts.is_empty() { conditions.push(parts.join(" and ")) }
+  }
+
+  conditions
+}
+
+fn Drawn.add_avoid_lines(edit self, edit rng: random.Rng) {
+  conditions = if rng.chance(0.3) {
+    @differences(edit rng)
+  } else {
+    List.filled_by(rng.between(1, 2), _ => draw_certain(edit rng, @inputs))
+  }
+
+  marks = @row(conditions.map(each => "if {each}: start with 1\n").join(""))
+
+  // Many conditions hold everywhere or nowhere, and a few of those are enough.
+  if Set.of(marks).size == 1 and rng.chance(0.9) { return @add_avoid_lines(edit rng) }
+
+  positions: List<Size> = List.filled_by(marks.size, at => at)
+  @situations = positions.sorted_by(at => marks[at].top).map(at => @situations[at])
+  @avoided_count = marks.count(mark => mark.top == 1)
+  @text.add(conditions.map(each => "avoid {each}\n").join(""))
+}
+
+// Draws until the model has a score for every reading in every situation. Half have `avoid` lines.
 pub fn draw_scored(edit rng: random.Rng) -> (Drawn, List<Row>) {
   loop {
-    drawn = draw(edit rng)
+    var drawn = draw(edit rng)
+    if rng.chance(0.5) {
+      drawn.add_avoid_lines(edit rng) catch _ { continue }
+    }
+
     rows = drawn.rows() catch _ { continue }
     return (drawn, rows)
   }

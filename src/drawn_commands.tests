@@ -132,11 +132,12 @@ test "a developer who builds from the printed rule gets the designer's scores" (
     expect read_json_rule(drawn, output_of("rule drawn sheet --json")) == rule
     expect rule.merged_with == output_of("readings drawn sheet").count("\n    = ")
 
-    // Each input is tested alone at its highest.
+    // Each input is tested alone at its highest, unless that's avoided.
     for place, input in drawn.inputs {
       var values = drawn.inputs.map(each => each.low)
       values[place] = input.high
-      expect rule.cases.any(((at, _)) => drawn.situations[at] == values)
+      end = drawn.situations.find(values) else panic("it's in range")
+      expect drawn.is_avoided(end) or rule.cases.any(((at, _)) => at == end)
     }
 
     // Just the ways of rounding that the rule uses are explained.
@@ -173,6 +174,49 @@ fn smallest_questions(rows: [Row]) -> List<Size> {
   }
 
   places.keys().sorted()
+}
+
+// Everything at its lowest, each input alone at its highest, and everything at its highest.
+fn is_range_end(drawn: Drawn, at: Size) -> Bool {
+  values = drawn.situations[at]
+  positions: List<Size> = List.filled_by(values.size, place => place)
+  raised = positions.filter(place => values[place] != drawn.inputs[place].low)
+  values == drawn.inputs.map(input => input.high)
+    or (raised.size <= 1 and raised.all(place => values[place] == drawn.inputs[place].high))
+}
+
+test "the test cases are the answers, and the questions and ends that aren't avoided" (seed: u64)
+    with scenarios {
+  var rng = random.new(seed)
+  (drawn, rows) = drawing.draw_scored(edit rng)
+  secret = rows[rng.below(rows.size)]
+
+  // This designer answers about any situations, until just one reading is left.
+  var answered = List<Size>()
+  while rows.count(row => answered.all(at => row[at] == secret[at])) > 1 {
+    _ = answered.push_unique(rng.below(secret.size))
+  }
+
+  ends = List.filled_by(secret.size, at => Size(at)).filter(at => is_range_end(drawn, at))
+  expected =
+    Set.of(answered + (smallest_questions(rows) + ends).filter(at => not drawn.is_avoided(at)))
+  with_tool(() => {
+    write_file("drawn", drawn.text)
+    write_file("ann", answered.map(at => answer_line(drawn, at, secret[at])).join(""))
+    cases = read_rule(drawn, output_of("rule drawn ann")).cases
+    expect (drawn.text, Set.of(cases)) == (drawn.text, Set.of(expected.map(at => (at, secret[at]))))
+  })
+}
+
+test "the draws often avoid some situations, and often need one of those" {
+  var rng = random.new(1), moved = 0, mixed = 0
+  for _ in 0..200 {
+    (drawn, rows) = drawing.draw_scored(edit rng)
+    if 0 < drawn.avoided_count < drawn.situations.size { moved += 1 }
+    if Set.of(smallest_questions(rows).map(at => drawn.is_avoided(at))).size == 2 { mixed += 1 }
+  }
+
+  expect moved >= 30 and mixed >= 10
 }
 
 fn scores_at(rows: [Row], at: Size) -> List<Ratio> {
@@ -257,7 +301,8 @@ test "ask leaves a formula open only when all that could narrow it is skipped" (
     separating = List
       .filled_by(secret.size, at => Size(at))
       .filter(at => rows.any(row => row[at] != secret[at]))
-    at = (smallest_questions(rows) + separating).first_where(each => not asked.has(each)) else break
+    in_order = (smallest_questions(rows) + separating).sorted_by(at => drawn.is_avoided(at))
+    at = in_order.first_where(each => not asked.has(each)) else break
     asked.push(at)
     if rng.chance(skip_chance) {
       input.add("skip\n")

@@ -37,11 +37,20 @@ fn draw_line(edit rng: random.Rng, depth: Int) -> Piece {
 
 data Reading { words: Text, picks: Map<Text, Int>, row: Row }
 
-// Its one input is `a`, whose values are listed smallest first.
-data Formula { name: Text, text: Text, values: List<Int>, readings: List<Reading> }
+// Its one input is `a`, whose values are listed smallest first, with the avoided ones last.
+data Formula {
+  name: Text,
+  text: Text,
+  values: List<Int>,
+  avoided: List<Int>,
+  readings: List<Reading>,
+}
 
-fn draw_formula(edit rng: random.Rng, name: Str) -> Formula {
-  values: List<Int> = [0, 1, -1, 2, -2][..rng.between(1, 5)]
+fn draw_formula(edit rng: random.Rng, name: Str, can_avoid: Bool) -> Formula {
+  avoid_chance = if can_avoid { [0.1, 0.5, 0.9][rng.below(3)] } else { 0.0 }
+  by_size: List<Int> = [0, 1, -1, 2, -2][..rng.between(1, 5)]
+  avoided = by_size.filter(_ => rng.chance(avoid_chance))
+  values = by_size.sorted_by(value => avoided.has(value))
   lines = List.filled_by(rng.between(1, 2), _ => draw_line(edit rng, 2))
   all = separated([plain("start with a")] + lines, written("\n", ", "))
   readings = all.readings.map(each => Reading {
@@ -51,7 +60,14 @@ fn draw_formula(edit rng: random.Rng, name: Str) -> Formula {
   })
 
   range = "{values.min() else 0}..{values.max() else 0}"
-  Formula { name, text: "formula {name}\ninput a {range}\n{all.text}\n", values, readings }
+  avoid = avoided.map(value => "avoid a = {value}\n").join("")
+  Formula {
+    name,
+    text: "formula {name}\ninput a {range}\n{avoid}{all.text}\n",
+    values,
+    avoided,
+    readings,
+  }
 }
 
 fn Formula.names(self) -> List<Text> {
@@ -132,20 +148,29 @@ fn Game.versions(self, tied: [Size]) -> List<List<Row>> {
 // A formula, and a position among its values.
 type Question = (Size, Size)
 
-fn first_difference(tied: [Size], first: [Row], second: [Row]) -> Question? {
-  for member, formula in tied {
-    for at, score in first[member] {
-      if score != second[member][at] { return (formula, at) }
+fn Game.is_avoided(self, question: Question) -> Bool {
+  formula = @formulas[question.0]
+  formula.avoided.has(formula.values[question.1])
+}
+
+fn Game.first_difference(self, tied: [Size], first: [Row], second: [Row]) -> Question? {
+  for is_avoided in [false, true] {
+    for member, formula in tied {
+      for at, score in first[member] {
+        if score != second[member][at] and @is_avoided((formula, at)) == is_avoided {
+          return (formula, at)
+        }
+      }
     }
   }
 
   none
 }
 
-fn questions_between(tied: [Size], versions: [List<Row>]) -> List<Question> {
+fn Game.questions_between(self, tied: [Size], versions: [List<Row>]) -> List<Question> {
   var found = Set<Question>()
   for at, first in versions {
-    found.extend(versions[..at].filter_map(second => first_difference(tied, first, second)))
+    found.extend(versions[..at].filter_map(second => @first_difference(tied, first, second)))
   }
 
   found.keys().sorted()
@@ -153,11 +178,22 @@ fn questions_between(tied: [Size], versions: [List<Row>]) -> List<Question> {
 
 fn Game.sheet(self) -> List<Question> {
   ties = Set.of(@positions().map(at => @tied_to(at))).keys()
-  ties.flat_map(tied => questions_between(tied, @versions(tied))).sorted()
+  ties.flat_map(tied => @questions_between(tied, @versions(tied))).sorted()
 }
 
 fn Game.own_questions(self, formula: Size) -> List<Question> {
-  questions_between([formula], @rows(formula).map(row => [row]))
+  @questions_between([formula], @rows(formula).map(row => [row]))
+}
+
+// Says whether versions that give the same scores for these questions are the same in the formula.
+fn Game.is_settled_by(self, formula: Size, questions: [Question]) -> Bool {
+  tied = @tied_to(formula)
+  own = tied.find(formula) else panic("it's tied to itself")
+  var row_by_scores = Map<List<Ratio>, Row>()
+  @versions(tied).all(version => {
+    scores = questions.filter_map(((asked, at)) => version[try tied.find(asked)][at])
+    row_by_scores.get_or_insert(scores, version[own]) == version[own]
+  })
 }
 
 fn Game.line(self, question: Question, score: Str) -> Text {
@@ -183,10 +219,11 @@ fn Game.write(self) -> Text {
 
 // Each answer is what some reading gives, so most clashes are across formulas.
 fn draw_game(edit rng: random.Rng, most_answers: Int) -> Game {
+  can_avoid = rng.chance(0.5)
   loop {
     formulas = List.filled_by(
       rng.between(2, 5),
-      at => draw_formula(edit rng, "f{at}"),
+      at => draw_formula(edit rng, "f{at}", can_avoid),
     ) catch TooManyReadings {} {
       continue
     }
@@ -202,6 +239,24 @@ fn draw_game(edit rng: random.Rng, most_answers: Int) -> Game {
   }
 }
 
+// Says whether a tie's first formula leaves a question to a later one, as it does if that's
+// avoided.
+fn Game.is_spared_a_question(self) -> Bool {
+  sheet = @sheet()
+  @positions()
+    .any(at => @tied_to(at)[0] == at and @own_questions(at).any(each => not sheet.has(each)))
+}
+
+// Draws a game with few answers. Few of those are spared a question, so this sometimes looks for
+// one.
+fn draw_early_game(edit rng: random.Rng) -> Game {
+  takes_any = rng.chance(0.9)
+  loop {
+    game = draw_game(edit rng, 2)
+    if takes_any or game.is_spared_a_question() { return game }
+  }
+}
+
 // Picks the scores of a designer who means one version.
 fn Game.draw_secret(self, edit rng: random.Rng) -> List<Row> {
   settings = @allowed(@positions())
@@ -214,7 +269,7 @@ fn Game.draw_secret(self, edit rng: random.Rng) -> List<Row> {
 
 fn draw_fitting_game(edit rng: random.Rng) -> Game {
   loop {
-    game = draw_game(edit rng, 2)
+    game = draw_early_game(edit rng)
     if game.exit_code() != 1 { return game }
   }
 }
@@ -244,15 +299,18 @@ fn blanks_in(sheet: Str) -> List<Text> {
 
 test "the sheet asks about each two versions where they first differ" (seed: u64) with scenarios {
   var rng = random.new(seed)
-  game = draw_game(edit rng, 2)
+  game = draw_early_game(edit rng)
   expected = game.sheet()
   with_tool(() => {
     text = game.write()
     sheet = run_command("questions rules ann").stdout
     expect (text, blanks_in(sheet)) == (text, expected.map(each => game.line(each, "?")))
     for at, formula in game.formulas {
-      expect sheet.contains("# {formula.name}: the questions above will settle it.\n")
-        == (game.rows(at).size > 1 and expected.all(each => each.0 != at))
+      (above, below) = sheet.cut_text("# {formula.name}: the questions above will settle it.\n")
+      expect (below is not none) == (game.rows(at).size > 1 and expected.all(each => each.0 != at))
+      if below is not none {
+        expect game.is_settled_by(at, expected.filter(each => above.contains(game.line(each, "?"))))
+      }
 
       expect blanks_in(run_command("questions rules ann -f {formula.name}").stdout)
         == game.own_questions(at).map(each => game.line(each, "?"))
@@ -314,11 +372,18 @@ test "ask puts each formula's smallest open question, given the replies about al
   secret = game.draw_secret(edit rng)
   with_tool(() => {
     text = game.write()
-    for formula, row in secret {
-      while game.own_questions(formula).first() is some((_, at)) {
-        game.answers.push(Answer { formula, at, score: row[at] })
-        input.add("{row[at].top}/{row[at].bottom}\n")
-        saved.push(game.line((formula, at), ""))
+    while game.exit_code() != 0 {
+      for formula, row in secret {
+        while game.own_questions(formula).first() is some((_, at)) {
+          others = game.tied_to(formula).flat_map(each => game.own_questions(each))
+          if game.is_avoided((formula, at)) and others.any(each => not game.is_avoided(each)) {
+            break
+          }
+
+          game.answers.push(Answer { formula, at, score: row[at] })
+          input.add("{row[at].top}/{row[at].bottom}\n")
+          saved.push(game.line((formula, at), ""))
+        }
       }
     }
 
@@ -369,11 +434,14 @@ test "a clash across formulas shows all of their answers, and leaves them no rul
 
 test "the drawn games often have several ties, a shorter sheet, or a clash across formulas" {
   var rng = random.new(1)
-  games = List.filled_by(200, _ => draw_game(edit rng, 2))
+  games = List.filled_by(200, _ => draw_early_game(edit rng))
   expect games.count(game => game.tied_to(0).size < game.formulas.size) >= 20
   expect games.count(
     game => game.sheet() != game.positions().flat_map(at => game.own_questions(at))
   ) >= 50
+
+  expect games.count(game => game.sheet().any(each => game.is_avoided(each))) >= 20
+  expect games.count(game => game.is_spared_a_question()) >= 10
 
   answered = List.filled_by(200, _ => draw_game(edit rng, 8))
   expect answered.count(
