@@ -49,6 +49,10 @@ pub fn avoided_last(avoid: [Condition], take by_size: List<Situation>) -> List<S
 // A condition has no value in some situation.
 pub data Undefined { condition: Condition, situation: Situation, error: ArithmeticError }
 
+spec fn all_have_values(avoid: [Condition], situation: [Int]) -> Bool {
+  every condition in avoid { truth(condition, situation) is not :failed(_) }
+}
+
 // Tries every condition everywhere in range, even where another one holds. Large ranges are
 // searched a half at a time, as they are in a survey.
 pub fn find_undefined(avoid: [Condition], inputs: [Input]) -> Undefined? {
@@ -60,9 +64,7 @@ pub fn find_undefined(avoid: [Condition], inputs: [Input]) -> Undefined? {
 
   claim if result is none {
     every situation: List<Int> {
-      every condition in avoid {
-        if is_in_range(inputs, situation) { truth(condition, situation) is not :failed(_) }
-      }
+      if is_in_range(inputs, situation) { all_have_values(avoid, situation) }
     }
   }
 
@@ -72,8 +74,13 @@ pub fn find_undefined(avoid: [Condition], inputs: [Input]) -> Undefined? {
     return find_undefined(avoid, lower) else find_undefined(avoid, upper)
   }
 
-  for situation in situations.smallest_first(inputs) {
-    for condition in avoid {
+  listed = situations.smallest_first(inputs)
+  for done, situation in listed {
+    invariant every earlier in listed[..done] { all_have_values(avoid, earlier) }
+
+    for tried, condition in avoid {
+      invariant all_have_values(avoid[..tried], situation)
+
       if truth(condition, situation) is :failed(error) {
         return Undefined { condition, situation, error }
       }

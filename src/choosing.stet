@@ -52,8 +52,24 @@ fn find_smallest(
     situations.smallest_first(inputs)
   }
 
-  avoiding.avoided_last(avoid, candidates)
-    .first_where(each => not skipped.has(each) and disagree(readings, each))
+  prove every other: Situation {
+    if can_ask(readings, inputs, skipped, other) {
+      any each in candidates {
+        can_ask(readings, inputs, skipped, each) and is_no_worse(avoid, each, other)
+      }
+    }
+  }
+
+  ordered = avoiding.avoided_last(avoid, candidates)
+  first: read Situation? =
+    ordered.first_where(each => not skipped.has(each) and disagree(readings, each))
+  prove every each in ordered {
+    if can_ask(readings, inputs, skipped, each) {
+      first is some(found) and is_no_worse(avoid, found, each)
+    }
+  }
+
+  first
 }
 
 // Returns none if there's nothing left to ask.
@@ -83,13 +99,17 @@ pub fn next_question(inquiry: Inquiry, skipped: Set<Situation>) -> Situation? {
   }
 
   // Apart from that, the present questions come first, and then the smallest of the others.
-  claim if result is some(question) {
-    match inquiry.standing.questions.first_where(each => not skipped.has(each)) {
-      some(present) if is_avoided(avoid, question) or not is_avoided(avoid, present) =>
-        question == present
-      else => every other: Situation {
-        if can_ask(in_play, inputs, skipped, other) { is_no_worse(avoid, question, other) }
-      }
+  claim every at, present in inquiry.standing.questions {
+    if result is some(question)
+        and inquiry.standing.questions.find_where(each => not skipped.has(each)) == at {
+      question == present or (is_avoided(avoid, present) and not is_avoided(avoid, question))
+    }
+  }
+
+  claim every other: Situation {
+    if result is some(question) and can_ask(in_play, inputs, skipped, other) {
+      result == inquiry.standing.questions.first_where(each => not skipped.has(each))
+        or is_no_worse(avoid, question, other)
     }
   }
 

@@ -47,6 +47,22 @@ pub spec fn separates(readings: [Rule], situation: [Int]) -> Bool {
   }
 }
 
+// Says that the question tells two of these readings apart, and that no better situation does.
+pub spec fn is_best_for_some_two(
+  avoid: [Condition],
+  readings: [Rule],
+  question: [Int],
+  situations: [Situation],
+) -> Bool {
+  any first in readings {
+    any second in readings {
+      not agree(first, second, question) and every situation in situations {
+        agree(first, second, situation) or is_no_worse(avoid, question, situation)
+      }
+    }
+  }
+}
+
 // Says that if the situation tells these readings apart, then so does a question that's no worse.
 pub spec fn is_covered(
   avoid: [Condition],
@@ -130,7 +146,7 @@ pub fn split(leaders: [Size], scores: [Fraction]) -> List<Size> {
 pub fn merge(
   readings: [Rule],
   situations: [Situation],
-  avoid: ProofOnly<List<Condition>>,
+  avoid: [Condition],  // This only says what order the situations are in.
 ) -> Merged {
   proved require is_best_first(avoid, situations)
   claim if succeeds { result.leaders.size == readings.size }
@@ -157,6 +173,10 @@ pub fn merge(
     every situation in result.telling {
       situations.has(situation) and separates(readings, situation)
     }
+  }
+
+  claim if succeeds {
+    every each in result.telling { is_best_for_some_two(avoid, readings, each, situations) }
   }
 
   // No better situation would do to tell any two readings apart.
@@ -197,6 +217,8 @@ pub fn merge(
     }
 
     invariant every each in telling { situations[..at].has(each) and separates(readings, each) }
+
+    invariant every each in telling { is_best_for_some_two(avoid, readings, each, situations) }
 
     // A reading with no score would have ended the loop.
     invariant every earlier in situations[..at] { all_score(readings, earlier) }

@@ -1,12 +1,12 @@
 // Narrows a formula's readings by the answers, and works out what's left to ask.
 import bitset { BitSet }
 import ./answers { Answer }
-import ./avoiding
+import ./avoiding { is_avoided }
 import ./conventions { Settings }
 import ./merging { agree, outcome, separates }
 import ./rule { Rule }
 import ./situations { Situation, is_in_range }
-import ./survey { Survey, agree_in_range, are_smallest, stay_smallest }
+import ./survey { Survey, agree_in_range, agree_unless_avoided, are_smallest, stay_smallest }
 
 pub spec fn fits_all(reading: Rule, answers: [Answer]) -> Bool {
   every answer in answers { outcome(reading, answer.situation) == :points(answer.score) }
@@ -164,6 +164,17 @@ pub fn narrow(survey: Survey, answers: [Answer], settings: Settings) -> Standing
   // No two readings in play could be told apart by a better question.
   claim are_smallest(inputs, avoid, result.in_play, result.questions)
 
+  // A question that can't come up in play is only there for readings that no other could part.
+  claim every question in result.questions {
+    if is_avoided(avoid, question) {
+      any first in result.in_play {
+        any second in result.in_play {
+          not agree(first, second, question) and agree_unless_avoided(survey.formula, first, second)
+        }
+      }
+    }
+  }
+
   // The designer is never asked something that they've answered.
   claim every answer in answers { not result.questions.has(answer.situation) }
 
@@ -217,7 +228,7 @@ pub fn narrow(survey: Survey, answers: [Answer], settings: Settings) -> Standing
   }
 
   in_play = readings_in_play(survey, answers, settings)
-  merged = merging.merge(in_play, survey.telling, proof_only(survey.formula.avoid)) catch _ {
+  merged = merging.merge(in_play, survey.telling, survey.formula.avoid) catch _ {
     panic("the survey has scored these")
   }
 
@@ -254,7 +265,6 @@ pub type Inquiry {
   pub readonly settings: Settings,  // These are the ones in play.
   pub readonly standing: Standing,
 }
-  claim @standing == narrow(@survey, @answers, @settings)
   claim every reading in @standing.in_play { fits_all(reading, @answers) }
   claim every question in @standing.questions {
     is_in_range(@survey.formula.inputs, question) and separates(@standing.in_play, question)
@@ -275,7 +285,7 @@ pub type Inquiry {
   )
 
 pub fn Inquiry.avoids(self, situation: [Int]) -> Bool {
-  avoiding.is_avoided(@survey.formula.avoid, situation)
+  is_avoided(@survey.formula.avoid, situation)
 }
 
 // Takes the answers that are about the survey's formula, and ignores the others.
@@ -290,6 +300,7 @@ pub fn about(survey: Survey, all_answers: [Answer]) -> List<Answer> {
 pub fn Inquiry.new(take survey: Survey, all_answers: [Answer], take settings: Settings) -> Inquiry {
   claim identical(result.survey, old survey) and identical(result.settings, old settings)
   claim result.answers == about(result.survey, all_answers)
+  claim result.standing == narrow(result.survey, result.answers, result.settings)
 
   answers = about(survey, all_answers)
   Inquiry { standing: narrow(survey, answers, settings), survey, answers, settings }

@@ -4,11 +4,11 @@ import unicode
 import ./answers { Answer }
 import ./avoiding { is_avoided }
 import ./fraction { Fraction, Rounding }
-import ./merging { outcome }
+import ./merging { agree, always_agree, outcome }
 import ./narrowing { Inquiry }
 import ./rule { Rule }
 import ./situations { Input, Situation, is_in_range }
-import ./survey { Survey, agree_in_range }
+import ./survey { Survey, agree_in_range, agree_unless_avoided }
 import ./wording
 
 pub data TestCase { situation: Situation, score: Fraction }
@@ -31,14 +31,49 @@ fn score_alike(first: Rule, second: Rule, situation: [Int]) -> Bool {
   outcome(first, situation) == outcome(second, situation)
 }
 
+// Says that some reading fails in this situation, and in none that's `tested`.
+spec fn is_needed(survey: Survey, rule: Rule, tested: [Situation], situation: [Int]) -> Bool {
+  any other in survey.readings {
+    not agree(rule, other, situation) and always_agree(rule, other, tested)
+  }
+}
+
 // Returns the avoided situations that it takes to fail the readings which pass all that's `tested`.
-fn last_resorts(survey: Survey, rule: Rule, tested: Set<Situation>) -> List<Situation> {
+fn last_resorts(survey: Survey, rule: Rule, tested: [Situation]) -> List<Situation> {
+  claim every situation in result {
+    survey.telling.has(situation) and is_needed(survey, rule, tested, situation)
+  }
+
+  claim every other in survey.readings {
+    if always_agree(rule, other, result) and always_agree(rule, other, tested) {
+      every each in survey.telling {
+        agree(rule, other, each) or not is_avoided(survey.formula.avoid, each)
+      }
+    }
+  }
+
   avoided = survey.telling.filter(each => is_avoided(survey.formula.avoid, each))
   if avoided.is_empty() { return [] }
 
   var passing = survey.readings.filter(other => tested.all(each => score_alike(rule, other, each)))
   var needed = List<Situation>()
-  for situation in avoided {
+  for done, situation in avoided {
+    invariant every other in passing {
+      survey.readings.has(other)
+        and always_agree(rule, other, avoided[..done])
+        and always_agree(rule, other, tested)
+    }
+
+    invariant every other in survey.readings {
+      if always_agree(rule, other, needed) and always_agree(rule, other, tested) {
+        passing.has(other)
+      }
+    }
+
+    invariant every each in needed {
+      survey.telling.has(each) and is_needed(survey, rule, tested, each)
+    }
+
     if passing.any(other => not score_alike(rule, other, situation)) {
       needed.push(situation)
       passing.retain(other => score_alike(rule, other, situation))
@@ -69,17 +104,50 @@ pub fn test_cases(survey: Survey, answers: [Answer], rule: Rule) -> List<TestCas
       or any answer in answers { answer.situation == case.situation }
   }
 
+  // Nor is one made up that can't come up in play, unless nothing else could fail some reading.
+  claim every case in result {
+    if survey.readings.has(rule) and is_avoided(survey.formula.avoid, case.situation) {
+      answers.any(answer => answer.situation == case.situation) or any other in survey.readings {
+        not agree(rule, other, case.situation) and agree_unless_avoided(survey.formula, rule, other)
+      }
+    }
+  }
+
   avoid = survey.formula.avoid
-  var chosen = Set.of(answers.map(answer => answer.situation))
-  chosen.extend(survey.telling.filter(each => not is_avoided(avoid, each)))
-  chosen.extend(last_resorts(survey, rule, chosen))
+  tested = answers.map(answer => answer.situation)
+    + survey.telling.filter(each => not is_avoided(avoid, each))
+  prove every answer in answers { tested.has(answer.situation) }
+  prove every each in survey.telling { tested.has(each) or is_avoided(avoid, each) }
+  prove every other in survey.readings {
+    if survey.readings.has(rule) and always_agree(rule, other, tested) {
+      agree_unless_avoided(survey.formula, rule, other)
+    }
+  }
+
+  needed = last_resorts(survey, rule, tested)
+  var chosen = Set.of(tested)
+  chosen.extend(needed)
   chosen.extend(extremes(survey.formula.inputs).filter(each => not is_avoided(avoid, each)))
   cases = chosen.keys()
     .map(situation => TestCase { situation, score: merging.known_score(rule, situation) })
 
+  prove every each in tested {
+    any case in cases { case.situation == each }
+  }
+
+  prove every each in needed {
+    any case in cases { case.situation == each }
+  }
+
+  prove every other in survey.readings {
+    if passes(other, cases) {
+      always_agree(rule, other, tested) and always_agree(rule, other, needed)
+    }
+  }
+
   // Without this step, the proof takes over a minute.
   prove every other in survey.readings {
-    if passes(other, cases) { merging.always_agree(rule, other, survey.telling) }
+    if passes(other, cases) { always_agree(rule, other, survey.telling) }
   }
 
   cases

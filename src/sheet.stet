@@ -298,6 +298,27 @@ fn choose_in_turn(
   chosen
 }
 
+// A formula's own questions tell apart any two of its readings that some versions have.
+proof fn own_questions_settle(tie: Tie, all: [List<Situation>]) {
+  require all.size == tie.inquiries.size
+  require every at, inquiry in tie.inquiries { all[at] == inquiry.standing.questions }
+  claim every first: Version {
+    every second: Version {
+      if is_version(tie, first) and is_version(tie, second) and answer_alike(first, second, all) {
+        every at, inquiry in tie.inquiries {
+          agree_in_range(inquiry.survey.formula.inputs, first.readings[at], second.readings[at])
+        }
+      }
+    }
+  }
+
+  prove every version: Version {
+    if is_version(tie, version) {
+      every at, inquiry in tie.inquiries { inquiry.standing.in_play.has(version.readings[at]) }
+    }
+  }
+}
+
 // Returns the questions for each member of the tie, in the order of its own questions.
 pub fn questions(tie: Tie) -> List<List<Situation>> {
   claim result.size == tie.inquiries.size and every at, inquiry in tie.inquiries {
@@ -338,13 +359,35 @@ pub fn questions(tie: Tie) -> List<List<Situation>> {
   possible = tie.inquiries.map(
     inquiry => inquiry.standing.questions.filter(each => not inquiry.avoids(each))
   )
+  proof own_questions_settle(tie, all)
   preferred = choose_in_turn(tie, possible, edit alike)
   if possible == all { return preferred }
 
   // The versions that are still alike differ only in avoided situations, if at all.
   remaining = choose_in_turn(tie, all, edit alike)
-  List.filled_by(
+  chosen = List.filled_by(
     all.size,
     at => all[at].filter(each => preferred[at].has(each) or remaining[at].has(each)),
   )
+
+  prove every at in 0..all.size {
+    chosen.size == all.size
+      and (every each in preferred[at] { chosen[at].has(each) })
+      and every each in remaining[at] { chosen[at].has(each) }
+  }
+
+  prove every first: Version {
+    every second: Version {
+      if is_version(tie, first)
+          and is_version(tie, second)
+          and answer_alike(first, second, chosen) {
+        answer_alike(first, second, all)
+      }
+    }
+  } by {
+    prove answer_alike(first, second, preferred)
+    prove answer_alike(first, second, remaining)
+  }
+
+  chosen
 }

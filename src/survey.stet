@@ -1,5 +1,5 @@
 // What trying every reading of a formula in every situation has shown.
-import ./avoiding { is_best_first }
+import ./avoiding { is_avoided, is_best_first }
 import ./conventions { Settings }
 import ./formula { Formula }
 import ./merging { agree, always_agree, is_covered }
@@ -9,6 +9,14 @@ import ./situations { Input, Situation, is_in_range }
 pub spec fn agree_in_range(inputs: [Input], first: Rule, second: Rule) -> Bool {
   every situation: List<Int> {
     if is_in_range(inputs, situation) { agree(first, second, situation) }
+  }
+}
+
+pub spec fn agree_unless_avoided(formula: Formula, first: Rule, second: Rule) -> Bool {
+  every situation: List<Int> {
+    if is_in_range(formula.inputs, situation) {
+      agree(first, second, situation) or is_avoided(formula.avoid, situation)
+    }
   }
 }
 
@@ -82,7 +90,21 @@ fn find_telling(
     situations.smallest_first(inputs)
   }
 
-  merging.merge(readings, avoiding.avoided_last(avoid, candidates), proof_only(avoid)).telling
+  prove every first in readings {
+    every second in readings {
+      every situation: List<Int> {
+        if is_in_range(inputs, situation) {
+          is_covered(avoid, first, second, situation, candidates)
+        }
+      }
+    }
+  }
+
+  ordered = avoiding.avoided_last(avoid, candidates)
+  prove are_smallest(inputs, avoid, readings, ordered)
+  telling = merging.merge(readings, ordered, avoid).telling
+  proof stay_smallest(inputs, avoid, readings, ordered, readings, telling)
+  telling
 }
 
 // Only the telling situations are kept, since they're enough to compare any two of the readings.

@@ -38,7 +38,7 @@ test "searching by halves gives the very same questions, ties included" (seed: u
   (drawn, _) = drawing.draw_scored(edit rng)
   drawn_formula = rulebook.parse(drawn.text)[0]
   readings = drawn_formula.readings()
-  whole = merging.merge(readings, drawn.situations, proof_only([])).telling
+  whole = merging.merge(readings, drawn.situations, []).telling
   for most_listed in [0, 1, 3, 8, 23] {
     expect (
       drawn.text,
