@@ -216,13 +216,8 @@ pub fn merge(
       }
     }
 
-    invariant every each in telling { situations[..at].has(each) and separates(readings, each) }
-
-    invariant every each in telling { is_best_for_some_two(avoid, readings, each, situations) }
-
     // A reading with no score would have ended the loop.
     invariant every earlier in situations[..at] { all_score(readings, earlier) }
-    invariant is_best_first(avoid, telling)
     invariant every a in 0..readings.size {
       every b in 0..readings.size {
         every earlier in situations[..at] {

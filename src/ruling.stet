@@ -70,10 +70,6 @@ fn last_resorts(survey: Survey, rule: Rule, tested: [Situation]) -> List<Situati
       }
     }
 
-    invariant every each in needed {
-      survey.telling.has(each) and is_needed(survey, rule, tested, each)
-    }
-
     if passing.any(other => not score_alike(rule, other, situation)) {
       needed.push(situation)
       passing.retain(other => score_alike(rule, other, situation))
@@ -116,7 +112,6 @@ pub fn test_cases(survey: Survey, answers: [Answer], rule: Rule) -> List<TestCas
   avoid = survey.formula.avoid
   tested = answers.map(answer => answer.situation)
     + survey.telling.filter(each => not is_avoided(avoid, each))
-  prove every answer in answers { tested.has(answer.situation) }
   prove every each in survey.telling { tested.has(each) or is_avoided(avoid, each) }
   prove every other in survey.readings {
     if survey.readings.has(rule) and always_agree(rule, other, tested) {

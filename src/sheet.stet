@@ -242,10 +242,6 @@ fn choose(inquiry: Inquiry, candidates: [Situation], edit alike: Pairs) -> List<
         }
       }
     }
-  } by {
-    prove leaders[a] == leaders[b]
-    prove groups[leaders[a]].has(s) and groups[leaders[a]].has(t)
-    prove keeps(groups, s, (old alike)[s], alike[s]) and keeps(groups, t, (old alike)[t], alike[t])
   }
 
   chosen

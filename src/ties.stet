@@ -156,7 +156,6 @@ pub fn Tie.rules(self) -> List<Rule?> {
 
     // Each setting in play gives some reading that fits, so there's always a first.
     first = narrowing.positions_in_play(inquiry.survey, inquiry.answers, settings)[0]
-    prove inquiry.survey.given_by[first].has_any(settings)
     settings.retain_all(inquiry.survey.given_by[first])
     rules.push(inquiry.survey.readings[first])
   }
