@@ -96,6 +96,35 @@ Memory grows with the readings and not the situations: nine lines in `any order`
 readings, and take nearly 2 GB. If memory runs out, it exits with 102 or the system kills it. A
 `skip` may search the ranges again, which can take as long as it did to find the first question.
 
+## Situations that can't come up
+
+    formula majority
+      input players 2..4
+      input tied 1..4
+      input prize 6..9
+      avoid tied > players
+      start with prize / tied, round {down | up | half_up}
+
+An `avoid` line has a CONDITION, and stands alone, below the inputs that it uses and outside any
+`any order`. A situation is *avoided* if any of its formula's lines holds. The sheet, `ask`, the message
+about an open formula and the test cases then take the smallest situation that isn't avoided, and an
+avoided end of the ranges isn't tested. An answer about an avoided situation still counts, and is a
+test case. The printed rule doesn't mention `avoid`, and holds for the whole of the ranges.
+
+So readings that differ only in avoided situations are still different, and one of those is used as a
+last resort:
+
+- The sheet has one if no other situation, in any tied formula, tells two versions apart.
+- `ask` puts one when every other that would help, in the formula or a tied one, has been skipped or
+  set aside by `next`. Under `--formula`, it and the sheet look at that formula alone.
+- A test case has one if a rejected reading would pass without it.
+
+If you get such a question and the score doesn't matter, pick any that's listed, or take the choice out
+of the formula.
+
+The condition can't use `score`, a choice, a `?`, a named rounding or a convention. It needs a value
+everywhere in range, or the formula is refused. So does every reading, even where it's avoided.
+
 ## Conventions for the whole game
 
     convention usual = {down | up | toward_zero}
@@ -123,9 +152,10 @@ gives it, so an answer can settle another formula, earlier or later. A rule has 
 convention that its formula names, such as ``The convention `usual` is down or toward_zero.``
 
 A *version* is a setting in play, with a fitting reading that it gives for each tied formula. For each
-two versions, the sheet asks only in the first formula where their scores differ. An open formula
-that's left with no question gets the line `# NAME: the questions above will settle it.` `ask`, the
-sheet under `--formula`, and the message about an open formula choose from all of its readings in play.
+two versions, the sheet asks only in the first formula where their scores differ, counting avoided
+situations only if they differ in no other. An open formula that's left with no question gets the line
+`# NAME: the questions above will settle it.` `ask`, the sheet under `--formula`, and the message about
+an open formula choose from all of its readings in play.
 
 If no setting is in play, none of the tied formulas gets a rule. Each one's own clashes are shown, and
 if several of them rule out some setting, so are all of their answers:
@@ -143,7 +173,9 @@ shown, and if one of them is refused, so is the run. Twenty tied formulas, each 
 ## What's proved and what's tested
 
 These are proved, for the readings that were listed, the scores and settings that were worked out for
-them, and the formulas that were found to be tied:
+them, the situations that were found to be avoided, and the formulas that were found to be tied. One
+situation is *better* than another if just the other is avoided, or if both or neither are, and its
+inputs add up to less, ignoring signs.
 
 - Every situation in range is tried, and readings are merged only if they agree in all of them. The
   groups hold every reading in play, and a question tells any two groups apart.
@@ -152,13 +184,14 @@ them, and the formulas that were found to be tied:
   them and such a setting gives it, or without conventions, exactly when it fits them.
 - Every question, also after a skip, is in range, hasn't been answered, and separates two readings
   that are in play when it's chosen. If any situation in range tells two of those readings apart, so
-  does one of the formula's questions whose inputs add up to no more, ignoring signs. Lower totals come
-  first.
+  does one of the formula's questions that's no worse. Better questions come first. One is avoided only
+  if it separates two readings in play that agree in every situation that isn't.
 - The sheet's questions are among those. Any two versions that give the same scores for all of them
   agree in every tied formula, on every input in range.
-- `ask` chooses the first of a formula's questions that wasn't skipped, or else a situation with the
-  lowest total of those that separate two readings and weren't skipped. It stops asking about a formula
-  only when there's none, or after `next` or `quit`, and it saves only after a reply that's a score.
+- `ask` chooses the first of a formula's questions that wasn't skipped, or else a best situation of
+  those that separate two readings and weren't skipped. It chooses an avoided one only if all of those
+  are avoided. Short of `quit` or an error, a run ends only when each formula has none left or was set
+  aside. It saves only after a reply that's a score.
 - A formula counts as contradicted exactly when no setting is in play, and then so do all that are tied
   to it. The formulas that are picked for a clash are exactly those that rule out some setting.
 - A conflict is found among a formula's own answers exactly when no reading fits them all. Each is
@@ -169,8 +202,10 @@ them, and the formulas that were found to be tied:
   range. The code that prints a rule is only passed such a reading, and one setting in play gives
   all the rules that are chosen for tied formulas.
 - The rule passes its test cases, and every reading that differs from it fails one. Every answered
-  situation is a test case, and the other cases are in range.
-- Once a formula has been read, it's refused exactly when a reading has no score somewhere in range.
+  situation is a test case, and the other cases are in range. One of those is avoided only if it fails
+  a reading that agrees with the rule in every situation that isn't.
+- The search of a formula's ranges finds a reading with no score, or an `avoid` line with no value,
+  exactly when there is one.
 
 These are proved of the arithmetic, and of saving:
 
@@ -187,6 +222,8 @@ draws have every kind of step, and linked and nested choices in steps, Xs, condi
 has from none to seven inputs, any of which may be yes/no, and at most 128 situations and 64 readings.
 
 - Reading a rulebook, listing all of its readings, and carrying out a reading's steps.
+- Which situations are avoided, in the half of the draws that have `avoid` lines, and that the test
+  cases have just the answers, questions and ends of the ranges that they should.
 - Counting the ways that a formula can be taken, for the limit.
 - That the printed words give the same scores as the settled rule, in text and in JSON. A separate
   reader works them out from the output, along with the test cases and the listed readings.
@@ -201,7 +238,9 @@ lists every setting and version, or for the first two, on drawn rulebooks:
 
 - Which formulas are tied, and which settings give each reading.
 - That a formula alone has the same readings with a convention as with a choice of its own.
-- That the sheet has just the smallest situation for each two versions, where they first differ.
+- That the sheet has just the smallest situation for each two versions, where they first differ, and
+  an avoided one only if they differ in no other.
+- That `ask` puts off an avoided question while a tied formula has one that isn't.
 - That the commands print what was chosen, also under `--formula`: the readings, the questions, the
   rules, the options in play, and the answers in a clash with the options that they allow.
 
@@ -210,10 +249,12 @@ These are tested on chosen cases:
 - Reading answer files, the messages for mistakes, the rest of the text, and the exit codes.
 - That `ask` keeps the whole file when it saves, and loses no saved answer to a crash, a failing disk
   or a second run.
-- That `next` goes on to the next formula, and `ask` comes back to one that a correction reopens.
+- That only `next` sets a formula aside, that it goes on to the next one, and that `ask` comes back to
+  one that a correction reopens.
 - That a million situations take little memory, also after a skip, and 100,000 answers take little time.
+- That a million situations, most of them avoided, take little time.
 - That twenty tied formulas with 1,024 settings take little time.
 - That every command refuses a formula that's over the limit, quickly and in little memory.
 
 Division by zero, and a number that outgrows 64 bits, are checked at run time. The formula is then
-refused, with the reading and the situation.
+refused, with the reading or the `avoid` line, and the situation.
