@@ -119,8 +119,10 @@ last resort:
   set aside by `next`. Under `--formula`, it and the sheet look at that formula alone.
 - A test case has one if a rejected reading would pass without it.
 
-If you get such a question and the score doesn't matter, pick any that's listed, or take the choice out
-of the formula.
+Such a question isn't marked, and its answer counts like any other. A made-up score can clash with the
+real answers, or decide a real question that was left open. So take the choice that doesn't matter out of
+the formula. Or answer all the other questions first, run `questions` again with those answers, and only
+then pick any score that's listed.
 
 The condition can't use `score`, a choice, a `?`, a named rounding or a convention. It needs a value
 everywhere in range, or the formula is refused. So does every reading, even where it's avoided.
@@ -172,40 +174,54 @@ shown, and if one of them is refused, so is the run. Twenty tied formulas, each 
 
 ## What's proved and what's tested
 
-These are proved, for the readings that were listed, the scores and settings that were worked out for
-them, the situations that were found to be avoided, and the formulas that were found to be tied. One
-situation is *better* than another if just the other is avoided, or if both or neither are, and its
-inputs add up to less, ignoring signs.
+The proofs cover the reasoning in the middle. What goes into it is only tested: reading the files,
+listing and scoring the readings, and finding which situations are avoided, which formulas are tied and
+which settings give a reading. So is each command's part in passing these on, and printing the results.
 
-- Every situation in range is tried, and readings are merged only if they agree in all of them. The
-  groups hold every reading in play, and a question tells any two groups apart.
-- A formula's own answers are just those that name it. A setting is in play exactly when each tied
-  formula has a reading under it that fits its own answers. A reading is in play exactly when it fits
-  them and such a setting gives it, or without conventions, exactly when it fits them.
+Below, one situation is *better* than another if its inputs add up to less, ignoring signs. But any that
+isn't avoided is better than any that is.
+
+These are proved of the readings and the answers:
+
+- Every situation in range is tried. Readings are merged exactly when they agree in all of them, and no
+  reading in play is left out.
+- A reading with no score somewhere in range is always found, and so is an `avoid` line with no value.
+  Neither is ever reported falsely.
+- A formula's own answers are just those that name it.
+- A setting is in play exactly when each tied formula has a reading under it that fits its own answers.
+- A reading is in play exactly when it fits its formula's answers and a setting in play gives it.
+  Without conventions, it only has to fit them.
+
+These are proved of the questions:
+
 - Every question, also after a skip, is in range, hasn't been answered, and separates two readings
-  that are in play when it's chosen. If any situation in range tells two of those readings apart, so
-  does one of the formula's questions that's no worse. Better questions come first. One is avoided only
-  if it separates two readings in play that agree in every situation that isn't.
-- The sheet's questions are among those. Any two versions that give the same scores for all of them
-  agree in every tied formula, on every input in range.
-- `ask` chooses the first of a formula's questions that wasn't skipped, or else a best situation of
-  those that separate two readings and weren't skipped. It chooses an avoided one only if all of those
-  are avoided. Short of `quit` or an error, a run ends only when each formula has none left or was set
-  aside. It saves only after a reply that's a score.
+  that are in play when it's chosen.
+- Each formula has a list of questions, best first. For each two readings in play that differ, it has a
+  best situation that tells them apart. It has an avoided one only for two that differ in no other.
+- The sheet's questions come from those lists, and are enough: two versions that give the same scores
+  for all of them agree in every tied formula, on every input in range.
+- `ask` takes the first on the list that wasn't skipped, or else a best of the other situations that
+  would help. It passes over an avoided one until the formula has no other left that would help.
+- That a tied formula's question is preferred to an avoided one, on the sheet and in `ask`, is only
+  tested.
+- `ask` ends only when each formula has no question left or was set aside, unless there's a `quit`, the
+  input ends or there's an error.
+
+These are proved of contradictions:
+
 - A formula counts as contradicted exactly when no setting is in play, and then so do all that are tied
-  to it. The formulas that are picked for a clash are exactly those that rule out some setting.
-- A conflict is found among a formula's own answers exactly when no reading fits them all. Each is
-  either all the answers about a situation that was given two scores, or answers that no reading fits,
-  with none to spare. If some of them can't all be right, and it takes each to show that, then each is
-  in a conflict.
-- A formula counts as settled only if it has readings in play, and they all agree on every input in
-  range. The code that prints a rule is only passed such a reading, and one setting in play gives
-  all the rules that are chosen for tied formulas.
-- The rule passes its test cases, and every reading that differs from it fails one. Every answered
-  situation is a test case, and the other cases are in range. One of those is avoided only if it fails
-  a reading that agrees with the rule in every situation that isn't.
-- The search of a formula's ranges finds a reading with no score, or an `avoid` line with no value,
-  exactly when there is one.
+  to it. A clash across formulas names exactly those whose answers rule out some setting.
+- A conflict is found among a formula's own answers exactly when no reading fits them all.
+- A conflict is either all the answers about a situation that was given two scores, or answers that no
+  reading fits, with none to spare. Every answer that belongs to such a set is in some conflict.
+
+These are proved of the rule and its test cases:
+
+- A formula gets a rule only if it has readings in play, and they all agree on every input in range.
+  The rule is one of them, and one setting in play gives all the rules of tied formulas.
+- The rule passes its test cases, and every reading that differs from it in range fails one.
+- Every answered situation is a test case. The other cases are in range, and one is avoided only if it
+  fails a reading that differs from the rule in avoided situations alone.
 
 These are proved of the arithmetic, and of saving:
 
@@ -213,13 +229,16 @@ These are proved of the arithmetic, and of saving:
   `max` go by value too.
 - Each way of rounding does what its name says. A sum, difference, product or quotient is exact, and
   is refused only for a division by zero, or if its lowest terms don't fit in 64 bits.
-- The text that `ask` makes to save an answer is all that the file held, and then the answer on a
-  line of its own. Only `ask`'s two functions for saving can change a file.
+- Only `ask`'s code for saving can change a file, and it saves an answer only after a reply that's a
+  score. The text that it makes is all that the file held, and then one more line. That every score is
+  saved, and that the line has the right situation and score, is only tested.
 
-The proofs stop there, and say nothing about a run that panics or runs out of memory. These are only
-tested, mostly on drawn rulebooks, against a plain model that shares no code with the program. The
-draws have every kind of step, and linked and nested choices in steps, Xs, conditions and HOWs. Each
-has from none to seven inputs, any of which may be yes/no, and at most 128 situations and 64 readings.
+The proofs stop there, and say nothing about a run that panics or runs out of memory.
+
+These are only tested, mostly on drawn rulebooks, against a plain model that shares no code with the
+program. The draws have every kind of step, and linked and nested choices in steps, Xs, conditions and
+HOWs. Each has from none to seven inputs, any of which may be yes/no, and at most 128 situations and 64
+readings.
 
 - Reading a rulebook, listing all of its readings, and carrying out a reading's steps.
 - Which situations are avoided, in the half of the draws that have `avoid` lines, and that the test
