@@ -3,6 +3,7 @@
 import json { Json }
 import random
 import server/scenarios { read_file, run_command, write_file }
+import ./avoid_commands { mark }
 import ./by_hand { Ratio }
 import ./drawing { Drawn, Row }
 import ./main { with_tool }
@@ -225,13 +226,18 @@ fn scores_at(rows: [Row], at: Size) -> List<Ratio> {
   scores
 }
 
-// Reads the situation that each question shows, on a sheet or in what `ask` prints.
+// Reads the situation that each question shows, on a sheet or in what `ask` prints. Each has to be
+// marked exactly when it's avoided.
 fn situations_put(drawn: Drawn, text: Str) -> List<Size> {
-  text.replace("#", "").split_text("What is the score").list()[1..].map(question => {
-    facts =
-      question.cut_text("It could be:").0.trim_end().lines()[1..].map(line => line.words().list())
+  text.replace("# ", "").split_text("What is the score").list()[1..].map(question => {
+    above = question.cut_text("It could be:").0
+    facts = above.trim_suffix("{mark}\n").lines()[1..].map(line => line.words().list())
     expect facts.map(fact => "{fact[0]}") == drawn.inputs.map(input => "{input.name}:")
-    situation_at(drawn, facts.map(fact => fact[1]))
+    at = situation_at(drawn, facts.map(fact => fact[1]))
+    expect (drawn.text, question.count(mark))
+      == (drawn.text, if drawn.is_avoided(at) { 1 } else { 0 })
+    expect above.contains(mark) == drawn.is_avoided(at)
+    at
   })
 }
 
@@ -256,7 +262,12 @@ test "a sheet has the smallest questions, and the scores that are still possible
     expected = smallest_questions(rows).map(at => (situation_text(drawn, at), scores_at(rows, at)))
     expect (drawn.text, questions) == (drawn.text, expected)
     expect situations_put(drawn, sheet) == smallest_questions(rows)
-    expect run_command("rule drawn ann").exit_code == if rows.size == 1 { 0 } else { 3 }
+    result = run_command("rule drawn ann")
+    expect result.exit_code == if rows.size == 1 { 0 } else { 3 }
+    if smallest_questions(rows).first() is some(at) {
+      expect result.stderr.cut_text("  {situation_text(drawn, at)} => ?\n").1
+        == if drawn.is_avoided(at) { "{mark}\n" } else { "" }
+    }
   })
 }
 

@@ -3,6 +3,7 @@
 import json { Json }
 import random
 import server/scenarios { read_file, run_command, write_file }
+import ./avoid_commands { mark }
 import ./by_hand { Ratio }
 import ./drawing { Piece, Row, TooManyReadings, between, one_of, plain, separated, written }
 import ./main { with_tool }
@@ -305,6 +306,10 @@ test "the sheet asks about each two versions where they first differ" (seed: u64
     text = game.write()
     sheet = run_command("questions rules ann").stdout
     expect (text, blanks_in(sheet)) == (text, expected.map(each => game.line(each, "?")))
+    marked = sheet.split_text("\n\n").filter(each => each.contains(mark)).flat_map(blanks_in)
+    expect (text, marked)
+      == (text, expected.filter(each => game.is_avoided(each)).map(each => game.line(each, "?")))
+
     for at, formula in game.formulas {
       (above, below) = sheet.cut_text("# {formula.name}: the questions above will settle it.\n")
       expect (below is not none) == (game.rows(at).size > 1 and expected.all(each => each.0 != at))
