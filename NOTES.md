@@ -1,10 +1,7 @@
 # Notes
 
 ## Open questions about the spec
-- **What if only an avoided situation can tell two readings apart?** The ticket on `avoid` doesn't say,
-  and leaving it out would break rule 2, 4, 6, 8 or 10 below. So for now it's still asked or tested, as
-  a last resort, and nothing marks it as avoided. If such readings should be merged instead, those
-  rules have to say "every situation that isn't avoided".
+None.
 
 ## Rules that must always hold
 1. Every question, also after a skip, is in range and separates two readings that are still in play.
@@ -22,6 +19,8 @@
 10. If the whole sheet is filled in without contradiction, every formula is settled.
 11. Answers that clash across formulas are shown together, and none of them wins.
 12. Avoiding a situation never changes a reading's score, or what an answer means.
+13. A question is marked exactly when its situation is avoided.
+14. No mark or warning changes which questions are asked, or which rule is printed.
 
 ## Other rules that a user would notice
 - The smallest situation is the one whose inputs add up to the least, ignoring signs, with yes counted

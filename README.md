@@ -119,8 +119,9 @@ last resort:
   set aside by `next`. Under `--formula`, it and the sheet look at that formula alone.
 - A test case has one if a rejected reading would pass without it.
 
-Such a question isn't marked, and its answer counts like any other. A made-up score can clash with the
-real answers, or decide a real question that was left open. So take the choice that doesn't matter out of
+Wherever such a question is put, it's marked with the line `This can't come up in play, but an answer here
+counts like any other.` A made-up score can clash with the real answers, or decide a real question that
+was left open. So take the choice that doesn't matter out of
 the formula. Or answer all the other questions first, run `questions` again with those answers, and only
 then pick any score that's listed.
 

@@ -164,7 +164,7 @@ test "readings that differ only where it's avoided aren't merged, and are asked 
 
     write_file("ann", "f: a=3 => 2")
     result = run_command("rule rules ann")
-    expect result.exit_code == 3 and result.stderr.ends_with("  f: a=0 => ?\n")
+    expect result.exit_code == 3 and result.stderr.ends_with("  f: a=0 => ?\n{mark}\n")
   })
 }
 

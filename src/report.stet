@@ -163,6 +163,8 @@ pub fn introduction(inquiry: Inquiry) -> Text {
   }
 }
 
+const avoided_mark = "This can't come up in play, but an answer here counts like any other."
+
 // Puts a situation to the designer, with one way of reaching each score that's still possible.
 pub fn question(inquiry: Inquiry, situation: [Int]) -> Text {
   proved require is_in_range(inquiry.survey.formula.inputs, situation)
@@ -177,8 +179,9 @@ pub fn question(inquiry: Inquiry, situation: [Int]) -> Text {
   options: List<List<Text>> = possible_scores(inquiry.standing.in_play, situation)
     .map(((score, reading)) => ["  {score}", working(inputs, reading, situation)])
 
+  mark = if inquiry.avoids(situation) { "{avoided_mark}\n" } else { "" }
   "What is the score{if inputs.is_empty() { "" } else { " in this situation" }}?\n"
-    + "{unicode.format_table(facts, [])}It could be:\n{unicode.format_table(options, [])}"
+    + "{unicode.format_table(facts, [])}{mark}It could be:\n{unicode.format_table(options, [])}"
 }
 
 fn commented(text: Str) -> Text { text.lines().map(line => "# {line}\n").join("") }
@@ -222,7 +225,9 @@ pub fn sheet(sections: [Section]) -> Text {
 }
 
 pub fn unsettled(inquiry: Inquiry) -> Text {
-  first = answers.line_text(inquiry.survey.formula, inquiry.standing.questions[0], none)
+  first = inquiry.standing.questions[0]
+  blank = answers.line_text(inquiry.survey.formula, first, none)
+  mark = if inquiry.avoids(first) { "\n{avoided_mark}" } else { "" }
   "{inquiry.survey.formula.name}: no rule yet, as {inquiry.standing.groups.size} distinct readings "
-    + "are in play. The smallest open question is:\n  {first}"
+    + "are in play. The smallest open question is:\n  {blank}{mark}"
 }
