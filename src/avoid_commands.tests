@@ -442,3 +442,39 @@ test "the message about an open formula marks an avoided question" with scenario
       """
   })
 }
+
+// The warning about a rule that rests on avoided answers. `situation` is like "f: a=1".
+pub fn resting_warning(situation: Str) -> Text {
+  "{situation.cut(':').0}: this rule rests on answers about avoided situations. Without them, the "
+    + "smallest open question is:\n  {situation} => ?\n"
+}
+
+test "rule warns when an avoided answer decides a real score" with scenarios {
+  with_tool(() => {
+    write_file("rules", shared_prize)
+    write_file("ann.txt", "m: players=2 tied=3 => 4\n")
+    result = run_command("rule rules ann.txt")
+    expect result.exit_code == 0 and result.stdout == """
+      m, for players 2..4, tied 1..4
+        The score begins at 0, and keeps its exact fraction unless a step rounds it.
+          1. start with 7 / min(tied, players)
+          2. round up
+        `up` rounds a number to the whole number at or above it.
+
+        Test cases:
+          players  tied  score  why
+                2     3      4  answered at ann.txt:1
+                2     2      4  readings differ here
+                2     1      7  ends of the ranges
+                4     1      7  ends of the ranges
+                4     4      2  ends of the ranges
+
+      """
+
+    expect result.stderr == resting_warning("m: players=2 tied=2")
+    expect run_command("rule rules ann.txt --json").stderr == result.stderr
+
+    write_file("bob.txt", "m: players=2 tied=2 => 4\n")
+    expect run_command("rule rules ann.txt bob.txt").stderr == ""
+  })
+}
