@@ -3,7 +3,7 @@
 import json { Json }
 import random
 import server/scenarios { read_file, run_command, write_file }
-import ./avoid_commands { mark }
+import ./avoid_commands { mark, resting_warning }
 import ./by_hand { Ratio }
 import ./drawing { Drawn, Row }
 import ./main { with_tool }
@@ -21,9 +21,9 @@ fn answer_line(drawn: Drawn, at: Size, score: Ratio) -> Text {
   "{situation_text(drawn, at)} => {score.top}/{score.bottom}\n"
 }
 
-fn output_of(command: Str) -> Text {
+fn output_of(command: Str, warnings: Str = "") -> Text {
   result = run_command(command)
-  expect result.stderr == "" and result.exit_code == 0
+  expect result.stderr == warnings and result.exit_code == 0
   result.stdout
 }
 
@@ -201,10 +201,18 @@ test "the test cases are the answers, and the questions and ends that aren't avo
   ends = List.filled_by(secret.size, at => Size(at)).filter(at => is_range_end(drawn, at))
   expected =
     Set.of(answered + (smallest_questions(rows) + ends).filter(at => not drawn.is_avoided(at)))
+
+  // There's a warning if the real answers alone would leave a real question.
+  left = rows.filter(row => answered.all(at => drawn.is_avoided(at) or row[at] == secret[at]))
+  warning = match smallest_questions(left).first() {
+    some(at) if not drawn.is_avoided(at) => resting_warning(situation_text(drawn, at))
+    else => ""
+  }
+
   with_tool(() => {
     write_file("drawn", drawn.text)
     write_file("ann", answered.map(at => answer_line(drawn, at, secret[at])).join(""))
-    cases = read_rule(drawn, output_of("rule drawn ann")).cases
+    cases = read_rule(drawn, output_of("rule drawn ann", warning)).cases
     expect (drawn.text, Set.of(cases)) == (drawn.text, Set.of(expected.map(at => (at, secret[at]))))
   })
 }

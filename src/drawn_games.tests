@@ -3,7 +3,7 @@
 import json { Json }
 import random
 import server/scenarios { read_file, run_command, write_file }
-import ./avoid_commands { mark }
+import ./avoid_commands { mark, resting_warning }
 import ./by_hand { Ratio }
 import ./drawing { Piece, Row, TooManyReadings, between, one_of, plain, separated, written }
 import ./main { with_tool }
@@ -395,6 +395,75 @@ test "ask puts each formula's smallest open question, given the replies about al
     expect (text, run_command("ask rules ann --save bob", input: input).exit_code) == (text, 0)
     expect (read_file("bob") else "").lines().map(line => "{line.cut_text("=> ").0}=> ") == saved
   })
+}
+
+// Returns the smallest real question that a settled formula would have without avoided answers.
+fn Game.resting_question(self, formula: Size) -> Question? {
+  if @rows(formula).size != 1 { return none }
+  real = @answers.filter(each => not @is_avoided((each.formula, each.at)))
+  Game { ..self, answers: real }.own_questions(formula).first_where(each => not @is_avoided(each))
+}
+
+// Draws a game with `avoid` lines, whose designer means one version and answers here and there.
+fn draw_answered_game(edit rng: random.Rng) -> Game {
+  loop {
+    var game = draw_game(edit rng, 0)
+    if game.formulas.all(each => each.avoided.is_empty()) { continue }
+    for formula, row in game.draw_secret(edit rng) {
+      chance = [0.0, 0.4, 0.8][rng.below(3)]
+      for at, score in row {
+        if rng.chance(chance) { game.answers.push(Answer { formula, at, score }) }
+      }
+    }
+
+    return game
+  }
+}
+
+fn resting_warnings_in(stderr: Str) -> Text {
+  lines = stderr.lines()
+  var found = ""
+  for at, line in lines {
+    if line.contains(" rests on ") { found.add("{line}\n{lines[at + 1]}\n") }
+  }
+
+  found
+}
+
+test "rule warns of just the rules that the real answers would leave open in play" (seed: u64)
+    with scenarios {
+  var rng = random.new(seed)
+  game = draw_answered_game(edit rng)
+  warnings = game.positions().map(at => match game.resting_question(at) {
+    some(question) => resting_warning(game.line(question, "?").trim_suffix(" => ?"))
+    none => ""
+  })
+
+  with_tool(() => {
+    text = game.write()
+    for format in ["", " --json"] {
+      result = run_command("rule rules ann{format}")
+      expect (text, resting_warnings_in(result.stderr)) == (text, warnings.join(""))
+      expect result.exit_code == game.exit_code()
+    }
+
+    for at, formula in game.formulas {
+      alone = run_command("rule rules ann -f {formula.name}")
+      expect (text, resting_warnings_in(alone.stderr)) == (text, warnings[at])
+    }
+  })
+}
+
+test "the drawn rules often rest on avoided answers, and some on a tied formula's" {
+  var rng = random.new(1), resting = 0, through_tie = 0
+  for _ in 0..300 {
+    game = draw_answered_game(edit rng)
+    warned = game.positions().filter(at => game.resting_question(at) is not none)
+    resting += warned.size
+    through_tie += warned.count(at => game.answers.all(each => each.formula != at))
+  }
+
+  expect resting >= 30 and through_tie >= 5
 }
 
 // Returns the formulas whose answers have to be shown together with this one's, itself included.
