@@ -125,6 +125,13 @@ was left open. So take the choice that doesn't matter out of
 the formula. Or answer all the other questions first, run `questions` again with those answers, and only
 then pick any score that's listed.
 
+`rule` warns on standard error if a rule that it prints rests on such answers, a tied formula's included.
+That is, without them two of its readings in play would differ in a situation that isn't avoided. The
+output and the exit code stay the same, and the warning has the smallest such situation, to ask next:
+
+    m: this rule rests on answers about avoided situations. Without them, the smallest open question is:
+      m: players=2 tied=2 => ?
+
 The condition can't use `score`, a choice, a `?`, a named rounding or a convention. It needs a value
 everywhere in range, or the formula is refused. So does every reading, even where it's avoided.
 

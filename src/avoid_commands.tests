@@ -248,7 +248,9 @@ test "the test cases leave out what's avoided, unless it was answered" with scen
       """)
 
     write_file("bob.txt", "majority: players=2 tied=3 prize=7 => 3\n")
-    expect run_command("rule rules bob.txt") == printed("""
+    result = run_command("rule rules bob.txt")
+    expect result.stderr == resting_warning("majority: players=2 tied=2 prize=7")
+    expect result.exit_code == 0 and result.stdout == """
       majority, for players 2..4, tied 1..4, prize 6..9
         The score begins at 0, and keeps its exact fraction unless a step rounds it.
           1. start with prize / tied
@@ -264,7 +266,8 @@ test "the test cases leave out what's avoided, unless it was answered" with scen
                 4     1      6      6  ends of the ranges
                 2     1      9      9  ends of the ranges
                 4     4      9      3  ends of the ranges
-      """)
+
+      """
   })
 }
 

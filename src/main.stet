@@ -11,6 +11,7 @@ import ./fraction { Fraction }
 import ./merging
 import ./narrowing { Inquiry }
 import ./report
+import ./resting
 import ./rule { Rule }
 import ./rulebook
 import ./ruling
@@ -207,6 +208,17 @@ fn print_sheet(narrowed: Narrowed, is_whole: Bool) {
   })))
 }
 
+// These go to standard error, and change neither the rules nor the exit code.
+fn warn_about_rules(narrowed: Narrowed) {
+  resting_questions = narrowed.ties.map(tie => resting.questions(tie))
+  for place in narrowed.shown {
+    formula = narrowed.inquiry(place).survey.formula
+    if resting_questions[place.tie][place.member] is some(question) {
+      io.print_error(report.resting(formula, question))
+    }
+  }
+}
+
 fn print_rules(narrowed: Narrowed, is_json: Bool) -> Exit {
   rules = narrowed.ties.map(tie => tie.rules())
   var settled = List<(Inquiry, Rule)>()
@@ -223,6 +235,7 @@ fn print_rules(narrowed: Narrowed, is_json: Bool) -> Exit {
     print(settled.map(((inquiry, rule)) => ruling.text(inquiry, rule)).join("\n"))
   }
 
+  warn_about_rules(narrowed)
   show_unfinished(narrowed)
 }
 

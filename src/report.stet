@@ -4,6 +4,7 @@ import ./answers
 import ./avoiding { Undefined }
 import ./conflicts { Conflict }
 import ./conventions { Convention, Settings }
+import ./formula { Formula }
 import ./fraction { Fraction }
 import ./merging { Unscorable, separates }
 import ./narrowing { Inquiry }
@@ -230,4 +231,9 @@ pub fn unsettled(inquiry: Inquiry) -> Text {
   mark = if inquiry.avoids(first) { "\n{avoided_mark}" } else { "" }
   "{inquiry.survey.formula.name}: no rule yet, as {inquiry.standing.groups.size} distinct readings "
     + "are in play. The smallest open question is:\n  {blank}{mark}"
+}
+
+pub fn resting(formula: Formula, question: [Int]) -> Text {
+  "{formula.name}: this rule rests on answers about avoided situations. Without them, the smallest "
+    + "open question is:\n  {answers.line_text(formula, question, none)}"
 }

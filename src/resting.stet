@@ -1,0 +1,82 @@
+// Finds the rules that rest on answers about avoided situations, which the designer may have made
+// up. The other answers are called real.
+import ./answers { Answer }
+import ./avoiding { is_avoided, is_no_worse }
+import ./conventions { Settings, all_settings, most_settings }
+import ./merging { agree }
+import ./narrowing { Inquiry, allows, is_in_play }
+import ./rule { Rule }
+import ./situations { Situation, is_in_range }
+import ./survey { Survey }
+import ./ties { Tie }
+
+fn real_answers(inquiry: Inquiry) -> List<Answer> {
+  claim every answer: Answer {
+    result.has(answer) == (inquiry.answers.has(answer) and not inquiry.avoids(answer.situation))
+  }
+
+  inquiry.answers.filter(answer => not inquiry.avoids(answer.situation))
+}
+
+// Returns the settings that would be in play if each formula had just its real answers.
+fn real_settings(tie: Tie) -> Settings {
+  claim every setting: Int {
+    result.has(setting)
+      == (0 <= setting < most_settings
+        and every each in tie.inquiries { allows(each.survey, real_answers(each), setting) })
+  }
+
+  var settings = all_settings()
+  for each in tie.inquiries {
+    settings.retain_all(narrowing.allowed(each.survey, real_answers(each)))
+  }
+
+  settings
+}
+
+// Says that the situation can come up, and that two readings in play differ there.
+spec fn is_left_open(
+  survey: Survey,
+  answers: [Answer],
+  settings: Settings,
+  situation: [Int],
+) -> Bool {
+  is_in_range(survey.formula.inputs, situation)
+    and not is_avoided(survey.formula.avoid, situation)
+    and any first in survey.readings {
+      any second in survey.readings {
+        is_in_play(survey, answers, settings, first)
+          and is_in_play(survey, answers, settings, second)
+          and not agree(first, second, situation)
+      }
+    }
+}
+
+fn smallest_left_open(survey: Survey, answers: [Answer], settings: Settings) -> Situation? {
+  claim if result is some(found) { is_left_open(survey, answers, settings, found) }
+  claim every other: List<Int> {
+    if is_left_open(survey, answers, settings, other) {
+      result is some(found) and is_no_worse(survey.formula.avoid, found, other)
+    }
+  }
+
+  standing = narrowing.narrow(survey, answers, settings)
+  first = try standing.questions.first()
+  if is_avoided(survey.formula.avoid, first) { none } else { first }
+}
+
+// For each member of the tie that's settled, this gives the smallest situation that isn't avoided
+// and that the real answers alone would leave open, if there is one.
+pub fn questions(tie: Tie) -> List<Situation?> {
+  // This saves narrowing the readings again.
+  if tie.inquiries.all(each => real_answers(each).size == each.answers.size) {
+    return List.filled(tie.inquiries.size, none)
+  }
+
+  settings = real_settings(tie)
+  tie.inquiries.map(each => if each.standing.verdict == :settled {
+    smallest_left_open(each.survey, real_answers(each), settings)
+  } else {
+    none
+  })
+}
