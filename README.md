@@ -121,9 +121,14 @@ last resort:
 
 Wherever such a question is put, it's marked with the line `This can't come up in play, but an answer here
 counts like any other.` A made-up score can clash with the real answers, or decide a real question that
-was left open. So take the choice that doesn't matter out of
-the formula. Or answer all the other questions first, run `questions` again with those answers, and only
-then pick any score that's listed.
+was left open. So leave the marked questions blank at first, and then go on like this:
+
+1. Run `questions` with all the answers so far, and without `--formula`.
+2. If any question isn't marked, have the designer answer just those, and go back to 1.
+3. Otherwise give just one marked question any score that it lists, and go back to 1. Scores that are
+   listed for two questions on one sheet can clash.
+
+Once the sheet has no questions, every formula is settled, and no made-up score has decided a real one.
 
 `rule` warns on standard error if a rule that it prints rests on such answers, a tied formula's included.
 That is, without them two of its readings in play would differ in a situation that isn't avoided. The

@@ -331,21 +331,21 @@ fn options_in(settings: [Setting], name: Str) -> List<Text> {
   words.filter(word => settings.any(setting => words[setting[name]] == word))
 }
 
+fn Game.fill_in(edit self, blanks: [Text], secret: [Row]) {
+  for formula, row in secret {
+    for at, score in row {
+      if blanks.has(@line((formula, at), "?")) { @answers.push(Answer { formula, at, score }) }
+    }
+  }
+}
+
 test "a sheet that's filled in settles every formula, under one setting" (seed: u64)
     with scenarios {
   var rng = random.new(seed), game = draw_fitting_game(edit rng)
   secret = game.draw_secret(edit rng)
   with_tool(() => {
     _ = game.write()
-    blanks = blanks_in(run_command("questions rules ann").stdout)
-    for formula, row in secret {
-      for at, score in row {
-        if blanks.has(game.line((formula, at), "?")) {
-          game.answers.push(Answer { formula, at, score })
-        }
-      }
-    }
-
+    game.fill_in(blanks_in(run_command("questions rules ann").stdout), secret)
     text = game.write()
     result = run_command("rule rules ann --json")
     expect (text, result.exit_code) == (text, 0)
@@ -464,6 +464,41 @@ test "the drawn rules often rest on avoided answers, and some on a tied formula'
   }
 
   expect resting >= 30 and through_tie >= 5
+}
+
+// Fills in a question from the sheet with any of the scores that it lists.
+fn made_up_answer(edit rng: random.Rng, question: Str) -> Text {
+  lines = (question.cut_text("# It could be:\n").1 else panic("it's a question")).lines()
+  score = lines[rng.below(lines.size - 1)].words().list()[1]
+  "{lines[lines.size - 1].replace("?", score)}\n"
+}
+
+test "README.md's advice on marked questions settles any game, with no warning" (seed: u64)
+    with scenarios {
+  var rng = random.new(seed), game = Game { ..draw_answered_game(edit rng), answers: [] }
+  var made_up = ""
+  secret = game.draw_secret(edit rng)
+  with_tool(() => {
+    loop {
+      _ = game.write()
+      write_file("bob", made_up)
+      sheet = run_command("questions rules ann bob").stdout
+      questions = sheet.split_text("\n\n").filter(each => each.contains("What is the score"))
+      if questions.is_empty() { break }
+
+      unmarked = questions.filter(each => not each.contains(mark)).flat_map(blanks_in)
+      expect unmarked.is_empty() or made_up.is_empty()
+      if unmarked.is_empty() {
+        made_up.add(made_up_answer(edit rng, questions[rng.below(questions.size)]))
+      }
+
+      game.fill_in(unmarked, secret)
+    }
+
+    result = run_command("rule rules ann bob")
+    text = game.write() + made_up
+    expect (text, result.exit_code, resting_warnings_in(result.stderr)) == (text, 0, "")
+  })
 }
 
 // Returns the formulas whose answers have to be shown together with this one's, itself included.
