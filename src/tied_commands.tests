@@ -379,3 +379,57 @@ test "a sheet for one formula, and the message about an open one, leave nothing 
     expect open.contains("tax: gold=1 => ?") and open.contains("loan: balance=1 => ?")
   })
 }
+
+pub fn unlinked_warning(place: Str, name: Str) -> Text {
+  "{place}: the choice `{name}` is linked to nothing, as no convention or other choice in its "
+    + "formula has that name.\n"
+}
+
+test "a misspelled convention is warned of, and the rules are still printed" with scenarios {
+  with_tool(() => {
+    write_file(
+      "game.rules",
+      """
+        convention bonus = \{before | after}
+        formula a
+          input n 0..3
+          start with n
+          \{bonus: add 1, double | double, add 1}
+        formula b
+          input n 0..3
+          start with n
+          \{bonsu: add 1, double | double, add 1}
+        """,
+    )
+
+    write_file("ann.txt", "a: n=0 => 2\nb: n=0 => 1\n")
+    result = run_command("rule game.rules ann.txt")
+    expect result.exit_code == 0 and result.stdout == """
+      a, for n 0..3
+        The score begins at 0, and keeps its exact fraction unless a step rounds it.
+          1. start with n
+          2. add 1
+          3. double
+        The convention `bonus` is before.
+
+        Test cases:
+          n  score  why
+          0      2  answered at ann.txt:1
+          3      8  ends of the ranges
+
+      b, for n 0..3
+        The score begins at 0, and keeps its exact fraction unless a step rounds it.
+          1. start with n
+          2. double
+          3. add 1
+
+        Test cases:
+          n  score  why
+          0      1  answered at ann.txt:2
+          3      7  ends of the ranges
+
+      """
+
+    expect result.stderr == unlinked_warning("game.rules:9", "bonsu")
+  })
+}
