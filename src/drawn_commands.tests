@@ -7,6 +7,7 @@ import ./avoid_commands { mark, resting_warning }
 import ./by_hand { Ratio }
 import ./drawing { Drawn, Row }
 import ./main { with_tool }
+import ./tied_commands { unlinked_warning }
 
 fn situation_text(drawn: Drawn, at: Size) -> Text {
   var text = "f:"
@@ -21,10 +22,52 @@ fn answer_line(drawn: Drawn, at: Size, score: Ratio) -> Text {
   "{situation_text(drawn, at)} => {score.top}/{score.bottom}\n"
 }
 
+// Works out from a rulebook's text which names link nothing. The draws have just `x` and `y`.
+fn unlinked_warnings(file: Str) -> Text {
+  text = read_file(file) else panic("the test wrote it")
+  formulas = text.split_text("formula ").list()
+  var warnings = "", current = 0
+  for at, line in text.lines() {
+    if line.starts_with("formula ") { current += 1 }
+    for rest in line.split('{').list()[1..] {
+      name = ["x", "y"].first_where(each => rest.starts_with("{each}:")) else continue
+      if not text.contains("convention {name}") and formulas[current].count("\{{name}:") == 1 {
+        warnings.add(unlinked_warning("{file}:{at + 1}", name))
+      }
+    }
+  }
+
+  warnings
+}
+
+// `warnings` are those that have to follow the ones about the rulebook's names.
 fn output_of(command: Str, warnings: Str = "") -> Text {
   result = run_command(command)
-  expect result.stderr == warnings and result.exit_code == 0
+  expect result.stderr == unlinked_warnings(command.words().list()[1]) + warnings
+  expect result.exit_code == 0
   result.stdout
+}
+
+test "every command warns of just the names that link nothing, in every formula" (seed: u64)
+    with scenarios {
+  var rng = random.new(seed)
+  var text = if rng.chance(0.3) { "convention x = \{p | q}\n" } else { "" }
+  for name in ["first", "second", "third"] {
+    rounding = if rng.chance(0.3) { "rounding y = \{up | down}\nround y\n" } else { "" }
+    text.add(
+      drawing.draw_scored(edit rng).0.text.replace("formula f\n", "formula {name}\n") + rounding
+    )
+  }
+
+  with_tool(() => {
+    write_file("drawn", text)
+    for command in ["readings", "questions", "ask --save ann", "rule", "rule --json"] {
+      option = if rng.chance(0.5) { " -f second" } else { "" }
+      lines = run_command("{command} drawn{option}").stderr.lines().map(line => "{line}\n")
+      expect (text, lines.filter(line => line.starts_with("drawn:")).join(""))
+        == (text, unlinked_warnings("drawn"))
+    }
+  })
 }
 
 // Returns the text after the number, if the line is like "  12. halve".

@@ -433,3 +433,22 @@ test "a misspelled convention is warned of, and the rules are still printed" wit
     expect result.stderr == unlinked_warning("game.rules:9", "bonsu")
   })
 }
+
+test "a name is linked only by being written on two choices of one formula" with scenarios {
+  (lines, unlinked) = each(
+    ("rounding r = \{up | down}\nround r, add \{r: 1 | 2}", [(3, "r")] + List<(Int, Str)>()),
+    ("rounding r = \{up | down}\nadd \{r: 1 | 2}, add \{r: 1 | 2}", []),
+    ("rounding r = \{x: up | down}\nround r, round r", [(2, "x")]),
+    ("rounding unused = \{x: up | down}\nadd \{x: 1 | 2}", []),
+    ("\{x:\nadd \{y: 1 | 2}\n| halve\n}", [(2, "x"), (3, "y")]),
+    ("\{x: add \{x: 1 | 2} | halve}", []),
+    ("\{maybe: halve | double}", []),
+    ("add \{x: 1 | 2}\nformula g\nadd \{x: 1 | 2}", [(2, "x"), (4, "x")]),
+  )
+
+  with_tool(() => {
+    write_file("rules", "formula f\n{lines}")
+    expect run_command("readings rules -f f").stderr
+      == unlinked.map(((line, name)) => unlinked_warning("rules:{line}", name)).join("")
+  })
+}
