@@ -40,6 +40,9 @@ None.
   settings of the conventions that tie them.
 - A formula names a convention wherever the name is written, even in a `rounding` that it never uses.
   A convention that no formula names still counts toward the limit of 1,024. `maybe` can't name one.
+- For the warning about a name that links nothing, each place where a name is written counts once, even
+  in a `rounding` that's used twice or never. Two choices that both have a named rounding's name are
+  linked to each other, and get no warning.
 - A formula may have the same name as a convention or an input. `avoid` can still be a name.
 - A score may be a fraction. A formula whose score has to be whole ends with a `round` step.
 - Ranges have a warning and no limit, so a slip such as `0..999999999` runs for a minute or more.

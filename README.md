@@ -85,6 +85,11 @@ Mark what's uncertain like this:
 | `maybe: STEPS` | The rest of the line or option happens, or doesn't |
 | `any order` … `end` | The lines between happen in some order |
 
+A misspelled name would link nothing. So every command warns on standard error, with the file and the
+line, of each choice in the rulebook whose name is neither a convention's nor written on another choice
+in its formula. Sharing a named rounding's name doesn't link a choice. The same slip made twice in one
+formula goes unnoticed, as those two choices are then linked to each other.
+
 A formula is refused if its choices and orders can be taken in more than 500,000 ways, as ten lines in
 one `any order` can. Ways that come out as the same steps each count. To get under the limit, put
 fewer lines in an `any order`, settle some choices, or link them with a name. Under `--formula`, only

@@ -427,7 +427,7 @@ data PrintedConflict { is_same_situation: Bool, lines: List<Size> = [] }
 fn read_conflicts(drawn: Drawn, text: Str, given: [Case]) -> List<PrintedConflict> {
   var found = List<PrintedConflict>()
   for line in text.lines() {
-    if line.starts_with("f: ") and line.contains(" answer") {
+    if line.starts_with("f: ") and line.contains(" answer") and not line.contains(" rests on ") {
       found.push(PrintedConflict { is_same_situation: line.ends_with("the same situation:") })
     } else if line.strip_prefix("  ann:") is some(rest) {
       at = (rest.cut(' ').0.to_int() else panic("`{line}` has no line number")) - 1

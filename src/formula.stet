@@ -13,7 +13,11 @@ pub data Formula {
   steps: List<OpenStep> = [],
   conventions: List<Convention> = [],  // These are the ones that it names, in declared order.
   avoid: List<Condition> = [],         // A situation is avoided if any of these holds.
+  unlinked: List<Label> = [],          // These link their choices to nothing, so they may be slips.
 }
+
+// The name that's written on a choice, and its line in the rulebook.
+pub data Label { name: Text, line: Int }
 
 // Choices that have the same id are linked: a reading takes the same position in each.
 pub data Choice<T> { id: Int, options: List<T> }

@@ -81,7 +81,12 @@ fn print(text: Str) {
 
 fn read_rulebook(file: cli.File) -> List<Formula> {
   text = io.read_text(file.path()) catch e { fail bad_input("{e.unquoted()}") }
-  rulebook.parse(text) catch e { fail bad_line(file.text(), e) }
+  formulas = rulebook.parse(text) catch e { fail bad_line(file.text(), e) }
+  for formula in formulas {
+    for label in formula.unlinked { io.print_error(report.unlinked(file.text(), label)) }
+  }
+
+  formulas
 }
 
 fn read_answers(path: Path, file_name: Str, formulas: [Formula]) -> List<Answer> {

@@ -4,7 +4,7 @@ import ./answers
 import ./avoiding { Undefined }
 import ./conflicts { Conflict }
 import ./conventions { Convention, Settings }
-import ./formula { Formula }
+import ./formula { Formula, Label }
 import ./fraction { Fraction }
 import ./merging { Unscorable, separates }
 import ./narrowing { Inquiry }
@@ -44,6 +44,11 @@ pub fn unscorable(inputs: [Input], problem: Unscorable) -> Text {
 pub fn undefined(inputs: [Input], problem: Undefined) -> Text {
   place = when_text(inputs, problem.situation)
   "`avoid {wording.condition_text(inputs, problem.condition)}` {problem.error.message}{place}"
+}
+
+pub fn unlinked(file_name: Str, label: Label) -> Text {
+  "{file_name}:{label.line}: the choice `{label.name}` is linked to nothing, as no convention or "
+    + "other choice in its formula has that name."
 }
 
 // Gives each score that these readings lead to, lowest first, with the first reading that does.

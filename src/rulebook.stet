@@ -1,6 +1,6 @@
 // Reads a rulebook file. README.md describes the format.
 import ./conventions { Convention, most_settings }
-import ./formula { Choice, Formula, OpenCondition, OpenExpression, OpenRounding, OpenStep }
+import ./formula { Choice, Formula, Label, OpenCondition, OpenExpression, OpenRounding, OpenStep }
 import ./fraction { Rounding }
 import ./rule { Comparison, Condition, Operator }
 import ./situations { Input }
@@ -18,6 +18,7 @@ type Reader {
   inputs: List<Input> = [],
   roundings: Map<Text, OpenRounding> = Map(),
   links: Map<Text, Link> = Map(),
+  labels: List<Label> = [],
   choice_count: Int = 0,
 }
 
@@ -41,6 +42,10 @@ fn Reader.options<T>(edit self, read_option: fn(edit Reader) -> T fails Mistake)
 // Reads the rest of `{a | b}` or `{name: a | b}`, after its opening brace.
 fn Reader.choice<T>(edit self, read_option: fn(edit Reader) -> T fails Mistake) -> Choice<T> {
   name = if @tokens.sees("maybe") { none } else { @tokens.eat_label() }
+  if name is some(written) {
+    @labels.push(Label { name: written, line: @tokens.next().line })
+  }
+
   options = @options(read_option)
   var choice = @new_choice(options)
   link_name = name else return choice
@@ -192,6 +197,13 @@ fn Reader.input(edit self) -> Input {
   Input { name, low, high, label: @tokens.eat_kind(:quoted) }
 }
 
+fn Reader.unlinked_labels(self) -> List<Label> {
+  by_name = @labels.group_by(label => label.name)
+  @labels.filter(
+    label => by_name[label.name].size == 1 and not @conventions.any(each => each.name == label.name)
+  )
+}
+
 // Reads the lines below `formula NAME`.
 fn Reader.formula(edit self, name: Str) -> Formula {
   var quotes = List<Text>(), steps = List<OpenStep>(), avoid = List<Condition>()
@@ -216,7 +228,15 @@ fn Reader.formula(edit self, name: Str) -> Formula {
   }
 
   used = @conventions.filter(each => @used_conventions.has(each.id))
-  Formula { name, quotes, inputs: @inputs, steps, conventions: used, avoid }
+  Formula {
+    name,
+    quotes,
+    inputs: @inputs,
+    steps,
+    conventions: used,
+    avoid,
+    unlinked: @unlinked_labels(),
+  }
 }
 
 pub fn parse(text: Str) -> List<Formula> {
