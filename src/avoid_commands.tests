@@ -301,11 +301,16 @@ test "an avoided situation is tested only if a rejected reading would pass witho
   })
 }
 
-test "a formula that's avoided everywhere still gets its rule" with scenarios {
+pub const all_avoided_warning =
+  "f: every situation is avoided, so its rule has no test case that can come up.\n"
+
+test "a formula that's avoided everywhere still gets its rule, with a warning" with scenarios {
   with_tool(() => {
     write_file("rules", "formula f\ninput a 0..2\navoid a >= 0\nadd a")
     expect cases_of("rule rules").is_empty()
-    expect run_command("rule rules --json").stdout.contains(`"tests": []`)
+    result = run_command("rule rules --json")
+    expect result.stdout.contains(`"tests": []`)
+    expect result.exit_code == 0 and result.stderr == all_avoided_warning
   })
 }
 
@@ -479,5 +484,36 @@ test "rule warns when an avoided answer decides a real score" with scenarios {
 
     write_file("bob.txt", "m: players=2 tied=2 => 4\n")
     expect run_command("rule rules ann.txt bob.txt").stderr == ""
+  })
+}
+
+test "a rule has a test case even if every end of the ranges is avoided" with scenarios {
+  with_tool(() => {
+    write_file(
+      "rules",
+      """
+        formula m
+          input mine 0..6
+          input yours 0..6
+          avoid mine + yours != 5
+          start with mine - yours, halve, round down
+        """,
+    )
+
+    expect run_command("rule rules") == printed("""
+      m, for mine 0..6, yours 0..6
+        The score begins at 0, and keeps its exact fraction unless a step rounds it.
+          1. start with mine - yours
+          2. halve
+          3. round down
+        `down` rounds a number to the whole number at or below it.
+
+        Test cases:
+          mine  yours  score  why
+             0      5     -3  smallest situation
+      """)
+
+    write_file("ann", "m: mine=0 yours=0 => 0")
+    expect cases_of("rule rules ann") == ["0 0 0 answered at ann:1", "0 5 -3 smallest situation"]
   })
 }
