@@ -318,6 +318,15 @@ pub fn draw(edit rng: random.Rng) -> Drawn {
 
 pub fn Drawn.is_avoided(self, at: Size) -> Bool { at >= @situations.size - @avoided_count }
 
+// Everything at its lowest, each input alone at its highest, and everything at its highest.
+pub fn Drawn.is_range_end(self, at: Size) -> Bool {
+  values = @situations[at]
+  positions: List<Size> = List.filled_by(values.size, place => place)
+  raised = positions.filter(place => values[place] != @inputs[place].low)
+  values == @inputs.map(input => input.high)
+    or (raised.size <= 1 and raised.all(place => values[place] == @inputs[place].high))
+}
+
 // Draws a condition that's the same in every reading.
 fn draw_certain(edit rng: random.Rng, inputs: [Input]) -> Text {
   loop {
@@ -327,14 +336,17 @@ fn draw_certain(edit rng: random.Rng, inputs: [Input]) -> Text {
   }
 }
 
-// Gives a condition for each situation where two of the readings differ.
+// Gives a condition for each situation where two of the readings differ, and sometimes for each end
+// of the ranges too.
 fn Drawn.differences(self, edit rng: random.Rng) -> List<Text> {
   rows = @rows()
-  (first, second) = (rows[0], rows[rng.below(rows.size)])
+  other = rng.below(rows.size)
+  (first, second, has_ends) = (rows[0], rows[other], other % 2 == 0)
   var conditions = List<Text>()
   for at, values in @situations {
     parts = List.filled_by(values.size, place => "{@inputs[place].name} = {values[place]}")
-    if first[at] != second[at] and not parts.is_empty() { conditions.push(parts.join(" and ")) }
+    is_chosen = first[at] != second[at] or (has_ends and @is_range_end(at))
+    if is_chosen and not parts.is_empty() { conditions.push(parts.join(" and ")) }
   }
 
   conditions

@@ -3,7 +3,7 @@
 import json { Json }
 import random
 import server/scenarios { read_file, run_command, write_file }
-import ./avoid_commands { mark, resting_warning }
+import ./avoid_commands { all_avoided_warning, mark, resting_warning }
 import ./by_hand { Ratio }
 import ./drawing { Drawn, Row }
 import ./main { with_tool }
@@ -156,6 +156,11 @@ fn read_json_rule(drawn: Drawn, text: Str) -> PrintedRule {
   PrintedRule { steps: rule.steps, meanings, merged_with: rule.merged_with, cases }
 }
 
+// The avoided situations come last, so they all are if the first one is.
+fn warning_if_all_avoided(drawn: Drawn) -> Text {
+  if drawn.is_avoided(0) { all_avoided_warning } else { "" }
+}
+
 test "a developer who builds from the printed rule gets the designer's scores" (seed: u64)
     with scenarios {
   var rng = random.new(seed)
@@ -169,11 +174,13 @@ test "a developer who builds from the printed rule gets the designer's scores" (
     }
 
     write_file("sheet", sheet)
-    text = output_of("rule drawn sheet")
+    text = output_of("rule drawn sheet", warning_if_all_avoided(drawn))
     rule = read_rule(drawn, text)
     expect (text, drawn.row(rule.steps.join("\n"))) == (text, secret)
     expect rows.filter(row => rule.cases.all(((at, score)) => row[at] == score)) == [secret]
-    expect read_json_rule(drawn, output_of("rule drawn sheet --json")) == rule
+    exported = output_of("rule drawn sheet --json", warning_if_all_avoided(drawn))
+    expect read_json_rule(drawn, exported) == rule
+    expect drawn.is_avoided(0) or rule.cases.any(((at, _)) => not drawn.is_avoided(at))
     expect rule.merged_with == output_of("readings drawn sheet").count("\n    = ")
 
     // Each input is tested alone at its highest, unless that's avoided.
@@ -220,15 +227,6 @@ fn smallest_questions(rows: [Row]) -> List<Size> {
   places.keys().sorted()
 }
 
-// Everything at its lowest, each input alone at its highest, and everything at its highest.
-fn is_range_end(drawn: Drawn, at: Size) -> Bool {
-  values = drawn.situations[at]
-  positions: List<Size> = List.filled_by(values.size, place => place)
-  raised = positions.filter(place => values[place] != drawn.inputs[place].low)
-  values == drawn.inputs.map(input => input.high)
-    or (raised.size <= 1 and raised.all(place => values[place] == drawn.inputs[place].high))
-}
-
 test "the test cases are the answers, and the questions and ends that aren't avoided" (seed: u64)
     with scenarios {
   var rng = random.new(seed)
@@ -241,9 +239,10 @@ test "the test cases are the answers, and the questions and ends that aren't avo
     _ = answered.push_unique(rng.below(secret.size))
   }
 
-  ends = List.filled_by(secret.size, at => Size(at)).filter(at => is_range_end(drawn, at))
-  expected =
-    Set.of(answered + (smallest_questions(rows) + ends).filter(at => not drawn.is_avoided(at)))
+  ends = List.filled_by(secret.size, at => Size(at)).filter(at => drawn.is_range_end(at))
+  var expected = answered + (smallest_questions(rows) + ends).filter(at => not drawn.is_avoided(at))
+  needs_smallest = not drawn.is_avoided(0) and expected.all(at => drawn.is_avoided(at))
+  if needs_smallest { expected.push(0) }
 
   // There's a warning if the real answers alone would leave a real question.
   left = rows.filter(row => answered.all(at => drawn.is_avoided(at) or row[at] == secret[at]))
@@ -255,20 +254,31 @@ test "the test cases are the answers, and the questions and ends that aren't avo
   with_tool(() => {
     write_file("drawn", drawn.text)
     write_file("ann", answered.map(at => answer_line(drawn, at, secret[at])).join(""))
-    cases = read_rule(drawn, output_of("rule drawn ann", warning)).cases
+    text = output_of("rule drawn ann", warning + warning_if_all_avoided(drawn))
+    expect text.count("smallest situation") == if needs_smallest { 1 } else { 0 }
+    expect text.ends_with("smallest situation\n") == needs_smallest
+    cases = read_rule(drawn, text).cases
     expect (drawn.text, Set.of(cases)) == (drawn.text, Set.of(expected.map(at => (at, secret[at]))))
   })
 }
 
 test "the draws often avoid some situations, and often need one of those" {
-  var rng = random.new(1), moved = 0, mixed = 0
+  var rng = random.new(1), moved = 0, mixed = 0, untested = 0, all_avoided = 0
   for _ in 0..200 {
     (drawn, rows) = drawing.draw_scored(edit rng)
     if 0 < drawn.avoided_count < drawn.situations.size { moved += 1 }
     if Set.of(smallest_questions(rows).map(at => drawn.is_avoided(at))).size == 2 { mixed += 1 }
+    ends =
+      List.filled_by(drawn.situations.size, at => Size(at)).filter(at => drawn.is_range_end(at))
+    if drawn.is_avoided(0) {
+      all_avoided += 1
+    } else if (smallest_questions(rows) + ends).all(at => drawn.is_avoided(at)) {
+      untested += 1
+    }
   }
 
   expect moved >= 30 and mixed >= 10
+  expect untested >= 5 and all_avoided >= 5
 }
 
 fn scores_at(rows: [Row], at: Size) -> List<Ratio> {

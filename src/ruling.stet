@@ -94,6 +94,14 @@ pub fn test_cases(survey: Survey, answers: [Answer], rule: Rule) -> List<TestCas
     any case in result { case.situation == answer.situation }
   }
 
+  // If any situation can come up in play, one that can is tested.
+  claim every situation: List<Int> {
+    if is_in_range(survey.formula.inputs, situation)
+        and not is_avoided(survey.formula.avoid, situation) {
+      any case in result { not is_avoided(survey.formula.avoid, case.situation) }
+    }
+  }
+
   // No test is made up outside the ranges, where its score would be a guess.
   claim every case in result {
     is_in_range(survey.formula.inputs, case.situation)
