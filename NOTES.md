@@ -21,6 +21,7 @@ None.
 12. Avoiding a situation never changes a reading's score, or what an answer means.
 13. A question is marked exactly when its situation is avoided.
 14. No mark or warning changes which questions are asked, or which rule is printed.
+15. Every printed rule has a test case that isn't avoided, if there's any such situation.
 
 ## Other rules that a user would notice
 - The smallest situation is the one whose inputs add up to the least, ignoring signs, with yes counted
@@ -83,6 +84,8 @@ None.
 - The test cases are the answered situations, the smallest situation where each two readings differ,
   and the ends of the ranges. An avoided one is left out, unless it was answered, or a reading that
   fails there would pass all the cases before it.
+- The warnings that a rule rests on avoided answers, or that every situation is avoided, come only from
+  `rule`, and only for a formula whose rule it prints.
 - `round` needs a way to round, and `nearest` isn't one. A condition can't mix `and` with `or`.
 - Names are ASCII letters, digits and `_`, and have to be declared above their use.
 - Lines end with LF or CR LF. Any other line break is refused, even in a comment.

@@ -116,7 +116,11 @@ about an open formula and the test cases then take the smallest situation that i
 avoided end of the ranges isn't tested. An answer about an avoided situation still counts, and is a
 test case. The printed rule doesn't mention `avoid`, and holds for the whole of the ranges.
 
-So readings that differ only in avoided situations are still different, and one of those is used as a
+If that leaves a rule no test case that isn't avoided, the smallest situation that isn't is added as its
+last, with `smallest situation` as its why. If every situation is avoided, nothing is added, and `rule`
+warns of that on standard error.
+
+Readings that differ only in avoided situations are still different, and one of those is used as a
 last resort:
 
 - The sheet has one if no other situation, in any tied formula, tells two versions apart.

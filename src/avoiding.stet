@@ -46,6 +46,33 @@ pub fn avoided_last(avoid: [Condition], take by_size: List<Situation>) -> List<S
   possible + avoided
 }
 
+// Returns the smallest situation that isn't avoided. Large ranges are searched a half at a time, as
+// they are in a survey.
+pub fn smallest_possible(
+  avoid: [Condition],
+  inputs: [Input],
+  most_listed: Size = situations.most_listed,
+) -> Situation? {
+  claim if result is some(found) { is_in_range(inputs, found) and not is_avoided(avoid, found) }
+  claim every other: List<Int> {
+    if is_in_range(inputs, other) and not is_avoided(avoid, other) {
+      result is some(found) and magnitude(found) <= magnitude(other)
+    }
+  }
+
+  is_small = situations.count(inputs) is some(count) and count <= most_listed
+  candidates = if not is_small and situations.halves(inputs) is some((lower, upper)) {
+    var best = List<Situation>()
+    if smallest_possible(avoid, lower, most_listed) is some(found) { best.push(found) }
+    if smallest_possible(avoid, upper, most_listed) is some(found) { best.push(found) }
+    situations.sorted_by_size(best)
+  } else {
+    situations.smallest_first(inputs)
+  }
+
+  candidates.first_where(each => not is_avoided(avoid, each))
+}
+
 // A condition has no value in some situation.
 pub data Undefined { condition: Condition, situation: Situation, error: ArithmeticError }
 

@@ -217,10 +217,13 @@ fn print_sheet(narrowed: Narrowed, is_whole: Bool) {
 fn warn_about_rules(narrowed: Narrowed) {
   resting_questions = narrowed.ties.map(tie => resting.questions(tie))
   for place in narrowed.shown {
+    if narrowed.inquiry(place).standing.verdict != :settled { continue }
     formula = narrowed.inquiry(place).survey.formula
     if resting_questions[place.tie][place.member] is some(question) {
       io.print_error(report.resting(formula, question))
     }
+
+    if ruling.is_avoided_everywhere(formula) { io.print_error(report.all_avoided(formula)) }
   }
 }
 

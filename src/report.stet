@@ -242,3 +242,7 @@ pub fn resting(formula: Formula, question: [Int]) -> Text {
   "{formula.name}: this rule rests on answers about avoided situations. Without them, the smallest "
     + "open question is:\n  {answers.line_text(formula, question, none)}"
 }
+
+pub fn all_avoided(formula: Formula) -> Text {
+  "{formula.name}: every situation is avoided, so its rule has no test case that can come up."
+}

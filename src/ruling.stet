@@ -3,6 +3,7 @@ import json { Json }
 import unicode
 import ./answers { Answer }
 import ./avoiding { is_avoided }
+import ./formula { Formula }
 import ./fraction { Fraction, Rounding }
 import ./merging { agree, always_agree, outcome }
 import ./narrowing { Inquiry }
@@ -21,6 +22,16 @@ fn extremes(inputs: [Input]) -> List<Situation> {
   var found = [lowest] + List.filled(inputs.size, lowest) + [inputs.map(input => input.high)]
   for at, input in inputs { found[at + 1][at] = input.high }
   found
+}
+
+pub fn is_avoided_everywhere(formula: Formula) -> Bool {
+  claim result == every situation: List<Int> {
+    if is_in_range(formula.inputs, situation) { is_avoided(formula.avoid, situation) }
+  }
+
+  // The first test usually saves searching the ranges.
+  extremes(formula.inputs).all(each => is_avoided(formula.avoid, each))
+    and avoiding.smallest_possible(formula.avoid, formula.inputs) is none
 }
 
 spec fn passes(reading: Rule, cases: [TestCase]) -> Bool {
@@ -131,6 +142,11 @@ pub fn test_cases(survey: Survey, answers: [Answer], rule: Rule) -> List<TestCas
   var chosen = Set.of(tested)
   chosen.extend(needed)
   chosen.extend(extremes(survey.formula.inputs).filter(each => not is_avoided(avoid, each)))
+  if chosen.all(each => is_avoided(avoid, each))
+      and avoiding.smallest_possible(avoid, survey.formula.inputs) is some(smallest) {
+    chosen.add(smallest)
+  }
+
   cases = chosen.keys()
     .map(situation => TestCase { situation, score: merging.known_score(rule, situation) })
 
@@ -165,7 +181,12 @@ fn reason_for(
     return "answered at {given.map(each => each.source).join(", ")}"
   }
 
-  if survey.telling.has(situation) { "readings differ here" } else { "ends of the ranges" }
+  if survey.telling.has(situation) { return "readings differ here" }
+  if extremes(survey.formula.inputs).has(situation) {
+    "ends of the ranges"
+  } else {
+    "smallest situation"
+  }
 }
 
 // Gives the meaning of each way of rounding that the rule uses, by its name.

@@ -37,3 +37,19 @@ diff - cases <<'END'
  2 2 51 26 readings differ here
  1 1 99 99 ends of the ranges
 END
+
+# Here just two situations can come up, and neither is an end of the ranges.
+cat > game <<'END'
+formula g
+  input a 0..999
+  input b 0..999
+  avoid a + b != 1997
+  start with a - b
+END
+
+run rule game | sed '1,/why$/d' | tr -s ' ' > cases
+echo ' 998 999 -1 smallest situation' | diff - cases
+
+echo 'avoid a != b' >> game
+run rule game --json 2> err | grep -q '"tests": \[\]'
+grep -q '^g: every situation is avoided' err
