@@ -629,3 +629,47 @@ test "ask comes back to a formula that a correction reopens, and keeps its skips
     expect read_file("ann") == "g: => 1\nf: a=2 => 4\n"
   })
 }
+
+test "a second --formula is refused, and doesn't hide a contradiction" with scenarios {
+  with_tool(() => {
+    write_file(
+      "rules",
+      """
+        formula a
+          input n 0..3
+          start with n, halve, round \{down | up}
+
+        formula b
+          input n 0..3
+          start with n, double
+        """,
+    )
+
+    write_file("ann", "a: n=1 => 0\na: n=1 => 1\n")
+    result = run_command("rule rules ann --formula a --formula b")
+    expect result.exit_code == 2 and result.stdout == "" and result.stderr.contains("--formula")
+  })
+}
+
+test "an option with a value can't be given twice, however it's written" with scenarios {
+  (command, option) = each(
+    ("readings game --formula tax --formula tax", "--formula"),
+    ("questions game -f tax --formula=income", "--formula"),
+    ("--formula tax rule game -ftax", "--formula"),
+    ("-f income -f tax ask game --save ann", "--formula"),
+    ("ask game --save ann --save bob", "--save"),
+    ("ask --save=ann game --save ann", "--save"),
+  )
+
+  with_tool(() => {
+    result = run_command(command, input: "1\n0\n")
+    expect result.exit_code == 2 and result.stdout == "" and result.stderr.contains(option)
+    expect read_file("ann") is none and read_file("bob") is none
+  })
+}
+
+test "--json may be given twice" with scenarios {
+  with_tool(() => {
+    expect run_command("rule game --json --json") == run_command("rule game --json")
+  })
+}
