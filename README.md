@@ -15,7 +15,9 @@ rest. From the answers it prints one exact rule and its test cases.
     ./rulebook rule examples/harbor.rules examples/harbor.answers
 
 Every command takes any number of answer files after the rulebook, and `--formula NAME` to work on
-one formula. `rule --json` prints for a test suite, with yes and no as 1 and 0, and scores as text.
+one formula. Giving `--formula` or `--save` twice is refused, even with the same value.
+
+`rule --json` prints for a test suite, with yes and no as 1 and 0, and scores as text.
 Each `formula` comes with its `inputs` and their ranges, its `steps`, what its `roundings` mean, how
 many other readings in play it's `merged_with`, the options in play of its `conventions` if it names
 any, and its `tests`.

@@ -274,7 +274,7 @@ fn run(options: Options) -> Exit {
 }
 
 fn main() -> u8 {
-  options = cli.read<Options>("rulebook") catch e { return cli.report(e) }
+  options = cli.read<Options>("rulebook", reject_repeats: true) catch e { return cli.report(e) }
   exit = run(options) catch failure {
     return io.report(failure.exit.code, "rulebook: {system.unquoted_line(failure.message)}")
   }
