@@ -673,3 +673,16 @@ test "--json may be given twice" with scenarios {
     expect run_command("rule game --json --json") == run_command("rule game --json")
   })
 }
+
+// Each named rounding uses the one before it twice. The last is r{length}.
+fn rounding_chain(length: Size) -> Text {
+  "formula f\ninput n 0..3\nrounding r0 = \{down | up}\n"
+    + List.filled_by(length, at => "rounding r{at + 1} = \{r{at} | r{at}}\n").join("")
+}
+
+test "a chain of named roundings is refused, or ignored if it's unused, in little memory" {
+  length = each(21, 60)
+  chain = "{rounding_chain(length)}start with n, halve"
+  expect refusal_in_little_memory("{chain}, round r{length}") == too_many_ways("f")
+  expect refusal_in_little_memory(chain) is none
+}
