@@ -10,6 +10,7 @@ pub data Formula {
   name: Text,
   quotes: List<Text> = [],  // These are the rulebook's own words.
   inputs: List<Input> = [],
+  roundings: List<OpenRounding> = [],  // These are the named ones. Each may use those before it.
   steps: List<OpenStep> = [],
   conventions: List<Convention> = [],  // These are the ones that it names, in declared order.
   avoid: List<Condition> = [],         // A situation is avoided if any of these holds.
@@ -48,13 +49,22 @@ pub type OpenCondition =
   | both(OpenCondition, OpenCondition)
   | either(OpenCondition, OpenCondition)
 
-pub type OpenRounding = exact | fixed(Rounding) | choice(Choice<OpenRounding>)
+pub type OpenRounding =
+  | exact
+  | fixed(Rounding)
+  | named(Size)  // This is a position among the formula's roundings.
+  | choice(Choice<OpenRounding>)
 
 data Decision { taken: Size, options: Size }
 
 // Counts through every way of deciding, like an odometer. A decision is only added when a reading
 // comes to it, so a choice inside an option that wasn't taken doesn't multiply the readings.
-type Picker { decisions: List<Decision> = [], used: Size = 0, taken_by_id: Map<Int, Size> = Map() }
+type Picker {
+  roundings: [OpenRounding],
+  decisions: List<Decision> = [],
+  used: Size = 0,
+  taken_by_id: Map<Int, Size> = Map(),
+}
 
 fn Picker.decide(edit self, options: Size) -> Size {
   if @used == @decisions.size { @decisions.push(Decision { taken: 0, options }) }
@@ -88,6 +98,7 @@ fn Picker.rounding(edit self, open: OpenRounding) -> Rounding? {
   match open {
     :exact => none
     :fixed(rounding) => rounding
+    :named(at) => @rounding(@roundings[at])
     :choice(choice) => @rounding(choice.options[@pick(choice)])
   }
 }
@@ -118,7 +129,7 @@ fn Picker.condition(edit self, open: OpenCondition) -> Condition {
 
 // A condition with no choices in it has just this reading.
 pub fn OpenCondition.first_reading(self) -> Condition {
-  var picker = Picker {}
+  var picker = Picker { roundings: [] }
   picker.condition(self)
 }
 
@@ -173,7 +184,7 @@ pub fn Formula.settings_by_reading(self) -> Map<Rule, Settings> {
     every _, settings in result { settings.has(0) }
   }
 
-  var picker = Picker {}, found = Map<Rule, Settings>()
+  var picker = Picker { roundings: @roundings }, found = Map<Rule, Settings>()
   loop {
     invariant if @conventions.size == 0 {
       every _, settings in found { settings.has(0) }
@@ -195,7 +206,7 @@ pub fn Formula.readings(self) -> List<Rule> {
 // a slip in a range or with a long `any order`.
 pub fn Formula.is_large(self) -> Bool {
   situation_count = situations.count(@inputs) else return true
-  way_count = ways.count(@steps, many_readings) else return true
+  way_count = ways.count(self, many_readings) else return true
   situation_count > many_scores / way_count
 }
 

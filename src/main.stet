@@ -141,7 +141,7 @@ fn choose(formulas: [Formula], name: Text?) -> List<Formula> {
 fn survey_chosen(formulas: [Formula], name: Text?) -> Surveyed {
   // All are counted first, so that a refusal doesn't wait for an earlier formula's survey.
   chosen = choose(formulas, name)
-  if chosen.first_where(each => ways.count(each.steps) is none) is some(refused) {
+  if chosen.first_where(each => ways.count(each) is none) is some(refused) {
     fail bad_input(
       "{refused.name}: its choices and orders can be taken in more than {ways.limit.with_commas()} "
         + "ways, which is the limit. Put fewer lines in an `any order`, settle some choices, "

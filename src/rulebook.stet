@@ -96,7 +96,9 @@ fn Reader.rounding(edit self) -> OpenRounding {
   if Rounding.from_name(name) is some(rounding) { return :fixed(rounding) }
   if @use_convention(name) is some(convention) { return @convention_as_rounding(convention) }
   known = Rounding.all.map(each => each.name).join(", ")
-  @roundings.get(name) else fail @tokens.mistake("`{name}` isn't a way to round. They are {known}")
+  at = @roundings.position(name)
+    else fail @tokens.mistake("`{name}` isn't a way to round. They are {known}")
+  :named(at)
 }
 
 // Reads the steps of one line or one option, which have commas between them.
@@ -232,6 +234,7 @@ fn Reader.formula(edit self, name: Str) -> Formula {
     name,
     quotes,
     inputs: @inputs,
+    roundings: @roundings.values(),
     steps,
     conventions: used,
     avoid,

@@ -106,6 +106,11 @@ test "a named rounding is the same wherever it's used" {
     == ["add round(a / 2, up), halve, round up", "add round(a / 2, down), halve, round down"]
 }
 
+test "a named rounding may use another, which is the same there too" {
+  expect readings_of("rounding r = \{up | down}\nrounding s = \{r | exact}\nround s, round r")
+    == ["round up, round up", "round down, round down", "round up", "round down"]
+}
+
 test "every reading of the example reads back as itself" {
   for each in parse(harbor.utf8_lossy()) {
     declared = each.inputs.map(input => "input {input.name} {input.range_text()}\n").join("")

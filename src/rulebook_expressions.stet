@@ -109,7 +109,7 @@ fn Reader.open_part(self, text: Str) -> Text? {
   none
 }
 
-// This looks at the words first, as a named rounding may leave no trace once it has been read.
+// This looks at the words, as a convention or a `?` is just a choice once it has been read.
 fn Reader.avoid_condition(edit self) -> Condition {
   for token in @tokens.rest_of_line() {
     if token.kind != :quoted and @open_part(token.text) is some(open) {

@@ -1,5 +1,5 @@
 // Counts the ways in which a formula's choices and orders can be taken, without listing them.
-import ./formula { Choice, OpenCondition, OpenExpression, OpenRounding, OpenStep }
+import ./formula { Choice, Formula, OpenCondition, OpenExpression, OpenRounding, OpenStep }
 
 // A formula with more ways than this is refused, since its readings could use up the memory.
 pub const limit = 500_000
@@ -15,6 +15,9 @@ data Outline {
 
   // Those of the choices that have an option with something open inside it.
   nesting: List<Frozen<Choice<Outline>>> = [],
+
+  // A named rounding is added just once, as using it again leaves nothing more open.
+  used_roundings: Set<Size> = Set(),
 }
 
 fn Outline.is_open(self) -> Bool { @order_factors.size > 0 or @option_counts.size > 0 }
@@ -33,57 +36,61 @@ fn Outline.add_choice<T>(edit self, choice: Choice<T>, add_option: fn(edit Outli
   }
 }
 
-fn Outline.add_rounding(edit self, open: OpenRounding) {
+// `named` has the outline of each named rounding. Its uses share what's nested in it, or a chain of
+// roundings that each use the one before twice would double in size at every line.
+fn Outline.add_rounding(edit self, open: OpenRounding, named: [Outline]) {
   match open {
     :exact | :fixed(_) => {}
-    :choice(choice) => @add_choice(choice, (outline, option) => outline.add_rounding(option))
+    :named(at) => if @used_roundings.add(at) { @add_remaining(named[at], Map()) }
+    :choice(choice) => @add_choice(choice, (outline, option) => outline.add_rounding(option, named))
   }
 }
 
-fn Outline.add_expression(edit self, open: OpenExpression) {
+fn Outline.add_expression(edit self, open: OpenExpression, named: [Outline]) {
   match open {
     :number(_) | :input(_) | :score => {}
-    :negated(inner) => @add_expression(inner)
+    :negated(inner) => @add_expression(inner, named)
     :binary(_, left, right) => {
-      @add_expression(left)
-      @add_expression(right)
+      @add_expression(left, named)
+      @add_expression(right, named)
     }
     :rounded(inner, how) => {
-      @add_expression(inner)
-      @add_rounding(how)
+      @add_expression(inner, named)
+      @add_rounding(how, named)
     }
-    :choice(choice) => @add_choice(choice, (outline, option) => outline.add_expression(option))
+    :choice(choice) =>
+      @add_choice(choice, (outline, option) => outline.add_expression(option, named))
   }
 }
 
-fn Outline.add_condition(edit self, open: OpenCondition) {
+fn Outline.add_condition(edit self, open: OpenCondition, named: [Outline]) {
   match open {
     :is_set(_, _) => {}
     :compare(_, left, right) => {
-      @add_expression(left)
-      @add_expression(right)
+      @add_expression(left, named)
+      @add_expression(right, named)
     }
     :both(first, second) | :either(first, second) => {
-      @add_condition(first)
-      @add_condition(second)
+      @add_condition(first, named)
+      @add_condition(second, named)
     }
   }
 }
 
-fn Outline.add_steps(edit self, open: [OpenStep]) {
+fn Outline.add_steps(edit self, open: [OpenStep], named: [Outline]) {
   for step in open {
     match step {
       :halve | :double => {}
-      :start(value) | :apply(_, value) => @add_expression(value)
-      :round(how) => @add_rounding(how)
+      :start(value) | :apply(_, value) => @add_expression(value, named)
+      :round(how) => @add_rounding(how, named)
       :when(condition, body) => {
-        @add_condition(condition)
-        @add_steps(body)
+        @add_condition(condition, named)
+        @add_steps(body, named)
       }
-      :choice(choice) => @add_choice(choice, (outline, option) => outline.add_steps(option))
+      :choice(choice) => @add_choice(choice, (outline, option) => outline.add_steps(option, named))
       :any_order(lines) => {
         for factor in 2..=lines.size { @order_factors.push(factor) }
-        for line in lines { @add_steps(line) }
+        for line in lines { @add_steps(line, named) }
       }
     }
   }
@@ -128,8 +135,15 @@ fn Outline.count(self, edit taken_by_id: Map<Int, Size>, most: Int) -> Int? {
 }
 
 // Ways that come out as the same steps each count. Returns none if there are more than `most`.
-pub fn count(steps: [OpenStep], most: Int = limit) -> Int? {
+pub fn count(formula: Formula, most: Int = limit) -> Int? {
+  var named = List<Outline>()
+  for rounding in formula.roundings {
+    var own = Outline {}
+    own.add_rounding(rounding, named)
+    named.push(own)
+  }
+
   var outline = Outline {}, taken_by_id = Map<Int, Size>()
-  outline.add_steps(steps)
+  outline.add_steps(formula.steps, named)
   outline.count(edit taken_by_id, most)
 }

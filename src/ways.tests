@@ -3,15 +3,15 @@ import tasks
 import ./drawing
 import ./rulebook
 
-fn count_in(lines: Str) -> Int? { count(rulebook.parse("formula f\n{lines}")[0].steps) }
+fn count_in(lines: Str) -> Int? { count(rulebook.parse("formula f\n{lines}")[0]) }
 
 test "the count is the model's, and one way too many is refused" (seed: u64) {
   var rng = random.new(seed)
   for _ in 0..8 {
     drawn = drawing.draw(edit rng)
-    (steps, expected) = (rulebook.parse(drawn.text)[0].steps, drawn.readings.size)
-    expect (drawn.text, count(steps)) == (drawn.text, some(expected))
-    expect count(steps, expected) == expected and count(steps, expected - 1) is none
+    (formula, expected) = (rulebook.parse(drawn.text)[0], drawn.readings.size)
+    expect (drawn.text, count(formula)) == (drawn.text, some(expected))
+    expect count(formula, expected) == expected and count(formula, expected - 1) is none
   }
 }
 
@@ -70,7 +70,6 @@ test "named roundings that use each other are counted in little memory, however 
 
   tasks.isolated(limits: tasks.Limits { memory: 16 << 20 }, () => {
     formula = rulebook.parse(text)[0]
-    expect (text, count(formula.steps, most))
-      == (text, if ways <= most { some(ways) } else { none })
+    expect (text, count(formula, most)) == (text, if ways <= most { some(ways) } else { none })
   })
 }

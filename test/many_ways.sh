@@ -48,3 +48,16 @@ every_command_refuses many_steps
   repeat 20000 'round usual'
 } > game
 every_command_refuses many_links
+
+# Prints a formula with 60 named roundings, which each use the one before twice. $1 may link them.
+chain() {
+  printf 'formula chain\nrounding r0 = {down | up}\n'
+  for n in $(seq 1 60); do echo "rounding r$n = {$1 r$((n - 1)) | r$((n - 1))}"; done
+}
+
+{ chain ''; repeat 20000 'round r60'; } > game
+every_command_refuses chain
+{ chain ''; echo halve; } > game
+timeout 20 "$PROGRAM" readings game | grep -q '^chain: 1 reading,'
+{ chain x:; echo 'round r60'; } > game
+timeout 20 "$PROGRAM" readings game | grep -q '^chain: 2 readings,'
