@@ -258,7 +258,8 @@ pub fn narrow(survey: Survey, answers: [Answer], settings: Settings) -> Standing
   }
 }
 
-// One formula, the answers about it, and where they leave it.
+// One formula, the answers about it, and where they leave it. However it's made, it's held to all
+// that `narrow` claims. That's spelled out, since the proof is lost if a claim here calls `narrow`.
 pub type Inquiry {
   pub readonly survey: Survey,
   pub readonly answers: List<Answer>,
@@ -283,6 +284,51 @@ pub type Inquiry {
   claim are_smallest(
     @survey.formula.inputs, @survey.formula.avoid, @standing.in_play, @standing.questions,
   )
+  claim every reading in @standing.in_play { @survey.readings.has(reading) }
+  claim every answer in @answers { not @standing.questions.has(answer.situation) }
+  claim every question in @standing.questions {
+    if is_avoided(@survey.formula.avoid, question) {
+      any first in @standing.in_play {
+        any second in @standing.in_play {
+          not agree(first, second, question)
+            and agree_unless_avoided(@survey.formula, first, second)
+        }
+      }
+    }
+  }
+
+  // Its groups hold every reading in play, once each, and nothing else.
+  claim every reading in @standing.in_play {
+    any group in @standing.groups { group.has(reading) }
+  }
+  claim every group in @standing.groups {
+    group.size > 0 and every reading in group { @standing.in_play.has(reading) }
+  }
+  claim @standing.groups.sum(group => group.size) == @standing.in_play.size
+
+  // Readings in one group agree on every input in range, and a question tells any others apart.
+  claim every group in @standing.groups {
+    every first in group {
+      every second in group { agree_in_range(@survey.formula.inputs, first, second) }
+    }
+  }
+  claim every a in 0..@standing.groups.size {
+    every b in 0..a {
+      every first in @standing.groups[a] {
+        every second in @standing.groups[b] {
+          not merging.always_agree(first, second, @standing.questions)
+        }
+      }
+    }
+  }
+
+  // It's open exactly when a question parts two readings in play, and settled only if all agree.
+  claim (@standing.verdict == :open) == (@standing.questions.size > 0)
+  claim if @standing.verdict == :settled {
+    every first in @standing.in_play {
+      every second in @standing.in_play { agree_in_range(@survey.formula.inputs, first, second) }
+    }
+  }
 
 pub fn Inquiry.avoids(self, situation: [Int]) -> Bool {
   is_avoided(@survey.formula.avoid, situation)
@@ -300,7 +346,6 @@ pub fn about(survey: Survey, all_answers: [Answer]) -> List<Answer> {
 pub fn Inquiry.new(take survey: Survey, all_answers: [Answer], take settings: Settings) -> Inquiry {
   claim identical(result.survey, old survey) and identical(result.settings, old settings)
   claim result.answers == about(result.survey, all_answers)
-  claim result.standing == narrow(result.survey, result.answers, result.settings)
 
   answers = about(survey, all_answers)
   Inquiry { standing: narrow(survey, answers, settings), survey, answers, settings }
