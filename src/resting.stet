@@ -61,6 +61,12 @@ fn smallest_left_open(survey: Survey, answers: [Answer], settings: Settings) -> 
   }
 
   standing = narrowing.narrow(survey, answers, settings)
+  prove every other: List<Int> {
+    if is_left_open(survey, answers, settings, other) {
+      any question in standing.questions { is_no_worse(survey.formula.avoid, question, other) }
+    }
+  }
+
   first = try standing.questions.first()
   if is_avoided(survey.formula.avoid, first) { none } else { first }
 }
