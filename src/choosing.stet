@@ -119,6 +119,10 @@ pub fn next_question(inquiry: Inquiry, skipped: Set<Situation>) -> Situation? {
   present = inquiry.standing.questions.first_where(each => not skipped.has(each))
 
   // If even the first question is avoided, so is every situation that separates two readings.
+  prove every other: Situation {
+    if can_ask(in_play, inputs, skipped, other) { is_no_worse(avoid, first, other) }
+  }
+
   if present is some(question)
       and (not is_avoided(formula.avoid, question) or is_avoided(formula.avoid, first)) {
     return question
