@@ -83,7 +83,8 @@ None.
   that it has passed, it comes back to that one at the end, unless the designer said `next` to it.
 - The test cases are the answered situations, the smallest situation where each two readings differ,
   and the ends of the ranges. An avoided one is left out, unless it was answered, or a reading that
-  fails there would pass all the cases before it.
+  fails there would pass all the cases before it. If none of them can come up, the smallest situation
+  that can is added.
 - The warnings that a rule rests on avoided answers, or that every situation is avoided, come only from
   `rule`, and only for a formula whose rule it prints.
 - `round` needs a way to round, and `nearest` isn't one. A condition can't mix `and` with `or`.

@@ -17,10 +17,10 @@ rest. From the answers it prints one exact rule and its test cases.
 Every command takes any number of answer files after the rulebook, and `--formula NAME` to work on
 one formula. Giving `--formula` or `--save` twice is refused, even with the same value.
 
-`rule --json` prints for a test suite, with yes and no as 1 and 0, and scores as text.
-Each `formula` comes with its `inputs` and their ranges, its `steps`, what its `roundings` mean, how
-many other readings in play it's `merged_with`, the options in play of its `conventions` if it names
-any, and its `tests`.
+`rule --json` prints for a test suite, with yes and no as 1 and 0, and scores as text. Each `formula`
+comes with its `inputs` and their ranges, its `steps`, what its `roundings` mean, how many other
+readings in play it's `merged_with`, the options in play of its `conventions` if it names any, and its
+`tests`.
 
 A sheet has enough questions to settle every formula in one round. `ask` usually needs fewer, since
 it chooses each one by the answers so far. The designer replaces each `?`:
@@ -130,9 +130,12 @@ last resort:
   set aside by `next`. Under `--formula`, it and the sheet look at that formula alone.
 - A test case has one if a rejected reading would pass without it.
 
-Wherever such a question is put, it's marked with the line `This can't come up in play, but an answer here
-counts like any other.` A made-up score can clash with the real answers, or decide a real question that
-was left open. So leave the marked questions blank at first, and then go on like this:
+On the sheet, in `ask` and in the message about an open formula, an avoided question is marked:
+
+    This can't come up in play, but an answer here counts like any other.
+
+A made-up score can clash with the real answers, or decide a real question that was left open. So leave
+the marked questions blank at first, and go on like this:
 
 1. Run `questions` with all the answers so far, and without `--formula`.
 2. If any question isn't marked, have the designer answer just those, and go back to 1.
@@ -141,9 +144,10 @@ was left open. So leave the marked questions blank at first, and then go on like
 
 Once the sheet has no questions, every formula is settled, and no made-up score has decided a real one.
 
-`rule` warns on standard error if a rule that it prints rests on such answers, a tied formula's included.
-That is, without them two of its readings in play would differ in a situation that isn't avoided. The
-output and the exit code stay the same, and the warning has the smallest such situation, to ask next:
+`rule` warns on standard error if a rule that it prints rests on answers about avoided situations. That
+is, without every formula's answers of that kind, two of its readings in play would differ in a
+situation that isn't avoided. The warning has the smallest such situation, and changes neither the
+output nor the exit code:
 
     m: this rule rests on answers about avoided situations. Without them, the smallest open question is:
       m: players=2 tied=2 => ?
@@ -215,6 +219,8 @@ These are proved of the readings and the answers:
 - A setting is in play exactly when each tied formula has a reading under it that fits its own answers.
 - A reading is in play exactly when it fits its formula's answers and a setting in play gives it.
   Without conventions, it only has to fit them.
+- Every record of where a formula stands, however it's made, merges just the readings in play that
+  always agree, and is open exactly when two of them differ.
 
 These are proved of the questions:
 
@@ -246,6 +252,11 @@ These are proved of the rule and its test cases:
 - The rule passes its test cases, and every reading that differs from it in range fails one.
 - Every answered situation is a test case. The other cases are in range, and one is avoided only if it
   fails a reading that differs from the rule in avoided situations alone.
+- If any situation in range isn't avoided, a rule has a test case that isn't. A formula counts as
+  avoided everywhere exactly when there's no such situation.
+- The search behind the warning about avoided answers finds a best situation that isn't avoided and
+  where two readings in play differ, whenever there is one. That it's run without those answers, for
+  each rule that needs it, is only tested.
 
 These are proved of the arithmetic, and of saving:
 
@@ -266,8 +277,11 @@ readings.
 
 - Reading a rulebook, listing all of its readings, and carrying out a reading's steps.
 - Which situations are avoided, in the half of the draws that have `avoid` lines, and that the test
-  cases have just the answers, questions and ends of the ranges that they should.
-- Counting the ways that a formula can be taken, for the limit.
+  cases have just the answers, questions, ends of the ranges and smallest situation that they should.
+- That a question is marked exactly when it's avoided.
+- That there's a warning for just the names that link nothing, and the formulas avoided everywhere.
+- Counting the ways that a formula can be taken, for the limit, also through long chains of named
+  roundings.
 - That the printed words give the same scores as the settled rule, in text and in JSON. A separate
   reader works them out from the output, along with the test cases and the listed readings.
 - That the JSON has the same ranges, ways to round and number of merged readings as the text.
@@ -284,6 +298,8 @@ lists every setting and version, or for the first two, on drawn rulebooks:
 - That the sheet has just the smallest situation for each two versions, where they first differ, and
   an avoided one only if they differ in no other.
 - That `ask` puts off an avoided question while a tied formula has one that isn't.
+- That `rule` warns of just the rules that rest on avoided answers, with the smallest situation.
+- That the advice on marked questions settles every formula, with no clash and no such warning.
 - That the commands print what was chosen, also under `--formula`: the readings, the questions, the
   rules, the options in play, and the answers in a clash with the options that they allow.
 
@@ -298,6 +314,7 @@ These are tested on chosen cases:
 - That a million situations, most of them avoided, take little time.
 - That twenty tied formulas with 1,024 settings take little time.
 - That every command refuses a formula that's over the limit, quickly and in little memory.
+- That a chain of 60 named roundings takes little time and memory, whether or not it's used.
 
 Division by zero, and a number that outgrows 64 bits, are checked at run time. The formula is then
 refused, with the reading or the `avoid` line, and the situation.
