@@ -1,6 +1,6 @@
 // Runs the real commands on chosen rulebooks that have `avoid` lines.
 import server/scenarios { read_file, run_command, write_file }
-import ./main { printed, refused, with_tool }
+import ./main { asked, printed, refused, with_tool }
 
 const majority = """
   formula majority
@@ -50,6 +50,30 @@ test "a reading needs a score even where it's avoided" with scenarios {
     write_file("rules", "formula f\ninput a 0..3\navoid a = 0\nadd 6 / a")
     expect run_command("rule rules")
       == refused("f: the reading `add 6 / a` divides by zero when a=0")
+  })
+}
+
+test "the first formula that has a fault is the one that's refused" with scenarios {
+  with_tool(() => {
+    write_file(
+      "rules",
+      """
+        formula share
+          input prize 1..6
+          input players 0..4
+          avoid players = 0
+          start with prize / players
+
+        formula fee
+          input n 0..3
+          avoid 6 / n = 2
+          start with n
+        """,
+    )
+
+    expect run_command("questions rules") == refused(
+      "share: the reading `start with prize / players` divides by zero when prize=1 players=0"
+    )
   })
 }
 
@@ -207,6 +231,33 @@ test "after a skip, ask puts the smallest other situation that isn't avoided" wi
   })
 }
 
+fn asked_about_pot(a: Int, b: Int) -> Text {
+  asked("pot", 2, "a:  {a}\n  b:  {b}", [
+    "75  start with a + b → 151, halve → 75.5, round down → 75",
+    "76  start with a + b → 151, halve → 75.5, round up → 76",
+  ])
+}
+
+test "skips go through equal totals in order, in ranges too large to list at once" with scenarios {
+  with_tool(() => {
+    write_file(
+      "rules",
+      """
+        formula pot
+          input a 0..199
+          input b 0..199
+          avoid a + b < 150
+          start with a + b, halve, round \{down | up}
+        """,
+    )
+
+    questions = asked_about_pot(0, 151) + asked_about_pot(151, 0) + asked_about_pot(1, 150)
+    expect run_command("ask rules --save ann", input: "skip\nskip\n76\n")
+      == printed("{questions}pot: settled, with nothing to ask.\n")
+    expect read_file("ann") == "pot: a=1 b=150 => 76\n"
+  })
+}
+
 // Lists the value of `a` in each question that `ask` put.
 fn values_put(stdout: Str) -> Text {
   stdout.lines().filter_map(line => line.strip_prefix("  a:  ")).join(" ")
@@ -301,6 +352,41 @@ test "an avoided situation is tested only if a rejected reading would pass witho
   })
 }
 
+test "each test case says why it's there, in ranges too large to list at once" with scenarios {
+  with_tool(() => {
+    write_file(
+      "rules",
+      """
+        convention floor = \{zero | one}
+
+        formula pot
+          input a 0..199
+          input b 0..199
+          avoid a + b != 250
+          start with a + b, at least \{floor: 0 | 1}
+
+        formula pass
+          start with \{floor: 0 | 1}
+        """,
+    )
+
+    write_file("ann.txt", "pass: => 1\npot: a=5 b=5 => 10\n")
+    expect run_command("rule rules ann.txt --formula pot") == printed("""
+      pot, for a 0..199, b 0..199
+        The score begins at 0, and keeps its exact fraction unless a step rounds it.
+          1. start with a + b
+          2. at least 1
+        The convention `floor` is one.
+
+        Test cases:
+           a    b  score  why
+           5    5     10  answered at ann.txt:2
+           0    0      1  readings differ here
+          51  199    250  smallest situation
+      """)
+  })
+}
+
 pub const all_avoided_warning =
   "f: every situation is avoided, so its rule has no test case that can come up.\n"
 
@@ -340,6 +426,40 @@ test "the sheet asks in a later tied formula, where that saves an avoided questi
     expect blanks("questions rules") == ["income: a=3"]
     expect run_command("questions rules").stdout
       .ends_with("income: a=3 => ?\n\n# loan: the questions above will settle it.\n")
+  })
+}
+
+// The one situation of `loan` that says how to round is avoided.
+const small_loan = """
+  convention usual = \{down | up}
+
+  formula loan
+    input debt 0..1
+    avoid debt = 1
+    start with debt, halve, round usual
+
+  formula income
+    input coins 0..5
+    start with coins, halve, round usual
+  """
+
+test "a formula that a later one will settle goes at the end of the sheet" with scenarios {
+  with_tool(() => {
+    write_file("rules", small_loan)
+    expect run_command("questions rules") == printed("""
+      # Replace the ? after each => with the score, even if it isn't listed, or leave it if unsure.
+
+      # income: 2 distinct readings are in play.
+
+      # 1. What is the score in this situation?
+      #   coins:  1
+      # It could be:
+      #   0  start with coins → 1, halve → 0.5, round down → 0
+      #   1  start with coins → 1, halve → 0.5, round up → 1
+      income: coins=1 => ?
+
+      # loan: the questions above will settle it.
+      """)
   })
 }
 
@@ -484,6 +604,31 @@ test "rule warns when an avoided answer decides a real score" with scenarios {
 
     write_file("bob.txt", "m: players=2 tied=2 => 4\n")
     expect run_command("rule rules ann.txt bob.txt").stderr == ""
+  })
+}
+
+test "under --formula, rule warns when a tied formula's avoided answer decides it" with scenarios {
+  with_tool(() => {
+    write_file("rules", small_loan)
+    write_file("ann", "loan: debt=1 => 1\n")
+    result = run_command("rule rules ann --formula income")
+    expect result.stderr == resting_warning("income: coins=1")
+    expect result.exit_code == 0 and result.stdout == """
+      income, for coins 0..5
+        The score begins at 0, and keeps its exact fraction unless a step rounds it.
+          1. start with coins
+          2. halve
+          3. round up
+        `up` rounds a number to the whole number at or above it.
+        The convention `usual` is up.
+
+        Test cases:
+          coins  score  why
+              1      1  readings differ here
+              0      0  ends of the ranges
+              5      3  ends of the ranges
+
+      """
   })
 }
 

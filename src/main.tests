@@ -53,6 +53,20 @@ test "readings lists each group of equivalent readings" with scenarios {
   })
 }
 
+test "one negative value in range keeps two ways of rounding apart" with scenarios {
+  with_tool(() => {
+    steps = "start with balance, halve, round \{down | up | toward_zero | half_up}"
+    write_file("rules", "formula loan\ninput balance -1..9\n{steps}")
+    expect run_command("readings rules") == printed("""
+      loan: 4 readings, 3 distinct over 11 situations
+         1. start with balance, halve, round down
+         2. start with balance, halve, round up
+          = start with balance, halve, round half_up
+         3. start with balance, halve, round toward_zero
+      """)
+  })
+}
+
 test "a rulebook that can't be used is refused" with scenarios {
   with_tool(() => {
     expect run_command("readings x") == refused("x: no such file or folder")
@@ -211,6 +225,41 @@ test "rule prints nothing for a formula that's open or contradicted" with scenar
   })
 }
 
+test "a contradiction leaves the other formulas their rules" with scenarios {
+  with_tool(() => {
+    write_file(
+      "rules",
+      """
+        formula income
+          input fish 0..5
+          start with fish, halve, round \{down | up}
+
+        formula tax
+          input coins 0..3
+          start with coins, \{double | add coins}
+        """,
+    )
+
+    write_file("ann", "income: fish=1 => 0\n")
+    write_file("bob", "income: fish=3 => 2\n")
+    result = run_command("rule rules ann bob")
+    expect result.stderr.starts_with("income: no reading gives all of these answers together")
+    expect result.exit_code == 1 and result.stdout == """
+      tax, for coins 0..3
+        The score begins at 0, and keeps its exact fraction unless a step rounds it.
+          1. start with coins
+          2. double
+        This equals 1 other reading in these ranges. Check again if they grow.
+
+        Test cases:
+          coins  score  why
+              0      0  ends of the ranges
+              3      6  ends of the ranges
+
+      """
+  })
+}
+
 test "rule --json gives the same rule and cases to a test suite" with scenarios {
   with_tool(() => {
     write_file("third", "formula f\ninput a 1..3\ninput b yes/no\nstart with a + b, divide by 3")
@@ -326,6 +375,36 @@ test "ask saves a score that no reading gives only if it's confirmed" with scena
 
     result = run_command("ask game --save ann", input: "7\nyes\n")
     expect result.exit_code == 1 and result.stderr.contains("ann:1  income: fish=0 boat=yes => 7")
+  })
+}
+
+test "ask repeats its prompt until it has a score, which may be a fraction" with scenarios {
+  with_tool(() => {
+    write_file(
+      "rules",
+      """
+        formula share
+          says "Split the prize three ways."
+          input prize 7..9 "coins in the prize"
+          start with prize / 3, round \{exact | down}
+        """,
+    )
+
+    expect run_command("ask rules --save ann", input: "two\n3\nno\n7/3\n") == printed("""
+      share: 2 distinct readings are in play.
+      The rulebook says: "Split the prize three ways."
+      What is the score in this situation?
+        coins in the prize:  7
+      It could be:
+        2    start with prize / 3 → 7/3, round down → 2
+        7/3  start with prize / 3 → 7/3
+      Score, skip, next or quit: Write a number, such as 3, 2.5 or 7/3.
+      Score, skip, next or quit: No reading in play gives 3. Save it anyway? (yes/no) Score, skip, next or quit:\u{20}
+      share: settled, with nothing to ask.
+
+      """)
+
+    expect read_file("ann") == "share: prize=7 => 7/3\n"
   })
 }
 
