@@ -94,7 +94,7 @@ fn Interview.ask_about(self, surveyed: Surveyed, at: Size, edit put_off: [PutOff
   survey = tied[surveyed.shown[at].member]
   loop {
     given = @answers()
-    inquiry = Inquiry.new(copy survey, given, ties.settings_in_play(tied, given))
+    inquiry = Inquiry.new(survey, given, ties.settings_in_play(tied, given))
     situation = choosing.next_question(inquiry, put_off[at].skipped) else {
       if inquiry.standing.verdict != :open { print("{report.introduction(inquiry)}\n") }
       return true

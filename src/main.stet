@@ -110,7 +110,7 @@ fn read_all_answers(files: [cli.File], formulas: [Formula]) -> List<Answer> {
 }
 
 // The formulas that a run works on, tie by tie. Those that it prints and asks about are `shown`.
-data Surveyed { tied: List<List<Survey>>, shown: List<Place> }
+data Surveyed { tied: List<List<Frozen<Survey>>>, shown: List<Place> }
 
 // The same, once the answers have narrowed them.
 data Narrowed { ties: List<Tie>, shown: List<Place> }
@@ -149,7 +149,7 @@ fn survey_chosen(formulas: [Formula], name: Text?) -> Surveyed {
     )
   }
 
-  var tied = List<List<Survey>>(), shown = List<Place>()
+  var tied = List<List<Frozen<Survey>>>(), shown = List<Place>()
   for at, place in ties.places(chosen) {
     each = chosen[at]
     if name is none or name == each.name { shown.push(place) }
@@ -164,9 +164,9 @@ fn survey_chosen(formulas: [Formula], name: Text?) -> Surveyed {
     }
 
     if place.member == 0 { tied.push([]) }
-    tied[place.tie].push(Survey.new(each) catch e {
+    tied[place.tie].push(Frozen.of(Survey.new(each) catch e {
       fail bad_input("{each.name}: {report.unscorable(each.inputs, e)}")
-    })
+    }))
   }
 
   Surveyed { tied, shown }

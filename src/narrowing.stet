@@ -6,7 +6,10 @@ import ./conventions { Settings }
 import ./merging { agree, outcome, separates }
 import ./rule { Rule }
 import ./situations { Situation, is_in_range }
+import ./formula { Formula }
 import ./survey { Survey, agree_in_range, agree_unless_avoided, are_smallest, stay_smallest }
+
+part narrowing_standing
 
 pub spec fn fits_all(reading: Rule, answers: [Answer]) -> Bool {
   every answer in answers { outcome(reading, answer.situation) == :points(answer.score) }
@@ -66,27 +69,9 @@ pub fn positions_in_play(survey: Survey, answers: [Answer], settings: Settings) 
 }
 
 fn readings_in_play(survey: Survey, answers: [Answer], settings: Settings) -> List<Rule> {
-  claim every reading in result {
-    survey.readings.has(reading) and is_in_play(survey, answers, settings, reading)
-  }
-
-  claim every reading in survey.readings {
-    if is_in_play(survey, answers, settings, reading) { result.has(reading) }
-  }
+  claim are_the_readings_in_play(survey, answers, settings, result)
 
   positions_in_play(survey, answers, settings).map(at => survey.readings[at])
-}
-
-// Readings that agree in every situation. The first one stands for them all.
-pub type Group = List<Rule>
-
-pub type Verdict = contradicted | open | settled
-
-pub data Standing {
-  verdict: Verdict,
-  in_play: List<Rule>,
-  groups: List<Group>,         // These divide up the readings in play.
-  questions: List<Situation>,  // The smallest comes first, and any that are avoided come last.
 }
 
 spec fn is_led_by(readings: [Rule], leaders: [Size], leader: Size, reading: Rule) -> Bool {
@@ -142,91 +127,47 @@ fn groups_of(readings: [Rule], leaders: [Size]) -> List<Group> {
   by_leader.values()
 }
 
+// One formula, the answers about it, and where they leave it. However it's made, it's held to these
+// rules, which narrowing_standing.stet spells out.
+pub type Inquiry {
+  pub readonly survey: Frozen<Survey>,  // It's shared, since it can take gigabytes.
+  pub readonly answers: List<Answer>,
+  pub readonly settings: Settings,  // These are the ones in play.
+  pub readonly standing: Standing,
+}
+  claim are_the_readings_in_play(@survey, @answers, @settings, @standing.in_play)
+  claim questions_separate_readings(@survey.formula, @standing)
+  claim questions_are_the_smallest(@survey.formula, @standing)
+  claim avoided_questions_are_last_resorts(@survey.formula, @standing)
+  claim groups_divide_the_readings(@standing)
+  claim merged_readings_agree(@survey.formula, @standing)
+  claim questions_tell_groups_apart(@standing)
+  claim verdict_is_not_a_guess(@standing)
+
+pub fn Inquiry.avoids(self, situation: [Int]) -> Bool {
+  is_avoided(@survey.formula.avoid, situation)
+}
+
+// Takes the answers that are about the survey's formula, and ignores the others.
+pub fn about(survey: Survey, all_answers: [Answer]) -> List<Answer> {
+  claim every answer: Answer {
+    result.has(answer) == (all_answers.has(answer) and answer.formula == survey.formula.name)
+  }
+
+  all_answers.filter(answer => answer.formula == survey.formula.name)
+}
+
 // The answers have to be about the survey's formula. `settings` are those in play.
-pub fn narrow(survey: Survey, answers: [Answer], settings: Settings) -> Standing {
+pub fn narrow(
+  take survey: Frozen<Survey>,
+  take answers: List<Answer>,
+  take settings: Settings,
+) -> Inquiry {
+  claim identical(result.survey, old survey) and identical(result.settings, old settings)
+  claim identical(result.answers, old answers)
+
   spec inputs = survey.formula.inputs
   spec avoid = survey.formula.avoid
-
-  // A reading is in play exactly when it fits every answer, and a setting in play gives it.
-  claim every reading in result.in_play {
-    survey.readings.has(reading) and is_in_play(survey, answers, settings, reading)
-  }
-
-  claim every reading in survey.readings {
-    if is_in_play(survey, answers, settings, reading) { result.in_play.has(reading) }
-  }
-
-  // Every question is in range, and separates two readings in play.
-  claim every question in result.questions {
-    is_in_range(inputs, question) and separates(result.in_play, question)
-  }
-
-  // No two readings in play could be told apart by a better question.
-  claim are_smallest(inputs, avoid, result.in_play, result.questions)
-
-  // A question that can't come up in play is only there for readings that no other could part.
-  claim every question in result.questions {
-    if is_avoided(avoid, question) {
-      any first in result.in_play {
-        any second in result.in_play {
-          not agree(first, second, question) and agree_unless_avoided(survey.formula, first, second)
-        }
-      }
-    }
-  }
-
-  // The designer is never asked something that they've answered.
-  claim every answer in answers { not result.questions.has(answer.situation) }
-
-  // The questions leave nothing open: readings that they can't tell apart are the same.
-  claim every first in result.in_play {
-    every second in result.in_play {
-      if merging.always_agree(first, second, result.questions) {
-        agree_in_range(inputs, first, second)
-      }
-    }
-  }
-
-  // Readings are only merged if they agree on every input in range.
-  claim every group in result.groups {
-    every first in group {
-      every second in group { agree_in_range(inputs, first, second) }
-    }
-  }
-
-  // The groups hold every reading in play, once each, and nothing else.
-  claim every reading in result.in_play {
-    any group in result.groups { group.has(reading) }
-  }
-
-  claim every group in result.groups {
-    group.size > 0 and every reading in group { result.in_play.has(reading) }
-  }
-
-  claim result.groups.sum(group => group.size) == result.in_play.size
-
-  // Two groups really differ, and one of the questions shows it.
-  claim every a in 0..result.groups.size {
-    every b in 0..a {
-      every first in result.groups[a] {
-        every second in result.groups[b] {
-          not merging.always_agree(first, second, result.questions)
-        }
-      }
-    }
-  }
-
-  // Nothing is guessed. The answers are contradicted exactly when no reading is in play, and a
-  // formula is only settled if all of its readings in play are the same rule.
-  claim (result.verdict == :contradicted)
-    == every reading in survey.readings { not is_in_play(survey, answers, settings, reading) }
-  claim (result.verdict == :open) == (result.questions.size > 0)
-  claim if result.verdict == :settled {
-    result.in_play.size > 0 and every first in result.in_play {
-      every second in result.in_play { agree_in_range(inputs, first, second) }
-    }
-  }
-
   in_play = readings_in_play(survey, answers, settings)
   merged = merging.merge(in_play, survey.telling, survey.formula.avoid) catch _ {
     panic("the survey has scored these")
@@ -242,6 +183,14 @@ pub fn narrow(survey: Survey, answers: [Answer], settings: Settings) -> Standing
     }
   }
 
+  prove every first in in_play {
+    every second in in_play {
+      if every each in survey.telling { agree(first, second, each) or is_avoided(avoid, each) } {
+        agree_unless_avoided(survey.formula, first, second)
+      }
+    }
+  }
+
   verdict: Verdict = if in_play.is_empty() {
     :contradicted
   } else if merged.telling.is_empty() {
@@ -250,103 +199,21 @@ pub fn narrow(survey: Survey, answers: [Answer], settings: Settings) -> Standing
     :open
   }
 
-  Standing {
-    verdict,
-    in_play,
-    groups: groups_of(in_play, merged.leaders),
-    questions: merged.telling,
-  }
+  groups = groups_of(in_play, merged.leaders)
+  standing = Standing { verdict, in_play, groups, questions: merged.telling }
+  prove avoided_questions_are_last_resorts(survey.formula, standing)
+  prove are_the_readings_in_play(survey, answers, settings, standing.in_play)
+  Inquiry { survey, answers, settings, standing }
 }
 
-// One formula, the answers about it, and where they leave it. However it's made, it's held to all
-// that `narrow` claims. That's spelled out, since the proof is lost if a claim here calls `narrow`.
-pub type Inquiry {
-  pub readonly survey: Survey,
-  pub readonly answers: List<Answer>,
-  pub readonly settings: Settings,  // These are the ones in play.
-  pub readonly standing: Standing,
-}
-  claim every reading in @standing.in_play { fits_all(reading, @answers) }
-  claim every question in @standing.questions {
-    is_in_range(@survey.formula.inputs, question) and separates(@standing.in_play, question)
-  }
-  claim every reading in @survey.readings {
-    @standing.in_play.has(reading) == is_in_play(@survey, @answers, @settings, reading)
-  }
-  claim (@standing.verdict == :contradicted) == (@standing.in_play.size == 0)
-  claim every first in @standing.in_play {
-    every second in @standing.in_play {
-      if merging.always_agree(first, second, @standing.questions) {
-        agree_in_range(@survey.formula.inputs, first, second)
-      }
-    }
-  }
-  claim are_smallest(
-    @survey.formula.inputs, @survey.formula.avoid, @standing.in_play, @standing.questions,
-  )
-  claim every reading in @standing.in_play { @survey.readings.has(reading) }
-  claim every answer in @answers { not @standing.questions.has(answer.situation) }
-  claim every question in @standing.questions {
-    if is_avoided(@survey.formula.avoid, question) {
-      any first in @standing.in_play {
-        any second in @standing.in_play {
-          not agree(first, second, question)
-            and agree_unless_avoided(@survey.formula, first, second)
-        }
-      }
-    }
-  }
-
-  // Its groups hold every reading in play, once each, and nothing else.
-  claim every reading in @standing.in_play {
-    any group in @standing.groups { group.has(reading) }
-  }
-  claim every group in @standing.groups {
-    group.size > 0 and every reading in group { @standing.in_play.has(reading) }
-  }
-  claim @standing.groups.sum(group => group.size) == @standing.in_play.size
-
-  // Readings in one group agree on every input in range, and a question tells any others apart.
-  claim every group in @standing.groups {
-    every first in group {
-      every second in group { agree_in_range(@survey.formula.inputs, first, second) }
-    }
-  }
-  claim every a in 0..@standing.groups.size {
-    every b in 0..a {
-      every first in @standing.groups[a] {
-        every second in @standing.groups[b] {
-          not merging.always_agree(first, second, @standing.questions)
-        }
-      }
-    }
-  }
-
-  // It's open exactly when a question parts two readings in play, and settled only if all agree.
-  claim (@standing.verdict == :open) == (@standing.questions.size > 0)
-  claim if @standing.verdict == :settled {
-    every first in @standing.in_play {
-      every second in @standing.in_play { agree_in_range(@survey.formula.inputs, first, second) }
-    }
-  }
-
-pub fn Inquiry.avoids(self, situation: [Int]) -> Bool {
-  is_avoided(@survey.formula.avoid, situation)
-}
-
-// Takes the answers that are about the survey's formula, and ignores the others.
-pub fn about(survey: Survey, all_answers: [Answer]) -> List<Answer> {
-  claim every answer: Answer {
-    result.has(answer) == (all_answers.has(answer) and answer.formula == survey.formula.name)
-  }
-
-  all_answers.filter(answer => answer.formula == survey.formula.name)
-}
-
-pub fn Inquiry.new(take survey: Survey, all_answers: [Answer], take settings: Settings) -> Inquiry {
+pub fn Inquiry.new(
+  take survey: Frozen<Survey>,
+  all_answers: [Answer],
+  take settings: Settings,
+) -> Inquiry {
   claim identical(result.survey, old survey) and identical(result.settings, old settings)
   claim result.answers == about(result.survey, all_answers)
 
   answers = about(survey, all_answers)
-  Inquiry { standing: narrow(survey, answers, settings), survey, answers, settings }
+  narrow(survey, answers, settings)
 }

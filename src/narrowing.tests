@@ -121,11 +121,11 @@ test "a designer's reading is found, by the smallest questions" (lines: Lines, p
   everywhere = model_situations()
   all_rows = model_rows(lines, everywhere)
   secret = all_rows[Int(pick) % all_rows.size]
-  surveyed = Survey.new(rulebook.parse(rulebook_text(lines))[0])
+  surveyed = Frozen.of(Survey.new(rulebook.parse(rulebook_text(lines))[0]))
 
   var rows = copy all_rows, given = List<Answer>()
   loop {
-    standing = narrow(surveyed, given, conventions.all_settings())
+    standing = narrow(surveyed, given, conventions.all_settings()).standing
     expect standing.groups.map(group => row_of(group[0], everywhere)).sorted() == rows.sorted()
     expect standing.groups.sum(group => group.size) == standing.in_play.size
     places = first_differences(rows)

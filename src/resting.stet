@@ -52,7 +52,7 @@ spec fn is_left_open(
     }
 }
 
-fn smallest_left_open(survey: Survey, answers: [Answer], settings: Settings) -> Situation? {
+fn smallest_left_open(survey: Frozen<Survey>, answers: [Answer], settings: Settings) -> Situation? {
   claim if result is some(found) { is_left_open(survey, answers, settings, found) }
   claim every other: List<Int> {
     if is_left_open(survey, answers, settings, other) {
@@ -60,7 +60,7 @@ fn smallest_left_open(survey: Survey, answers: [Answer], settings: Settings) -> 
     }
   }
 
-  standing = narrowing.narrow(survey, answers, settings)
+  standing = narrowing.narrow(survey, answers, settings).standing
   prove every other: List<Int> {
     if is_left_open(survey, answers, settings, other) {
       any question in standing.questions { is_no_worse(survey.formula.avoid, question, other) }

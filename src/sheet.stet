@@ -308,6 +308,12 @@ proof fn own_questions_settle(tie: Tie, all: [List<Situation>]) {
     }
   }
 
+  prove every inquiry in tie.inquiries {
+    narrowing.questions_leave_nothing_open(inquiry.survey.formula, inquiry.standing)
+  } by {
+    narrowing.promises_follow(inquiry)
+  }
+
   prove every version: Version {
     if is_version(tie, version) {
       every at, inquiry in tie.inquiries { inquiry.standing.in_play.has(version.readings[at]) }
@@ -336,6 +342,7 @@ pub fn questions(tie: Tie) -> List<List<Situation>> {
 
   // This saves going through the readings of a formula that stands alone.
   if tie.inquiries is [only] {
+    proof narrowing.promises_follow(only)
     prove every setting: Int {
       every reading: Rule {
         if is_possible_under(only, setting, reading) { only.standing.in_play.has(reading) }

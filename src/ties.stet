@@ -39,7 +39,7 @@ pub fn places(formulas: [Formula]) -> List<Place> {
   found
 }
 
-pub fn settings_in_play(tied: [Survey], all_answers: [Answer]) -> Settings {
+pub fn settings_in_play(tied: [Frozen<Survey>], all_answers: [Answer]) -> Settings {
   claim every setting: Int {
     result.has(setting)
       == (0 <= setting < most_settings
@@ -81,13 +81,31 @@ pub type Tie { pub readonly inquiries: List<Inquiry>, pub readonly settings: Set
     }
   }
 
-pub fn Tie.new(tied: [Survey], all_answers: [Answer]) -> Tie {
+// If a formula allows every setting in play, it has a reading in play exactly when there is one.
+proof fn is_contradicted_with_no_setting(inquiry: Inquiry) {
+  require every setting: Int {
+    if inquiry.settings.has(setting) {
+      0 <= setting < most_settings and allows(inquiry.survey, inquiry.answers, setting)
+    }
+  }
+
+  claim (inquiry.standing.verdict == :contradicted) == is_empty(inquiry.settings)
+}
+
+pub fn Tie.new(tied: [Frozen<Survey>], all_answers: [Answer]) -> Tie {
   claim result.inquiries.size == tied.size and every at, inquiry in result.inquiries {
     identical(inquiry.survey, tied[at]) and inquiry.answers == about(tied[at], all_answers)
   }
 
   settings = settings_in_play(tied, all_answers)
-  Tie { inquiries: tied.map(survey => Inquiry.new(survey, all_answers, settings)), settings }
+  inquiries = tied.map(survey => Inquiry.new(survey, all_answers, settings))
+  prove every inquiry in inquiries {
+    (inquiry.standing.verdict == :contradicted) == is_empty(inquiry.settings)
+  } by {
+    is_contradicted_with_no_setting(inquiry)
+  }
+
+  Tie { inquiries, settings }
 }
 
 pub fn Tie.is_contradicted(self) -> Bool {
