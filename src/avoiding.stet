@@ -1,4 +1,5 @@
 // The situations that can't come up in play, by a formula's `avoid` lines.
+import ./batches { Batches }
 import ./fraction { ArithmeticError }
 import ./rule { Condition }
 import ./situations { Input, Situation, is_in_range, is_smallest_first, magnitude }
@@ -32,7 +33,7 @@ pub spec fn is_best_first(avoid: [Condition], situations: [Situation]) -> Bool {
 }
 
 // The avoided situations are moved and not dropped, since some readings may differ nowhere else.
-pub fn avoided_last(avoid: [Condition], take by_size: List<Situation>) -> List<Situation> {
+fn avoided_last(avoid: [Condition], take by_size: List<Situation>) -> List<Situation> {
   proved require is_smallest_first(by_size)
   claim every situation: List<Int> { result.has(situation) == (old by_size).has(situation) }
   claim is_best_first(avoid, result)
@@ -46,31 +47,12 @@ pub fn avoided_last(avoid: [Condition], take by_size: List<Situation>) -> List<S
   possible + avoided
 }
 
-// Returns the smallest situation that isn't avoided. Large ranges are searched a half at a time, as
-// they are in a survey.
-pub fn smallest_possible(
-  avoid: [Condition],
-  inputs: [Input],
-  most_listed: Size = situations.most_listed,
-) -> Situation? {
-  claim if result is some(found) { is_in_range(inputs, found) and not is_avoided(avoid, found) }
-  claim every other: List<Int> {
-    if is_in_range(inputs, other) and not is_avoided(avoid, other) {
-      result is some(found) and magnitude(found) <= magnitude(other)
-    }
-  }
+// Situations that are equally good stay in the order that they had.
+pub fn best_first(avoid: [Condition], take unsorted: List<Situation>) -> List<Situation> {
+  claim every situation: List<Int> { result.has(situation) == (old unsorted).has(situation) }
+  claim is_best_first(avoid, result)
 
-  is_small = situations.count(inputs) is some(count) and count <= most_listed
-  candidates = if not is_small and situations.halves(inputs) is some((lower, upper)) {
-    var best = List<Situation>()
-    if smallest_possible(avoid, lower, most_listed) is some(found) { best.push(found) }
-    if smallest_possible(avoid, upper, most_listed) is some(found) { best.push(found) }
-    situations.sorted_by_size(best)
-  } else {
-    situations.smallest_first(inputs)
-  }
-
-  candidates.first_where(each => not is_avoided(avoid, each))
+  avoided_last(avoid, situations.sorted_by_size(unsorted))
 }
 
 // A condition has no value in some situation.
@@ -80,8 +62,7 @@ spec fn all_have_values(avoid: [Condition], situation: [Int]) -> Bool {
   every condition in avoid { truth(condition, situation) is not :failed(_) }
 }
 
-// Tries every condition everywhere in range, even where another one holds. Large ranges are
-// searched a half at a time, as they are in a survey.
+// Tries every condition everywhere in range, even where another one holds.
 pub fn find_undefined(avoid: [Condition], inputs: [Input]) -> Undefined? {
   claim if result is some(found) {
     avoid.has(found.condition)
@@ -96,23 +77,29 @@ pub fn find_undefined(avoid: [Condition], inputs: [Input]) -> Undefined? {
   }
 
   if avoid.is_empty() { return none }
-  is_small = situations.count(inputs) is some(count) and count <= situations.most_listed
-  if not is_small and situations.halves(inputs) is some((lower, upper)) {
-    return find_undefined(avoid, lower) else find_undefined(avoid, upper)
-  }
+  var batches = Batches.new(inputs)
+  loop {
+    invariant every situation: List<Int> {
+      if batches.has(situation) { is_in_range(inputs, situation) }
+    }
 
-  listed = situations.smallest_first(inputs)
-  for done, situation in listed {
-    invariant every earlier in listed[..done] { all_have_values(avoid, earlier) }
+    invariant every situation: List<Int> {
+      if is_in_range(inputs, situation) {
+        batches.has(situation) or all_have_values(avoid, situation)
+      }
+    }
 
-    for tried, condition in avoid {
-      invariant all_have_values(avoid[..tried], situation)
+    listed = situations.sorted_by_size(try batches.next())
+    for done, situation in listed {
+      invariant every earlier in listed[..done] { all_have_values(avoid, earlier) }
 
-      if truth(condition, situation) is :failed(error) {
-        return Undefined { condition, situation, error }
+      for tried, condition in avoid {
+        invariant all_have_values(avoid[..tried], situation)
+
+        if truth(condition, situation) is :failed(error) {
+          return Undefined { condition, situation, error }
+        }
       }
     }
   }
-
-  none
 }

@@ -1,6 +1,4 @@
-import random
 import tasks
-import ./drawing
 import ./rulebook
 
 // Fails if the search takes more than 16 MB.
@@ -23,13 +21,4 @@ test "`and` and `or` can guard a division, as they can in `if`" {
 test "a missing value is found at either end of a large range, in little memory" {
   at = each(0, 299_999)
   expect undefined_at("input a 0..299999\navoid 1 / (a - {at}) > 0") == [at]
-}
-
-test "searching by halves finds the model's smallest situation that isn't avoided" (seed: u64) {
-  var rng = random.new(seed)
-  (drawn, _) = drawing.draw_scored(edit rng)
-  formula = rulebook.parse(drawn.text)[0]
-  expected = if drawn.is_avoided(0) { none } else { some(drawn.situations[0]) }
-  expect (drawn.text, smallest_possible(formula.avoid, formula.inputs, rng.below(24)))
-    == (drawn.text, expected)
 }

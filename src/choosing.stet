@@ -1,8 +1,10 @@
 // Chooses the question that `ask` puts next, given those that the designer has skipped.
 import ./avoiding { is_avoided, is_no_worse }
-import ./merging { outcome, separates }
+import ./batches { Batches }
+import ./merging { separates }
 import ./narrowing { Inquiry }
-import ./rule { Condition, Rule }
+import ./rule { Rule }
+import ./searching { Wanted }
 import ./situations { Input, Situation, is_in_range }
 
 spec fn can_ask(
@@ -12,64 +14,6 @@ spec fn can_ask(
   situation: Situation,
 ) -> Bool {
   is_in_range(inputs, situation) and separates(readings, situation) and not skipped.has(situation)
-}
-
-fn disagree(readings: [Rule], situation: [Int]) -> Bool {
-  claim result == separates(readings, situation)
-
-  first = outcome(readings.first() else return false, situation)
-  readings.any(reading => outcome(reading, situation) != first)
-}
-
-// Large ranges are searched a half at a time, as they are in a survey.
-fn find_smallest(
-  readings: [Rule],
-  inputs: [Input],
-  avoid: [Condition],
-  skipped: Set<Situation>,
-  most_listed: Size = situations.most_listed,
-) -> Situation? {
-  claim if result is some(found) { can_ask(readings, inputs, skipped, found) }
-  claim every other: Situation {
-    if can_ask(readings, inputs, skipped, other) {
-      result is some(found) and is_no_worse(avoid, found, other)
-    }
-  }
-
-  is_small = situations.count(inputs) is some(count) and count <= most_listed
-  candidates = if not is_small and situations.halves(inputs) is some((lower, upper)) {
-    var best = List<Situation>()
-    if find_smallest(readings, lower, avoid, skipped, most_listed) is some(found) {
-      best.push(found)
-    }
-
-    if find_smallest(readings, upper, avoid, skipped, most_listed) is some(found) {
-      best.push(found)
-    }
-
-    situations.sorted_by_size(best)
-  } else {
-    situations.smallest_first(inputs)
-  }
-
-  prove every other: Situation {
-    if can_ask(readings, inputs, skipped, other) {
-      any each in candidates {
-        can_ask(readings, inputs, skipped, each) and is_no_worse(avoid, each, other)
-      }
-    }
-  }
-
-  ordered = avoiding.avoided_last(avoid, candidates)
-  first: read Situation? =
-    ordered.first_where(each => not skipped.has(each) and disagree(readings, each))
-  prove every each in ordered {
-    if can_ask(readings, inputs, skipped, each) {
-      first is some(found) and is_no_worse(avoid, found, each)
-    }
-  }
-
-  first
 }
 
 // Returns none if there's nothing left to ask.
@@ -130,7 +74,8 @@ pub fn next_question(inquiry: Inquiry, skipped: Set<Situation>) -> Situation? {
     return question
   }
 
-  smallest = try find_smallest(inquiry.standing.in_play, formula.inputs, formula.avoid, skipped)
+  wanted = Wanted.separating(inquiry.standing.in_play, skipped)
+  smallest = try searching.find_best(Batches.new(formula.inputs), formula.avoid, wanted)
   if is_avoided(formula.avoid, smallest) and present is some(question) {
     question
   } else {

@@ -3,7 +3,7 @@ import ./situations
 
 fn merged(lines: Str) -> Merged {
   found = rulebook.parse("formula f\n{lines}")[0]
-  merge(found.readings(), situations.smallest_first(found.inputs), [])
+  merge(found.readings(), situations.sorted_by_size(situations.combinations(found.inputs)), [])
 }
 
 test "readings that are worded differently are merged if they always agree" {

@@ -3,11 +3,13 @@ import json { Json }
 import unicode
 import ./answers { Answer }
 import ./avoiding { is_avoided }
+import ./batches { Batches }
 import ./formula { Formula }
 import ./fraction { Fraction, Rounding }
 import ./merging { agree, always_agree, outcome }
 import ./narrowing { Inquiry }
 import ./rule { Rule }
+import ./searching
 import ./situations { Input, Situation, is_in_range }
 import ./survey { Survey, agree_in_range, agree_unless_avoided }
 import ./wording
@@ -31,7 +33,7 @@ pub fn is_avoided_everywhere(formula: Formula) -> Bool {
 
   // The first test usually saves searching the ranges.
   extremes(formula.inputs).all(each => is_avoided(formula.avoid, each))
-    and avoiding.smallest_possible(formula.avoid, formula.inputs) is none
+    and searching.smallest_unavoided(Batches.new(formula.inputs), formula.avoid) is none
 }
 
 spec fn passes(reading: Rule, cases: [TestCase]) -> Bool {
@@ -143,7 +145,8 @@ pub fn test_cases(survey: Survey, answers: [Answer], rule: Rule) -> List<TestCas
   chosen.extend(needed)
   chosen.extend(extremes(survey.formula.inputs).filter(each => not is_avoided(avoid, each)))
   if chosen.all(each => is_avoided(avoid, each))
-      and avoiding.smallest_possible(avoid, survey.formula.inputs) is some(smallest) {
+      and searching.smallest_unavoided(Batches.new(survey.formula.inputs), avoid)
+        is some(smallest) {
     chosen.add(smallest)
   }
 

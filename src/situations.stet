@@ -32,7 +32,8 @@ fn continuations(start: [Int], input: Input) -> List<Situation> {
   List.filled_by(input.high - input.low + 1, offset => start + [input.low + offset])
 }
 
-fn combinations(inputs: [Input]) -> List<Situation> {
+// Lists every situation in range, with the earlier inputs changing more slowly.
+pub fn combinations(inputs: [Input]) -> List<Situation> {
   claim every situation: List<Int> { result.has(situation) == is_in_range(inputs, situation) }
 
   last = inputs.last() else return [[]]
@@ -82,35 +83,6 @@ pub fn sorted_by_size(take situations: List<Situation>) -> List<Situation> {
 
   situations.sort_by(situation => size(situation))
   situations
-}
-
-pub fn smallest_first(inputs: [Input]) -> List<Situation> {
-  claim every situation: List<Int> { result.has(situation) == is_in_range(inputs, situation) }
-  claim is_smallest_first(result)
-
-  sorted_by_size(combinations(inputs))
-}
-
-// A search lists no more situations than this at once, to keep the memory small.
-pub const most_listed = 16_384
-
-// Splits the first range that has several values, so in a tie the lower half's situation comes
-// first. Returns none if there's just one situation.
-pub fn halves(inputs: [Input]) -> (List<Input>, List<Input>)? {
-  claim if result is some((lower, upper)) {
-    every situation: List<Int> {
-      is_in_range(inputs, situation)
-        == (is_in_range(lower, situation) or is_in_range(upper, situation))
-    }
-  }
-
-  at = try inputs.find_where(input => input.low < input.high)
-  wide = inputs[at]
-  middle = wide.low + Int((i128(wide.high) - wide.low) / 2)
-  var lower = copy inputs, upper = copy inputs
-  lower[at] = Input { ..wide, high: middle }
-  upper[at] = Input { ..wide, low: middle + 1 }
-  (lower, upper)
 }
 
 pub fn Input.value_text(self, value: Int) -> Text {

@@ -1,5 +1,7 @@
 fn range(low: Int, high: Int) -> Input { Input { name: "n", low, high } }
 
+fn smallest_first(inputs: [Input]) -> List<Situation> { sorted_by_size(combinations(inputs)) }
+
 const storm = Input { name: "storm", low: 0, high: 1, is_yes_no: true }
 
 test "smaller situations come first" {

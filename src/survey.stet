@@ -1,5 +1,6 @@
 // What trying every reading of a formula in every situation has shown.
 import ./avoiding { is_avoided, is_best_first }
+import ./batches { Batches }
 import ./conventions { Settings }
 import ./formula { Formula }
 import ./merging { agree, always_agree, is_covered }
@@ -56,55 +57,72 @@ pub proof fn stay_smallest(
   claim are_smallest(inputs, avoid, fewer, picked)
 }
 
-// For each two readings that differ, this finds the smallest situation where they do, which is only
-// an avoided one if they differ in no other. Ranges with more than `most_listed` situations are
-// searched a half at a time, to keep the memory small.
-fn find_telling(
-  readings: [Rule],
-  inputs: [Input],
+// Says that every reading has a score in the situation, and that any two which differ there also
+// differ in a question that's no worse.
+spec fn is_accounted_for(
   avoid: [Condition],
-  most_listed: Size = situations.most_listed,
-) -> List<Situation> {
-  claim if succeeds { are_smallest(inputs, avoid, readings, result) }
+  readings: [Rule],
+  situation: [Int],
+  questions: [Situation],
+) -> Bool {
+  merging.all_score(readings, situation) and every first in readings {
+    every second in readings { is_covered(avoid, first, second, situation, questions) }
+  }
+}
+
+proof fn stay_accounted_for(
+  avoid: [Condition],
+  readings: [Rule],
+  earlier: [Situation],
+  later: [Situation],
+) {
+  require every question in earlier { is_accounted_for(avoid, readings, question, later) }
+  claim every situation: List<Int> {
+    if is_accounted_for(avoid, readings, situation, earlier) {
+      is_accounted_for(avoid, readings, situation, later)
+    }
+  }
+}
+
+// For each two readings that differ, this finds the smallest situation where they do, which is only
+// an avoided one if they differ in no other.
+fn find_telling(take batches: Batches, avoid: [Condition], readings: [Rule]) -> List<Situation> {
   claim if succeeds {
-    every situation in result { is_in_range(inputs, situation) }
+    is_best_first(avoid, result) and every situation in result { (old batches).has(situation) }
   }
 
   claim if succeeds {
     every situation: List<Int> {
-      if is_in_range(inputs, situation) { merging.all_score(readings, situation) }
+      if (old batches).has(situation) { is_accounted_for(avoid, readings, situation, result) }
     }
   }
 
   claim if fails problem {
-    is_in_range(inputs, problem.situation) and merging.is_true_of(problem, readings)
+    (old batches).has(problem.situation) and merging.is_true_of(problem, readings)
   }
 
-  is_small = situations.count(inputs) is some(count) and count <= most_listed
-  candidates = if not is_small and situations.halves(inputs) is some((lower, upper)) {
-    situations.sorted_by_size(
-      find_telling(readings, lower, avoid, most_listed)
-        + find_telling(readings, upper, avoid, most_listed)
-    )
-  } else {
-    situations.smallest_first(inputs)
-  }
+  var telling = List<Situation>()
+  loop {
+    invariant is_best_first(avoid, telling)
+    invariant every situation in telling { (old batches).has(situation) }
+    invariant every situation: List<Int> {
+      if batches.has(situation) { (old batches).has(situation) }
+    }
 
-  prove every first in readings {
-    every second in readings {
-      every situation: List<Int> {
-        if is_in_range(inputs, situation) {
-          is_covered(avoid, first, second, situation, candidates)
-        }
+    invariant every situation: List<Int> {
+      if (old batches).has(situation) {
+        batches.has(situation) or is_accounted_for(avoid, readings, situation, telling)
       }
     }
-  }
 
-  ordered = avoiding.avoided_last(avoid, candidates)
-  prove are_smallest(inputs, avoid, readings, ordered)
-  telling = merging.merge(readings, ordered, avoid).telling
-  proof stay_smallest(inputs, avoid, readings, ordered, readings, telling)
-  telling
+    // The earlier batches' telling situations stand in for all of theirs.
+    spec earlier = telling
+    batch = batches.next() else return telling
+    telling.append(batch)
+    candidates = avoiding.best_first(avoid, telling)
+    telling = merging.merge(readings, candidates, avoid).telling
+    proof stay_accounted_for(avoid, readings, earlier, telling)
+  }
 }
 
 // Only the telling situations are kept, since they're enough to compare any two of the readings.
@@ -151,7 +169,7 @@ pub fn Survey.new(take formula: Formula) -> Survey {
 
   found = formula.settings_by_reading()
   (readings, given_by) = (found.keys(), found.values())
-  telling = find_telling(readings, formula.inputs, formula.avoid)
+  telling = find_telling(Batches.new(formula.inputs), formula.avoid, readings)
   Survey { formula, readings, given_by, telling }
 }
 

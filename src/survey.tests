@@ -40,10 +40,8 @@ test "searching by halves gives the very same questions, ties included" (seed: u
   readings = drawn_formula.readings()
   whole = merging.merge(readings, drawn.situations, []).telling
   for most_listed in [0, 1, 3, 8, 23] {
-    expect (
-      drawn.text,
-      find_telling(readings, drawn_formula.inputs, drawn_formula.avoid, most_listed),
-    ) == (drawn.text, whole)
+    batches = Batches.new(drawn_formula.inputs, most_listed)
+    expect (drawn.text, find_telling(batches, drawn_formula.avoid, readings)) == (drawn.text, whole)
   }
 }
 

@@ -3,29 +3,37 @@ import tasks
 import ./drawing
 import ./rulebook
 
+test "searching by halves finds the model's smallest situation that isn't avoided" (seed: u64) {
+  var rng = random.new(seed)
+  (drawn, _) = drawing.draw_scored(edit rng)
+  formula = rulebook.parse(drawn.text)[0]
+  expected = if drawn.is_avoided(0) { none } else { some(drawn.situations[0]) }
+  batches = Batches.new(formula.inputs, most_listed: rng.below(24))
+  expect (drawn.text, smallest_unavoided(batches, formula.avoid)) == (drawn.text, expected)
+}
+
 test "searching by halves finds the model's situations in order, ties included" (seed: u64) {
   var rng = random.new(seed), skipped = Set<Situation>()
   (drawn, rows) = drawing.draw_scored(edit rng)
   formula = rulebook.parse(drawn.text)[0]
   readings = formula.readings()
-  most_listed = rng.below(24)
+  batches = Batches.new(formula.inputs, most_listed: rng.below(24))
   for at, situation in drawn.situations {
     if rows.all(row => row[at] == rows[0][at]) { continue }
-    expect (
-      drawn.text,
-      find_smallest(readings, formula.inputs, formula.avoid, skipped, most_listed),
-    ) == (drawn.text, some(situation))
+    expect (drawn.text, find_best(batches, formula.avoid, :separating(readings, skipped)))
+      == (drawn.text, some(situation))
     skipped.add(situation)
   }
 
-  expect find_smallest(readings, formula.inputs, formula.avoid, skipped, most_listed) is none
+  expect find_best(batches, formula.avoid, :separating(readings, skipped)) is none
 }
 
 // Fails if the search takes more than 16 MB.
 fn smallest_in_little_memory(lines: Str, skipped: Situation) -> Situation? {
   tasks.isolated(limits: tasks.Limits { memory: 16 << 20 }, () => {
     formula = rulebook.parse("formula f\n{lines}")[0]
-    find_smallest(formula.readings(), formula.inputs, formula.avoid, Set.of([skipped]))
+    wanted = Wanted.separating(formula.readings(), Set.of([skipped]))
+    find_best(Batches.new(formula.inputs), formula.avoid, wanted)
   })
 }
 
