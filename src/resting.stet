@@ -2,36 +2,25 @@
 // up. The other answers are called real.
 import ./answers { Answer }
 import ./avoiding { is_avoided, is_no_worse }
-import ./conventions { Settings, all_settings, most_settings }
+import ./conventions { Settings }
 import ./merging { agree }
-import ./narrowing { Inquiry, allows, is_in_play }
+import ./narrowing { is_in_play }
 import ./rule { Rule }
 import ./situations { Situation, is_in_range }
 import ./survey { Survey }
 import ./ties { Tie }
 
-fn real_answers(inquiry: Inquiry) -> List<Answer> {
+// Returns the answers about the tied formulas that aren't about avoided situations.
+fn real_answers(tie: Tie) -> List<Answer> {
   claim every answer: Answer {
-    result.has(answer) == (inquiry.answers.has(answer) and not inquiry.avoids(answer.situation))
+    result.has(answer) == any inquiry in tie.inquiries {
+      inquiry.answers.has(answer) and not inquiry.avoids(answer.situation)
+    }
   }
 
-  inquiry.answers.filter(answer => not inquiry.avoids(answer.situation))
-}
-
-// Returns the settings that would be in play if each formula had just its real answers.
-fn real_settings(tie: Tie) -> Settings {
-  claim every setting: Int {
-    result.has(setting)
-      == (0 <= setting < most_settings
-        and every each in tie.inquiries { allows(each.survey, real_answers(each), setting) })
-  }
-
-  var settings = all_settings()
-  for each in tie.inquiries {
-    settings.retain_all(narrowing.allowed(each.survey, real_answers(each)))
-  }
-
-  settings
+  tie.inquiries.flat_map(
+    inquiry => inquiry.answers.filter(answer => not inquiry.avoids(answer.situation))
+  )
 }
 
 // Says that the situation can come up, and that two readings in play differ there.
@@ -74,14 +63,16 @@ fn smallest_left_open(survey: Frozen<Survey>, answers: [Answer], settings: Setti
 // For each member of the tie that's settled, this gives the smallest situation that isn't avoided
 // and that the real answers alone would leave open, if there is one.
 pub fn questions(tie: Tie) -> List<Situation?> {
+  real = real_answers(tie)
+
   // This saves narrowing the readings again.
-  if tie.inquiries.all(each => real_answers(each).size == each.answers.size) {
+  if real.size == tie.inquiries.sum(each => each.answers.size) {
     return List.filled(tie.inquiries.size, none)
   }
 
-  settings = real_settings(tie)
+  settings = ties.settings_in_play(tie.inquiries.map(each => each.survey), real)
   tie.inquiries.map(each => if each.standing.verdict == :settled {
-    smallest_left_open(each.survey, real_answers(each), settings)
+    smallest_left_open(each.survey, narrowing.about(each.survey, real), settings)
   } else {
     none
   })
