@@ -14,7 +14,14 @@ import ./situations { Input, Situation, is_in_range }
 import ./survey { Survey, agree_in_range, agree_unless_avoided }
 import ./wording
 
-pub data TestCase { situation: Situation, score: Fraction }
+// Why a situation is tested.
+pub type Reason =
+  | answered(sources: List<Text>)
+  | readings_differ
+  | range_end
+  | smallest  // None of the other cases can come up in play.
+
+pub data TestCase { situation: Situation, score: Fraction, reason: Reason }
 
 // Everything at its lowest, each input alone at its highest, and everything at its highest.
 fn extremes(inputs: [Input]) -> List<Situation> {
@@ -92,6 +99,37 @@ fn last_resorts(survey: Survey, rule: Rule, tested: [Situation]) -> List<Situati
   needed
 }
 
+// Gives each situation that was answered, with where its answers are written.
+fn answered(answers: [Answer]) -> Map<Situation, Reason> {
+  claim every situation: List<Int> {
+    result.has(situation) == any answer in answers { answer.situation == situation }
+  }
+
+  var reasons = Map<Situation, Reason>()
+  for done, answer in answers {
+    invariant every situation: List<Int> {
+      reasons.has(situation) == any earlier in answers[..done] { earlier.situation == situation }
+    }
+
+    if edit reasons.get_or_insert(answer.situation, :answered([])) is :answered(sources) {
+      sources.push(answer.source)
+    }
+  }
+
+  reasons
+}
+
+// A situation that's already chosen keeps its place and its reason.
+fn choose(edit chosen: Map<Situation, Reason>, situations: [Situation], reason: Reason) {
+  claim every situation: List<Int> {
+    chosen.has(situation) == ((old chosen).has(situation) or situations.has(situation))
+  }
+
+  for situation in situations {
+    if not chosen.has(situation) { chosen[situation] = reason }
+  }
+}
+
 pub fn test_cases(survey: Survey, answers: [Answer], rule: Rule) -> List<TestCase> {
   claim passes(rule, result)
 
@@ -131,8 +169,9 @@ pub fn test_cases(survey: Survey, answers: [Answer], rule: Rule) -> List<TestCas
   }
 
   avoid = survey.formula.avoid
-  tested = answers.map(answer => answer.situation)
-    + survey.telling.filter(each => not is_avoided(avoid, each))
+  var chosen = answered(answers)
+  choose(edit chosen, survey.telling.filter(each => not is_avoided(avoid, each)), :readings_differ)
+  tested = chosen.keys()
   prove every each in survey.telling { tested.has(each) or is_avoided(avoid, each) }
   prove every other in survey.readings {
     if survey.readings.has(rule) and always_agree(rule, other, tested) {
@@ -141,17 +180,20 @@ pub fn test_cases(survey: Survey, answers: [Answer], rule: Rule) -> List<TestCas
   }
 
   needed = last_resorts(survey, rule, tested)
-  var chosen = Set.of(tested)
-  chosen.extend(needed)
-  chosen.extend(extremes(survey.formula.inputs).filter(each => not is_avoided(avoid, each)))
-  if chosen.all(each => is_avoided(avoid, each))
+  choose(edit chosen, needed, :readings_differ)
+  ends = extremes(survey.formula.inputs).filter(each => not is_avoided(avoid, each))
+  choose(edit chosen, ends, :range_end)
+  if chosen.all((each, _) => is_avoided(avoid, each))
       and searching.smallest_unavoided(Batches.new(survey.formula.inputs), avoid)
         is some(smallest) {
-    chosen.add(smallest)
+    choose(edit chosen, [smallest], :smallest)
   }
 
-  cases = chosen.keys()
-    .map(situation => TestCase { situation, score: merging.known_score(rule, situation) })
+  cases = chosen.map((situation, reason) => TestCase {
+    situation,
+    score: merging.known_score(rule, situation),
+    reason,
+  })
 
   prove every each in tested {
     any case in cases { case.situation == each }
@@ -175,20 +217,12 @@ pub fn test_cases(survey: Survey, answers: [Answer], rule: Rule) -> List<TestCas
   cases
 }
 
-fn reason_for(
-  survey: Survey,
-  answered: Map<Situation, List<Answer>>,
-  situation: Situation,
-) -> Text {
-  if answered.get(situation) is some(given) {
-    return "answered at {given.map(each => each.source).join(", ")}"
-  }
-
-  if survey.telling.has(situation) { return "readings differ here" }
-  if extremes(survey.formula.inputs).has(situation) {
-    "ends of the ranges"
-  } else {
-    "smallest situation"
+fn reason_text(reason: Reason) -> Text {
+  match reason {
+    :answered(sources) => "answered at {sources.join(", ")}"
+    :readings_differ => "readings differ here"
+    :range_end => "ends of the ranges"
+    :smallest => "smallest situation"
   }
 }
 
@@ -208,11 +242,10 @@ fn merged_with(inquiry: Inquiry) -> Int { inquiry.standing.in_play.size - 1 }
 
 fn cases_table(inquiry: Inquiry, rule: Rule) -> Text {
   inputs = inquiry.survey.formula.inputs
-  answered = inquiry.answers.group_by(answer => answer.situation)
   var rows: List<List<Text>> = [inputs.map(input => input.name) + ["score", "why"]]
   for case in test_cases(inquiry.survey, inquiry.answers, rule) {
     values = List.filled_by(inputs.size, at => inputs[at].value_text(case.situation[at]))
-    rows.push(values + ["{case.score}", reason_for(inquiry.survey, answered, case.situation)])
+    rows.push(values + ["{case.score}", reason_text(case.reason)])
   }
 
   unicode.format_table(rows, List.filled(inputs.size + 1, unicode.Align.right))
