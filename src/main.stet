@@ -1,7 +1,6 @@
 // The command line, and all that it reads and writes.
 import cli
 import io
-import json
 import system
 import ./answers { Answer }
 import ./avoiding
@@ -12,9 +11,8 @@ import ./merging
 import ./narrowing { Inquiry }
 import ./report
 import ./resting
-import ./rule { Rule }
 import ./rulebook
-import ./ruling
+import ./ruling { Ruling }
 import ./sheet
 import ./situations { Situation }
 import ./survey { Survey }
@@ -229,20 +227,14 @@ fn warn_about_rules(narrowed: Narrowed) {
 
 fn print_rules(narrowed: Narrowed, is_json: Bool) -> Exit {
   rules = narrowed.ties.map(tie => tie.rules())
-  var settled = List<(Inquiry, Rule)>()
+  var rulings = List<Ruling>()
   for place in narrowed.shown {
     if rules[place.tie][place.member] is some(rule) {
-      settled.push((narrowed.inquiry(place), rule))
+      rulings.push(Ruling.new(narrowed.inquiry(place), rule))
     }
   }
 
-  if is_json {
-    exported = settled.map(((inquiry, rule)) => ruling.exported(inquiry, rule))
-    print("{json.pretty(json.encode(exported))}\n")
-  } else {
-    print(settled.map(((inquiry, rule)) => ruling.text(inquiry, rule)).join("\n"))
-  }
-
+  print(if is_json { report.rules_as_json(rulings) } else { report.rules(rulings) })
   warn_about_rules(narrowed)
   show_unfinished(narrowed)
 }

@@ -1,18 +1,22 @@
 // The text that the commands print.
+import json { Json }
 import unicode
 import ./answers
 import ./avoiding { Undefined }
 import ./conflicts { Conflict }
 import ./conventions { Convention, Settings }
 import ./formula { Formula, Label }
-import ./fraction { Fraction }
+import ./fraction { Fraction, Rounding }
 import ./merging { Unscorable, separates }
 import ./narrowing { Inquiry }
 import ./rule { Rule }
+import ./ruling { Reason, Ruling, TestCase }
 import ./situations { Input, Situation, is_in_range }
 import ./survey { Survey }
 import ./ties { Tie }
 import ./wording
+
+part report_rules
 
 pub fn readings(inquiry: Inquiry) -> Text {
   Inquiry { survey, standing, .. } = inquiry
