@@ -54,7 +54,11 @@ type Interview { formulas: List<Formula>, earlier: List<Answer>, save_path: Path
 // The file is read each time, so answers that another run has saved there count at once.
 fn Interview.answers(self) -> List<Answer> {
   exists = io.exists(@save_path) catch e { fail bad_input("{e.unquoted()}") }
-  if exists { @earlier + read_answers(@save_path, @save_name, @formulas) } else { @earlier }
+  if exists {
+    @earlier + loading.read_answers(@save_path, @save_name, @formulas)
+  } else {
+    @earlier
+  }
 }
 
 // What the designer has put off in this run, for one formula. `next` sets all of it aside.

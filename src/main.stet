@@ -3,22 +3,20 @@ import cli
 import io
 import system
 import ./answers { Answer }
-import ./avoiding
 import ./choosing
+import ./exits { Exit, Failure, bad_input }
 import ./formula { Formula }
 import ./fraction { Fraction }
+import ./loading
 import ./merging
 import ./narrowing { Inquiry }
 import ./report
 import ./resting
-import ./rulebook
 import ./ruling { Ruling }
 import ./sheet
 import ./situations { Situation }
 import ./survey { Survey }
 import ./ties { Place, Tie }
-import ./tokens { Mistake }
-import ./ways
 
 part interview
 
@@ -54,57 +52,10 @@ AskOptions is cli.Cli { save as "--save FILE" }
 RuleOptions is cli.Cli
 Options is cli.Cli { formula as "-f --formula NAME", command as "COMMAND" }
 
-table Exit     | code: u8 {
-  done         | 0
-  contradicted | 1
-  bad_input    | 2
-  unsettled    | 3
-  write_failed | 4
-}
-
-// Ends the run with a message on standard error.
-data Failure { exit: Exit, message: Text }
-
-fn bad_input(message: Str) -> Failure { Failure { exit: :bad_input, message } }
-
-fn bad_line(file_name: Str, mistake: Mistake) -> Failure {
-  bad_input("{file_name}:{mistake.line}: {mistake.message}")
-}
-
 fn print(text: Str) {
   io.with_stdout(add => add(text)) catch e {
     fail Failure { exit: :write_failed, message: "the output is incomplete: {e.text()}" }
   }
-}
-
-fn read_rulebook(file: cli.File) -> List<Formula> {
-  text = io.read_text(file.path()) catch e { fail bad_input("{e.unquoted()}") }
-  formulas = rulebook.parse(text) catch e { fail bad_line(file.text(), e) }
-  for formula in formulas {
-    for label in formula.unlinked { io.print_error(report.unlinked(file.text(), label)) }
-  }
-
-  formulas
-}
-
-fn read_answers(path: Path, file_name: Str, formulas: [Formula]) -> List<Answer> {
-  text = io.read_text(path) catch e { fail bad_input("{e.unquoted()}") }
-  answers.parse(text, file_name, formulas) catch e { fail bad_line(file_name, e) }
-}
-
-fn is_same_file(first: cli.File, second: cli.File) -> Bool {
-  io.is_same_file(first.path(), second.path()) catch e { fail bad_input("{e.unquoted()}") }
-}
-
-// A file is read once, however often it's named.
-fn read_all_answers(files: [cli.File], formulas: [Formula]) -> List<Answer> {
-  var given = List<Answer>()
-  for at, file in files {
-    if files[..at].any(earlier => is_same_file(earlier, file)) { continue }
-    given.append(read_answers(file.path(), file.text(), formulas))
-  }
-
-  given
 }
 
 // The formulas that a run works on, tie by tie. Those that it prints and asks about are `shown`.
@@ -119,60 +70,23 @@ fn Surveyed.narrowed(self, given: [Answer]) -> Narrowed {
 
 fn Narrowed.inquiry(self, place: Place) -> read Inquiry { @ties[place.tie].inquiries[place.member] }
 
-// Returns the formula that `--formula` names and those that are tied to it, or else all of them.
-fn choose(formulas: [Formula], name: Text?) -> List<Formula> {
-  wanted = name else return formulas
-  named = formulas.find_where(each => each.name == wanted) else {
-    known = formulas.map(each => each.name).join(", ")
-    fail bad_input("there's no formula named `{wanted}`. The rulebook has {known}")
-  }
-
-  places = ties.places(formulas)
-  var chosen = List<Formula>()
-  for at, formula in formulas {
-    if places[at].tie == places[named].tie { chosen.push(formula) }
-  }
-
-  chosen
-}
-
 fn survey_chosen(formulas: [Formula], name: Text?) -> Surveyed {
-  // All are counted first, so that a refusal doesn't wait for an earlier formula's survey.
-  chosen = choose(formulas, name)
-  if chosen.first_where(each => ways.count(each) is none) is some(refused) {
-    fail bad_input(
-      "{refused.name}: its choices and orders can be taken in more than {ways.limit.with_commas()} "
-        + "ways, which is the limit. Put fewer lines in an `any order`, settle some choices, "
-        + "or link them with a name"
-    )
-  }
-
+  surveys = loading.survey_chosen(formulas, name)
+  places = ties.places(surveys.map(survey => survey.formula))
   var tied = List<List<Frozen<Survey>>>(), shown = List<Place>()
-  for at, place in ties.places(chosen) {
-    each = chosen[at]
-    if name is none or name == each.name { shown.push(place) }
-    if each.is_large() {
-      io.print_error(
-        "{each.name}: this may take a long time. Smaller ranges or fewer choices would shorten it."
-      )
-    }
-
-    if avoiding.find_undefined(each.avoid, each.inputs) is some(problem) {
-      fail bad_input("{each.name}: {report.undefined(each.inputs, problem)}")
-    }
-
+  for at, survey in take surveys {
+    place = places[at]
+    if name is none or name == survey.formula.name { shown.push(place) }
     if place.member == 0 { tied.push([]) }
-    tied[place.tie].push(Frozen.of(Survey.new(each) catch e {
-      fail bad_input("{each.name}: {report.unscorable(each.inputs, e)}")
-    }))
+    tied[place.tie].push(Frozen.of(survey))
   }
 
   Surveyed { tied, shown }
 }
 
 fn load(rulebook_file: cli.File, answer_files: [cli.File], name: Text?) -> Narrowed {
-  formulas = read_rulebook(rulebook_file)
-  given = read_all_answers(answer_files, formulas)
+  formulas = loading.read_rulebook(rulebook_file)
+  given = loading.read_all_answers(answer_files, formulas)
   survey_chosen(formulas, name).narrowed(given)
 }
 
@@ -252,9 +166,9 @@ fn run(options: Options) -> Exit {
       show_contradictions(narrowed)
     }
     :ask(rulebook_file, answer_files, ask) => {
-      formulas = read_rulebook(rulebook_file)
-      other_files = answer_files.filter(file => not is_same_file(file, ask.save))
-      earlier = read_all_answers(other_files, formulas)
+      formulas = loading.read_rulebook(rulebook_file)
+      other_files = answer_files.filter(file => not loading.is_same_file(file, ask.save))
+      earlier = loading.read_all_answers(other_files, formulas)
       surveyed = survey_chosen(formulas, options.formula)
       Interview { formulas, earlier, save_path: ask.save.path(), save_name: ask.save.text() }.run(
         surveyed

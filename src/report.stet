@@ -14,6 +14,7 @@ import ./ruling { Reason, Ruling, TestCase }
 import ./situations { Input, Situation, is_in_range }
 import ./survey { Survey }
 import ./ties { Tie }
+import ./ways
 import ./wording
 
 part report_rules
@@ -40,14 +41,26 @@ fn when_text(inputs: [Input], situation: [Int]) -> Text {
   if inputs.is_empty() { "" } else { " when {situations.describe(inputs, situation)}" }
 }
 
-pub fn unscorable(inputs: [Input], problem: Unscorable) -> Text {
-  place = when_text(inputs, problem.situation)
-  "the reading `{wording.rule_text(inputs, problem.reading)}` {problem.error.message}{place}"
+pub fn unscorable(formula: Formula, problem: Unscorable) -> Text {
+  reading = wording.rule_text(formula.inputs, problem.reading)
+  place = when_text(formula.inputs, problem.situation)
+  "{formula.name}: the reading `{reading}` {problem.error.message}{place}"
 }
 
-pub fn undefined(inputs: [Input], problem: Undefined) -> Text {
-  place = when_text(inputs, problem.situation)
-  "`avoid {wording.condition_text(inputs, problem.condition)}` {problem.error.message}{place}"
+pub fn undefined(formula: Formula, problem: Undefined) -> Text {
+  condition = wording.condition_text(formula.inputs, problem.condition)
+  place = when_text(formula.inputs, problem.situation)
+  "{formula.name}: `avoid {condition}` {problem.error.message}{place}"
+}
+
+pub fn too_many_ways(formula: Formula) -> Text {
+  "{formula.name}: its choices and orders can be taken in more than {ways.limit.with_commas()} "
+    + "ways, which is the limit. Put fewer lines in an `any order`, settle some choices, "
+    + "or link them with a name"
+}
+
+pub fn slow(formula: Formula) -> Text {
+  "{formula.name}: this may take a long time. Smaller ranges or fewer choices would shorten it."
 }
 
 pub fn unlinked(file_name: Str, label: Label) -> Text {
