@@ -49,7 +49,17 @@ fn save_answer(path: Path, line: Str) {
   }
 }
 
-type Interview { formulas: List<Formula>, earlier: List<Answer>, save_path: Path, save_name: Text }
+// What the designer has put off in this run, for one formula. `next` sets all of it aside.
+type PutOff { skipped: Set<Situation> = Set(), is_set_aside: Bool = false }
+
+type Interview {
+  scope: Scope,
+  formulas: List<Formula>,  // An answer may be about any of the rulebook's formulas.
+  earlier: List<Answer>,    // These are from the files other than the one that's saved to.
+  save_path: Path,
+  save_name: Text,
+  put_off: Map<Text, PutOff> = Map(),  // This has each shown formula, by its name.
+}
 
 // The file is read each time, so answers that another run has saved there count at once.
 fn Interview.answers(self) -> List<Answer> {
@@ -61,63 +71,58 @@ fn Interview.answers(self) -> List<Answer> {
   }
 }
 
-// What the designer has put off in this run, for one formula. `next` sets all of it aside.
-type PutOff { skipped: Set<Situation> = Set(), is_set_aside: Bool = false }
-
-// Says whether a formula that's tied to the one shown `at` has a question that isn't avoided. Its
+// Says whether a shown formula that's tied to this one has a question that isn't avoided. Its
 // answer may make an avoided question needless.
-fn can_ask_elsewhere(surveyed: Surveyed, at: Size, given: [Answer], put_off: [PutOff]) -> Bool {
-  tie = surveyed.shown[at].tie
-  if surveyed.tied[tie].size == 1 { return false }
+fn Interview.can_ask_elsewhere(self, name: Str, given: [Answer]) -> Bool {
+  tied = @scope.tied_with(name)
+  if tied.size == 1 { return false }
 
-  inquiries = Tie.new(surveyed.tied[tie], given).inquiries
-  for other, place in surveyed.shown {
-    if other == at or place.tie != tie or put_off[other].is_set_aside { continue }
-    question = choosing.next_question(inquiries[place.member], put_off[other].skipped) else continue
-    if not inquiries[place.member].avoids(question) { return true }
+  for other in Tie.new(tied, given).inquiries {
+    put_off = @put_off.get(other.name()) else continue
+    if other.name() == name or put_off.is_set_aside { continue }
+    question = choosing.next_question(other, put_off.skipped) else continue
+    if not other.avoids(question) { return true }
   }
 
   false
 }
 
-// Asks about the formula shown `at` until there's nothing to ask for now, or the designer moves on.
-// Returns false if they quit.
-fn Interview.ask_about(self, surveyed: Surveyed, at: Size, edit put_off: [PutOff]) -> Bool {
+// Asks about one formula until there's nothing to ask for now, or the designer moves on. Returns
+// false if they quit.
+fn Interview.ask_about(edit self, name: Str) -> Bool {
   // Only the designer can leave a formula that still has a question, unless that can wait.
   claim if succeeds {
     last read_reply returned :next
       or last read_reply returned :quit
       or last choosing.next_question returned none
-      or last can_ask_elsewhere returned true
+      or last Interview.can_ask_elsewhere returned true
   }
 
   claim if succeeds and not result { last read_reply returned :quit }
   claim before save_answer(_, _) { last read_reply returned :score(_) }
 
-  tied = surveyed.tied[surveyed.shown[at].tie]
-  survey = tied[surveyed.shown[at].member]
   loop {
     given = @answers()
-    inquiry = Inquiry.new(survey, given, ties.settings_in_play(tied, given))
-    situation = choosing.next_question(inquiry, put_off[at].skipped) else {
+    inquiry = @scope.inquiry(name, given)
+    situation = choosing.next_question(inquiry, @put_off[name].skipped) else {
       if inquiry.standing.verdict != :open { print("{report.introduction(inquiry)}\n") }
       return true
     }
 
-    if inquiry.avoids(situation) and can_ask_elsewhere(surveyed, at, given, put_off) { return true }
+    if inquiry.avoids(situation) and @can_ask_elsewhere(name, given) { return true }
 
     print(report.introduction(inquiry) + report.question(inquiry, situation))
     reply = read_reply(inquiry, situation)
     if reply is :score(score) {
-      save_answer(@save_path, answers.line_text(survey.formula, situation, score))
+      save_answer(@save_path, answers.line_text(inquiry.survey.formula, situation, score))
     }
 
     print("\n")
     match reply {
       :score(_) => {}
-      :skip => put_off[at].skipped.add(situation)
+      :skip => @put_off[name].skipped.add(situation)
       :next => {
-        put_off[at].is_set_aside = true
+        @put_off[name].is_set_aside = true
         return true
       }
       :quit => return false
@@ -136,37 +141,37 @@ fn sync_if_present(path: Path) {
 }
 
 // Returns the shown formulas that still have a question, and that the designer hasn't set aside.
-fn still_due(narrowed: Narrowed, put_off: [PutOff]) -> List<Size> {
-  claim every at, place in narrowed.shown {
-    result.has(at)
-      or put_off[at].is_set_aside
-      or choosing.next_question(narrowed.inquiry(place), put_off[at].skipped) is none
+fn Interview.still_due(self, progress: Progress) -> List<Text> {
+  claim every inquiry in progress.inquiries() {
+    result.has(inquiry.name())
+      or @put_off[inquiry.name()].is_set_aside
+      or choosing.next_question(inquiry, @put_off[inquiry.name()].skipped) is none
   }
 
-  positions: List<Size> = List.filled_by(narrowed.shown.size, at => at)
-  positions.filter(
-    at => not put_off[at].is_set_aside
-      and choosing.next_question(narrowed.inquiry(narrowed.shown[at]), put_off[at].skipped)
-        is not none
-  )
+  due = progress.inquiries().filter(inquiry => {
+    put_off = @put_off[inquiry.name()]
+    not put_off.is_set_aside and choosing.next_question(inquiry, put_off.skipped) is not none
+  })
+
+  due.map(inquiry => inquiry.name())
 }
 
-fn Interview.run(self, surveyed: Surveyed) -> Exit {
+fn Interview.run(edit self) -> Exit {
   // A question that had to wait is never forgotten.
   claim if succeeds {
-    last Interview.ask_about returned false or last still_due returned []
+    last Interview.ask_about returned false or last Interview.still_due returned []
   }
 
   sync_if_present(@save_path)
-  var put_off = List.filled(surveyed.shown.size, PutOff {})
-  var due: List<Size> = List.filled_by(surveyed.shown.size, at => at)
+  var due = @scope.shown_names()
+  @put_off = Map.of(due, name => (name, PutOff {}))
   loop {
-    has_quit = not due.all(at => @ask_about(surveyed, at, edit put_off))
-    narrowed = surveyed.narrowed(@answers())
-    if has_quit { return show_unfinished(narrowed) }
+    has_quit = not due.all(name => @ask_about(name))
+    progress = @scope.progress(@answers())
+    if has_quit { return show_unfinished(progress) }
 
     // A formula that this run has passed may be waiting, or a correction may have reopened it.
-    due = still_due(narrowed, put_off)
-    if due.is_empty() { return show_unfinished(narrowed) }
+    due = @still_due(progress)
+    if due.is_empty() { return show_unfinished(progress) }
   }
 }

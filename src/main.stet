@@ -7,6 +7,7 @@ import ./choosing
 import ./exits { Exit, Failure, bad_input }
 import ./formula { Formula }
 import ./fraction { Fraction }
+import ./scope { Scope, Progress }
 import ./loading
 import ./merging
 import ./narrowing { Inquiry }
@@ -15,8 +16,7 @@ import ./resting
 import ./ruling { Ruling }
 import ./sheet
 import ./situations { Situation }
-import ./survey { Survey }
-import ./ties { Place, Tie }
+import ./ties { Tie }
 
 part interview
 
@@ -58,42 +58,17 @@ fn print(text: Str) {
   }
 }
 
-// The formulas that a run works on, tie by tie. Those that it prints and asks about are `shown`.
-data Surveyed { tied: List<List<Frozen<Survey>>>, shown: List<Place> }
-
-// The same, once the answers have narrowed them.
-data Narrowed { ties: List<Tie>, shown: List<Place> }
-
-fn Surveyed.narrowed(self, given: [Answer]) -> Narrowed {
-  Narrowed { ties: @tied.map(surveys => Tie.new(surveys, given)), shown: @shown }
-}
-
-fn Narrowed.inquiry(self, place: Place) -> read Inquiry { @ties[place.tie].inquiries[place.member] }
-
-fn survey_chosen(formulas: [Formula], name: Text?) -> Surveyed {
-  surveys = loading.survey_chosen(formulas, name)
-  places = ties.places(surveys.map(survey => survey.formula))
-  var tied = List<List<Frozen<Survey>>>(), shown = List<Place>()
-  for at, survey in take surveys {
-    place = places[at]
-    if name is none or name == survey.formula.name { shown.push(place) }
-    if place.member == 0 { tied.push([]) }
-    tied[place.tie].push(Frozen.of(survey))
-  }
-
-  Surveyed { tied, shown }
-}
-
-fn load(rulebook_file: cli.File, answer_files: [cli.File], name: Text?) -> Narrowed {
+// Reads the files, tries every reading, and narrows the readings by the answers.
+fn load(rulebook_file: cli.File, answer_files: [cli.File], only: Text?) -> Progress {
   formulas = loading.read_rulebook(rulebook_file)
   given = loading.read_all_answers(answer_files, formulas)
-  survey_chosen(formulas, name).narrowed(given)
+  Scope.new(loading.survey_chosen(formulas, only), only).progress(given)
 }
 
 // These go to standard error, so that they're seen even when the output goes to a file.
-fn show_contradictions(narrowed: Narrowed) -> Exit {
+fn show_contradictions(progress: Progress) -> Exit {
   var exit = Exit.done
-  for tie in narrowed.ties {
+  for tie in progress.ties {
     if tie.is_contradicted() {
       io.print_error(report.contradiction(tie))
       exit = :contradicted
@@ -104,75 +79,71 @@ fn show_contradictions(narrowed: Narrowed) -> Exit {
 }
 
 // Says on standard error why each formula that isn't settled has no rule yet.
-fn show_unfinished(narrowed: Narrowed) -> Exit {
-  open = narrowed.shown.filter(place => narrowed.inquiry(place).standing.verdict == :open)
-  for place in open { io.print_error(report.unsettled(narrowed.inquiry(place))) }
-  exit = show_contradictions(narrowed)
+fn show_unfinished(progress: Progress) -> Exit {
+  open = progress.inquiries().filter(inquiry => inquiry.standing.verdict == :open)
+  for inquiry in open { io.print_error(report.unsettled(inquiry)) }
+  exit = show_contradictions(progress)
   if exit == :done and not open.is_empty() { :unsettled } else { exit }
 }
 
-// A sheet for one formula can't leave anything to the questions about the others.
-fn print_sheet(narrowed: Narrowed, is_whole: Bool) {
-  chosen = narrowed.ties.map(tie => if is_whole {
+fn print_sheet(progress: Progress, is_whole: Bool) {
+  // A sheet for one formula can't leave anything to the questions about the others.
+  chosen = progress.inquiries_with(tie => if is_whole {
     sheet.questions(tie)
   } else {
     tie.inquiries.map(each => each.standing.questions)
   })
 
-  print(report.sheet(narrowed.shown.map(place => report.Section {
-    inquiry: narrowed.inquiry(place),
-    questions: chosen[place.tie][place.member],
-  })))
+  print(report.sheet(chosen.map(((inquiry, questions)) => report.Section { inquiry, questions })))
 }
 
 // These go to standard error, and change neither the rules nor the exit code.
-fn warn_about_rules(narrowed: Narrowed) {
-  resting_questions = narrowed.ties.map(tie => resting.questions(tie))
-  for place in narrowed.shown {
-    if narrowed.inquiry(place).standing.verdict != :settled { continue }
-    formula = narrowed.inquiry(place).survey.formula
-    if resting_questions[place.tie][place.member] is some(question) {
-      io.print_error(report.resting(formula, question))
-    }
-
+fn warn_about_rules(progress: Progress) {
+  for (inquiry, left_open) in progress.inquiries_with(tie => resting.questions(tie)) {
+    if inquiry.standing.verdict != :settled { continue }
+    formula = inquiry.survey.formula
+    if left_open is some(situation) { io.print_error(report.resting(formula, situation)) }
     if ruling.is_avoided_everywhere(formula) { io.print_error(report.all_avoided(formula)) }
   }
 }
 
-fn print_rules(narrowed: Narrowed, is_json: Bool) -> Exit {
-  rules = narrowed.ties.map(tie => tie.rules())
+fn print_rules(progress: Progress, is_json: Bool) -> Exit {
   var rulings = List<Ruling>()
-  for place in narrowed.shown {
-    if rules[place.tie][place.member] is some(rule) {
-      rulings.push(Ruling.new(narrowed.inquiry(place), rule))
-    }
+  for (inquiry, chosen) in progress.inquiries_with(tie => tie.rules()) {
+    if chosen is some(rule) { rulings.push(Ruling.new(inquiry, rule)) }
   }
 
   print(if is_json { report.rules_as_json(rulings) } else { report.rules(rulings) })
-  warn_about_rules(narrowed)
-  show_unfinished(narrowed)
+  warn_about_rules(progress)
+  show_unfinished(progress)
 }
 
 fn run(options: Options) -> Exit {
   match options.command {
     :readings(rulebook_file, answer_files) => {
-      narrowed = load(rulebook_file, answer_files, options.formula)
-      print(narrowed.shown.map(place => report.readings(narrowed.inquiry(place))).join("\n"))
-      show_contradictions(narrowed)
+      progress = load(rulebook_file, answer_files, options.formula)
+      print(progress.inquiries().map(inquiry => report.readings(inquiry)).join("\n"))
+      show_contradictions(progress)
     }
     :questions(rulebook_file, answer_files) => {
-      narrowed = load(rulebook_file, answer_files, options.formula)
-      print_sheet(narrowed, options.formula is none)
-      show_contradictions(narrowed)
+      progress = load(rulebook_file, answer_files, options.formula)
+      print_sheet(progress, options.formula is none)
+      show_contradictions(progress)
     }
     :ask(rulebook_file, answer_files, ask) => {
       formulas = loading.read_rulebook(rulebook_file)
       other_files = answer_files.filter(file => not loading.is_same_file(file, ask.save))
       earlier = loading.read_all_answers(other_files, formulas)
-      surveyed = survey_chosen(formulas, options.formula)
-      Interview { formulas, earlier, save_path: ask.save.path(), save_name: ask.save.text() }.run(
-        surveyed
-      )
+      scope = Scope.new(loading.survey_chosen(formulas, options.formula), options.formula)
+      var interview = Interview {
+        scope,
+        formulas,
+        earlier,
+        save_path: ask.save.path(),
+        save_name: ask.save.text(),
+      }
+
+      interview.run()
     }
     :rule(rulebook_file, answer_files, format) =>
       print_rules(load(rulebook_file, answer_files, options.formula), format.json)

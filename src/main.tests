@@ -533,7 +533,7 @@ const ten_bonuses =
 fn refusal_in_little_memory(text: Str) -> Text? {
   tasks.isolated(limits: tasks.Limits { memory: 16 << 20 }, () => {
     formulas = rulebook.parse(text)
-    _ = survey_chosen(formulas, none) catch failure { return some(failure.message) }
+    _ = loading.survey_chosen(formulas, none) catch failure { return some(failure.message) }
     none
   })
 }

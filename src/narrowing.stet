@@ -144,6 +144,8 @@ pub type Inquiry {
   claim questions_tell_groups_apart(@standing)
   claim verdict_is_not_a_guess(@standing)
 
+pub fn Inquiry.name(self) -> Str { @survey.formula.name }
+
 pub fn Inquiry.avoids(self, situation: [Int]) -> Bool {
   is_avoided(@survey.formula.avoid, situation)
 }
