@@ -1,5 +1,5 @@
 // The ask command, which puts one question at a time to the designer.
-part of main
+part of commands
 
 type Reply = score(Fraction) | skip | next | quit
 

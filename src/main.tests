@@ -5,6 +5,7 @@ import server/scenarios {
   write_file,
 }
 import tasks
+import ./loading
 import ./rulebook
 
 const game = """
