@@ -577,7 +577,7 @@ pub fn resting_warning(situation: Str) -> Text {
     + "smallest open question is:\n  {situation} => ?\n"
 }
 
-test "rule warns when an avoided answer decides a real score" with scenarios {
+test "rule warns when an avoided answer decides an unavoided score" with scenarios {
   with_tool(() => {
     write_file("rules", shared_prize)
     write_file("ann.txt", "m: players=2 tied=3 => 4\n")

@@ -1,4 +1,5 @@
-// The situations that can't come up in play, by a formula's `avoid` lines.
+// The situations that can't come up in play, by a formula's `avoid` lines. Those are called
+// avoided, and the others unavoided.
 import ./batches { Batches }
 import ./fraction { ArithmeticError }
 import ./rule { Condition }
@@ -39,12 +40,12 @@ fn avoided_last(avoid: [Condition], take by_size: List<Situation>) -> List<Situa
   claim is_best_first(avoid, result)
 
   if avoid.is_empty() { return by_size }
-  var possible = List<Situation>(), avoided = List<Situation>()
+  var unavoided = List<Situation>(), avoided = List<Situation>()
   for situation in take by_size {
-    if is_avoided(avoid, situation) { avoided.push(situation) } else { possible.push(situation) }
+    if is_avoided(avoid, situation) { avoided.push(situation) } else { unavoided.push(situation) }
   }
 
-  possible + avoided
+  unavoided + avoided
 }
 
 // Situations that are equally good stay in the order that they had.

@@ -18,6 +18,7 @@ import ./report
 import ./resting
 import ./ruling { Ruling }
 import ./scope { Progress, Scope }
+import ./searching
 import ./sheet
 import ./situations { Situation }
 import ./ties { Tie }
@@ -93,11 +94,11 @@ fn print(text: Str) {
 
 // These go to standard error, and change neither the rules nor the exit code.
 fn warn_about_rules(progress: Progress) {
-  for (inquiry, left_open) in progress.inquiries_with(tie => resting.questions(tie)) {
+  for (inquiry, left_open) in progress.inquiries_with(tie => resting.left_open(tie)) {
     if inquiry.standing.verdict != :settled { continue }
     formula = inquiry.survey.formula
     if left_open is some(situation) { io.print_error(report.resting(formula, situation)) }
-    if ruling.is_avoided_everywhere(formula) { io.print_error(report.all_avoided(formula)) }
+    if searching.is_avoided_everywhere(formula) { io.print_error(report.all_avoided(formula)) }
   }
 }
 

@@ -18,25 +18,26 @@ pub fn Conflict.answers(self) -> List<Answer> {
   }
 }
 
-spec fn gives(reading: Rule, answer: Answer) -> Bool {
+// This is `narrowing.fits` again, kept apart so that the claims don't rest on the code they check.
+spec fn fits_one(reading: Rule, answer: Answer) -> Bool {
   outcome(reading, answer.situation) == :points(answer.score)
 }
 
-spec fn is_possible(readings: [Rule], answers: [Answer]) -> Bool {
+spec fn some_reading_fits(readings: [Rule], answers: [Answer]) -> Bool {
   any reading in readings { fits_all(reading, answers) }
 }
 
 // Says that these answers can't all be right, and that it takes every one of them to show it.
 spec fn is_minimal_clash(readings: [Rule], clash: [Answer]) -> Bool {
-  not is_possible(readings, clash) and every dropped in clash {
+  not some_reading_fits(readings, clash) and every dropped in clash {
     any reading in readings {
-      every other in clash { other == dropped or gives(reading, other) }
+      every other in clash { other == dropped or fits_one(reading, other) }
     }
   }
 }
 
 // Says that this is what its case of Conflict promises, and is made of answers that were given.
-spec fn is_real(readings: [Rule], answers: [Answer], conflict: Conflict) -> Bool {
+spec fn is_valid(readings: [Rule], answers: [Answer], conflict: Conflict) -> Bool {
   match conflict {
     :same_situation(group) => is_disagreement(answers, group)
     :no_reading(clash) => is_among(answers, clash) and is_minimal_clash(readings, clash)
@@ -214,8 +215,8 @@ fn answers_at(answers: [Answer], positions: [Size]) -> List<Answer> {
 // Returns nothing if some reading fits all the answers. Otherwise every answer that takes part in
 // any contradiction is in one of the conflicts, so that none is favored by going unmentioned.
 pub fn find(readings: [Rule], answers: [Answer]) -> List<Conflict> {
-  claim every conflict in result { is_real(readings, answers, conflict) }
-  claim if readings.size > 0 { result.is_empty() == is_possible(readings, answers) }
+  claim every conflict in result { is_valid(readings, answers, conflict) }
+  claim if readings.size > 0 { result.is_empty() == some_reading_fits(readings, answers) }
 
   // Two scores for one situation are shown side by side.
   claim every first in answers {
@@ -241,7 +242,7 @@ pub fn find(readings: [Rule], answers: [Answer]) -> List<Conflict> {
     invariant every earlier in groups[..done] { are_together(conflicts, answers, earlier) }
 
     conflict = Conflict.same_situation(answers_at(answers, group))
-    proof disagreement_is_real(readings, answers, group, conflict)
+    proof disagreement_is_valid(readings, answers, group, conflict)
     proof showing_more(conflicts, answers, conflict)
     conflicts.push(conflict)
     shown.extend(group)
@@ -251,7 +252,7 @@ pub fn find(readings: [Rule], answers: [Answer]) -> List<Conflict> {
   best = best_fits(readings, answers)
   evidence = best.map(fitted => evidence_for(best, fitted))
   for at in 0..answers.size {
-    invariant every conflict in conflicts { is_real(readings, answers, conflict) }
+    invariant every conflict in conflicts { is_valid(readings, answers, conflict) }
     invariant every group in groups { are_together(conflicts, answers, group) }
 
     // An answer is only passed over if every best fit has it, and then no clash needs it.
@@ -263,12 +264,12 @@ pub fn find(readings: [Rule], answers: [Answer]) -> List<Conflict> {
     opposed = best.find_where(each => not each.has(at)) else continue
     clash = clash_with(best, evidence[opposed], at)
     conflict = Conflict.no_reading(answers_at(answers, clash))
-    proof clash_is_real(readings, answers, best, clash, conflict)
+    proof clash_is_valid(readings, answers, best, clash, conflict)
     conflicts.push(conflict)
     shown.extend(clash)
   }
 
   proof nothing_is_left_out(readings, answers, best, conflicts, shown)
-  proof real_conflicts_are_impossible(readings, answers, conflicts)
+  proof no_reading_fits_a_conflict(readings, answers, conflicts)
   conflicts
 }

@@ -45,23 +45,25 @@ test "separate contradictions are all shown, without the answers that aren't inv
   expect sources([(0, 0), (1, 2), (2, 0), (3, 1)]) == ["0 3", "1"]
 }
 
-fn is_possible(all_readings: [Rule], answers: [Answer]) -> Bool {
+fn some_reading_fits(all_readings: [Rule], answers: [Answer]) -> Bool {
   all_readings.any(reading => answers.all(each => reading.score(each.situation) == each.score))
 }
 
 fn is_least_clash(all_readings: [Rule], answers: [Answer]) -> Bool {
-  not is_possible(all_readings, answers)
-    and answers.all(dropped => is_possible(all_readings, answers.filter(each => each != dropped)))
+  not some_reading_fits(all_readings, answers)
+    and answers.all(
+      dropped => some_reading_fits(all_readings, answers.filter(each => each != dropped))
+    )
 }
 
 test "conflicts agree with a search of every subset" (given: Given) {
   all_readings = readings()
   answers = answers_of(given)
   found = find(all_readings, answers)
-  expect found.is_empty() == is_possible(all_readings, answers)
+  expect found.is_empty() == some_reading_fits(all_readings, answers)
 
   for conflict in found {
-    expect not is_possible(all_readings, conflict.answers())
+    expect not some_reading_fits(all_readings, conflict.answers())
     if conflict is :no_reading(clash) { expect is_least_clash(all_readings, clash) }
   }
 

@@ -244,7 +244,7 @@ test "the test cases are the answers, and the questions and ends that aren't avo
   needs_smallest = not drawn.is_avoided(0) and expected.all(at => drawn.is_avoided(at))
   if needs_smallest { expected.push(0) }
 
-  // There's a warning if the real answers alone would leave a real question.
+  // There's a warning if the unavoided answers alone would leave an unavoided question.
   left = rows.filter(row => answered.all(at => drawn.is_avoided(at) or row[at] == secret[at]))
   warning = match smallest_questions(left).first() {
     some(at) if not drawn.is_avoided(at) => resting_warning(situation_text(drawn, at))
@@ -302,7 +302,7 @@ fn situations_put(drawn: Drawn, text: Str) -> List<Size> {
   })
 }
 
-test "a sheet has the smallest questions, and the scores that are still possible" (seed: u64)
+test "a sheet has the smallest questions, and the scores of the readings in play" (seed: u64)
     with scenarios {
   var rng = random.new(seed)
   (drawn, all_rows) = drawing.draw_scored(edit rng)
@@ -394,13 +394,13 @@ test "ask leaves a formula open only when all that could narrow it is skipped" (
   })
 }
 
-fn is_possible(rows: [Row], cases: [Case]) -> Bool {
+fn some_reading_fits(rows: [Row], cases: [Case]) -> Bool {
   rows.any(row => cases.all(((at, score)) => row[at] == score))
 }
 
 fn is_minimal_clash(rows: [Row], cases: [Case]) -> Bool {
-  not is_possible(rows, cases)
-    and every at in 0..cases.size { is_possible(rows, cases[..at] + cases[at + 1..]) }
+  not some_reading_fits(rows, cases)
+    and every at in 0..cases.size { some_reading_fits(rows, cases[..at] + cases[at + 1..]) }
 }
 
 fn subsets(items: [Size]) -> List<List<Size>> {
@@ -461,7 +461,7 @@ test "the contradictions printed agree with a search of every subset" (seed: u64
     write_file("ann", "{answers}{situation_text(drawn, 0).replace("f:", "g:")} => 99")
     result = run_command("rule drawn ann")
     expect (drawn.text, answers, result.exit_code == 1)
-      == (drawn.text, answers, not is_possible(rows, given))
+      == (drawn.text, answers, not some_reading_fits(rows, given))
     if result.exit_code == 1 { expect result.stdout == output_of("rule drawn ann -f g") }
 
     found = read_conflicts(drawn, result.stderr, given)
@@ -488,7 +488,7 @@ test "the drawn answers often fit, and sometimes clash only three at a time" {
   for _ in 0..200 {
     (_, rows) = drawing.draw_scored(edit rng)
     given = draw_answers(edit rng, rows)
-    if is_possible(rows, given) { fitting += 1 }
+    if some_reading_fits(rows, given) { fitting += 1 }
     triples = subsets(List.filled_by(given.size, at => at)).filter(subset => subset.size == 3)
     if triples.any(triple => is_minimal_clash(rows, triple.map(at => given[at]))) { three_way += 1 }
   }

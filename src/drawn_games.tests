@@ -397,11 +397,13 @@ test "ask puts each formula's smallest open question, given the replies about al
   })
 }
 
-// Returns the smallest real question that a settled formula would have without avoided answers.
+// Returns the smallest unavoided question that a settled formula would have without avoided
+// answers.
 fn Game.resting_question(self, formula: Size) -> Question? {
   if @rows(formula).size != 1 { return none }
-  real = @answers.filter(each => not @is_avoided((each.formula, each.at)))
-  Game { ..self, answers: real }.own_questions(formula).first_where(each => not @is_avoided(each))
+  unavoided = @answers.filter(each => not @is_avoided((each.formula, each.at)))
+  Game { ..self, answers: unavoided }.own_questions(formula)
+    .first_where(each => not @is_avoided(each))
 }
 
 // Draws a game with `avoid` lines, whose designer means one version and answers here and there.
@@ -430,7 +432,7 @@ fn resting_warnings_in(stderr: Str) -> Text {
   found
 }
 
-test "rule warns of just the rules that the real answers would leave open in play" (seed: u64)
+test "rule warns of just the rules that the unavoided answers would leave open" (seed: u64)
     with scenarios {
   var rng = random.new(seed)
   game = draw_answered_game(edit rng)

@@ -4,7 +4,6 @@ import ./conventions { Convention, Settings, all_settings }
 import ./fraction { Fraction, Rounding }
 import ./rule { Comparison, Condition, Expression, Operator, Rule, Step }
 import ./situations { Input }
-import ./ways
 
 pub data Formula {
   name: Text,
@@ -201,14 +200,3 @@ pub fn Formula.readings(self) -> List<Rule> {
 
   @settings_by_reading().keys()
 }
-
-// Says whether listing and scoring the readings may take more than a few seconds, as it will after
-// a slip in a range or with a long `any order`.
-pub fn Formula.is_large(self) -> Bool {
-  situation_count = situations.count(@inputs) else return true
-  way_count = ways.count(self, many_readings) else return true
-  situation_count > many_scores / way_count
-}
-
-const many_readings = 100_000
-const many_scores = 50_000_000

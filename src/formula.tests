@@ -47,10 +47,3 @@ test "any order gives every order, and keeps each line's steps together" {
 test "the very same steps are one reading" {
   expect reading_texts([:any_order([[:halve], [:halve]])]) == ["halve, halve"]
 }
-
-test "a formula is large if it has many readings, or many scores to work out" {
-  wide = Input { name: "n", low: 1, high: 30_000_000 }
-  expect not Formula { name: "test", inputs: [wide], steps: [:halve] }.is_large()
-  expect Formula { name: "test", inputs: [wide], steps: [round_either_way(1)] }.is_large()
-  expect Formula { name: "test", steps: [:any_order(List.filled(20, [:halve]))] }.is_large()
-}

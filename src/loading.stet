@@ -64,7 +64,7 @@ fn choose(formulas: [Formula], name: Text?) -> List<Formula> {
 }
 
 fn survey_or_refuse(formula: Formula) -> Survey {
-  if formula.is_large() { io.print_error(report.slow(formula)) }
+  if survey.may_be_slow(formula) { io.print_error(report.slow(formula)) }
   if avoiding.find_undefined(formula.avoid, formula.inputs) is some(problem) {
     fail bad_input(report.undefined(formula, problem))
   }

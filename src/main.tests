@@ -442,7 +442,7 @@ test "whatever fails, an answer is saved whole or not at all" with scenarios {
   })
 }
 
-test "a contradiction sums up a long list of possible scores" with scenarios {
+test "a contradiction sums up a long list of scores" with scenarios {
   with_tool(() => {
     write_file("many", "formula f\nstart with \{6 | 2 | 3 | 4 | 5 | 0.5}")
     write_file("ann", "f: => 9")

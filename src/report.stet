@@ -69,7 +69,7 @@ pub fn unlinked(file_name: Str, label: Label) -> Text {
 }
 
 // Gives each score that these readings lead to, lowest first, with the first reading that does.
-fn possible_scores(readings: [Rule], situation: [Int]) -> List<(Fraction, Rule)> {
+fn distinct_scores(readings: [Rule], situation: [Int]) -> List<(Fraction, Rule)> {
   var first_with = Map<Fraction, Rule>()
   for reading in readings {
     score = merging.known_score(reading, situation)
@@ -95,7 +95,7 @@ fn conflict_text(survey: Survey, conflict: Conflict) -> Text {
 
   var rows = List<List<Text>>()
   for answer in conflict.answers() {
-    scores = possible_scores(survey.readings, answer.situation).map(((score, _)) => "{score}")
+    scores = distinct_scores(survey.readings, answer.situation).map(((score, _)) => "{score}")
     line = answers.line_text(survey.formula, answer.situation, answer.score)
     rows.push(["  {answer.source}", line, "(the readings give {scores_text(scores)})"])
   }
@@ -188,7 +188,8 @@ pub fn introduction(inquiry: Inquiry) -> Text {
 
 const avoided_mark = "This can't come up in play, but an answer here counts like any other."
 
-// Puts a situation to the designer, with one way of reaching each score that's still possible.
+// Puts a situation to the designer, with one way of reaching each score that a reading in play
+// gives.
 pub fn question(inquiry: Inquiry, situation: [Int]) -> Text {
   proved require is_in_range(inquiry.survey.formula.inputs, situation)
   proved require separates(inquiry.standing.in_play, situation)
@@ -199,7 +200,7 @@ pub fn question(inquiry: Inquiry, situation: [Int]) -> Text {
     facts.push(["  {input.label else input.name}:", input.value_text(situation[at])])
   }
 
-  options: List<List<Text>> = possible_scores(inquiry.standing.in_play, situation)
+  options: List<List<Text>> = distinct_scores(inquiry.standing.in_play, situation)
     .map(((score, reading)) => ["  {score}", working(inputs, reading, situation)])
 
   mark = if inquiry.avoids(situation) { "{avoided_mark}\n" } else { "" }

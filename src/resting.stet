@@ -1,5 +1,5 @@
 // Finds the rules that rest on answers about avoided situations, which the designer may have made
-// up. The other answers are called real.
+// up.
 import ./answers { Answer }
 import ./avoiding { is_avoided, is_no_worse }
 import ./conventions { Settings }
@@ -11,7 +11,7 @@ import ./survey { Survey }
 import ./ties { Tie }
 
 // Returns the answers about the tied formulas that aren't about avoided situations.
-fn real_answers(tie: Tie) -> List<Answer> {
+fn unavoided_answers(tie: Tie) -> List<Answer> {
   claim every answer: Answer {
     result.has(answer) == any inquiry in tie.inquiries {
       inquiry.answers.has(answer) and not inquiry.avoids(answer.situation)
@@ -61,18 +61,18 @@ fn smallest_left_open(survey: Frozen<Survey>, answers: [Answer], settings: Setti
 }
 
 // For each member of the tie that's settled, this gives the smallest situation that isn't avoided
-// and that the real answers alone would leave open, if there is one.
-pub fn questions(tie: Tie) -> List<Situation?> {
-  real = real_answers(tie)
+// and that the unavoided answers alone would leave open, if there is one.
+pub fn left_open(tie: Tie) -> List<Situation?> {
+  unavoided = unavoided_answers(tie)
 
   // This saves narrowing the readings again.
-  if real.size == tie.inquiries.sum(each => each.answers.size) {
+  if unavoided.size == tie.inquiries.sum(each => each.answers.size) {
     return List.filled(tie.inquiries.size, none)
   }
 
-  settings = ties.settings_in_play(tie.inquiries.map(each => each.survey), real)
+  settings = ties.settings_in_play(tie.inquiries.map(each => each.survey), unavoided)
   tie.inquiries.map(each => if each.standing.verdict == :settled {
-    smallest_left_open(each.survey, narrowing.about(each.survey, real), settings)
+    smallest_left_open(each.survey, narrowing.about(each.survey, unavoided), settings)
   } else {
     none
   })

@@ -2,13 +2,12 @@
 import ./answers { Answer }
 import ./avoiding { is_avoided }
 import ./batches { Batches }
-import ./formula { Formula }
 import ./fraction { Fraction }
 import ./merging { agree, always_agree, outcome }
 import ./narrowing { Inquiry }
 import ./rule { Rule }
 import ./searching
-import ./situations { Input, Situation, is_in_range }
+import ./situations { Situation, is_in_range }
 import ./survey { Survey, agree_in_range, agree_unless_avoided }
 
 // Why a situation is tested.
@@ -19,26 +18,6 @@ pub type Reason =
   | smallest  // None of the other cases can come up in play.
 
 pub data TestCase { situation: Situation, score: Fraction, reason: Reason }
-
-// Everything at its lowest, each input alone at its highest, and everything at its highest.
-fn extremes(inputs: [Input]) -> List<Situation> {
-  claim every situation in result { is_in_range(inputs, situation) }
-
-  lowest = inputs.map(input => input.low)
-  var found = [lowest] + List.filled(inputs.size, lowest) + [inputs.map(input => input.high)]
-  for at, input in inputs { found[at + 1][at] = input.high }
-  found
-}
-
-pub fn is_avoided_everywhere(formula: Formula) -> Bool {
-  claim result == every situation: List<Int> {
-    if is_in_range(formula.inputs, situation) { is_avoided(formula.avoid, situation) }
-  }
-
-  // The first test usually saves searching the ranges.
-  extremes(formula.inputs).all(each => is_avoided(formula.avoid, each))
-    and searching.smallest_unavoided(Batches.new(formula.inputs), formula.avoid) is none
-}
 
 spec fn passes(reading: Rule, cases: [TestCase]) -> Bool {
   every case in cases { outcome(reading, case.situation) == :points(case.score) }
@@ -178,7 +157,7 @@ pub fn test_cases(survey: Survey, answers: [Answer], rule: Rule) -> List<TestCas
 
   needed = last_resorts(survey, rule, tested)
   choose(edit chosen, needed, :readings_differ)
-  ends = extremes(survey.formula.inputs).filter(each => not is_avoided(avoid, each))
+  ends = situations.range_ends(survey.formula.inputs).filter(each => not is_avoided(avoid, each))
   choose(edit chosen, ends, :range_end)
   if chosen.all((each, _) => is_avoided(avoid, each))
       and searching.smallest_unavoided(Batches.new(survey.formula.inputs), avoid)

@@ -1,9 +1,10 @@
 // Searches the ranges for the best situation of some kind.
 import ./avoiding { is_avoided, is_no_worse }
 import ./batches { Batches }
+import ./formula { Formula }
 import ./merging { outcome, separates }
 import ./rule { Condition, Rule }
-import ./situations { Situation, magnitude }
+import ./situations { Situation, is_in_range, magnitude }
 
 // This isn't a closure, since a proof learns nothing from one that may panic.
 pub type Wanted =
@@ -71,4 +72,14 @@ pub fn smallest_unavoided(take batches: Batches, avoid: [Condition]) -> Situatio
 
   // No avoided situation is wanted, so this saves moving them to the end.
   find_best(batches, avoid: [], wanted: :unavoided(avoid))
+}
+
+pub fn is_avoided_everywhere(formula: Formula) -> Bool {
+  claim result == every situation: List<Int> {
+    if is_in_range(formula.inputs, situation) { is_avoided(formula.avoid, situation) }
+  }
+
+  // The first test usually saves searching the ranges.
+  situations.range_ends(formula.inputs).all(each => is_avoided(formula.avoid, each))
+    and smallest_unavoided(Batches.new(formula.inputs), formula.avoid) is none
 }

@@ -9,10 +9,10 @@ import ./merging { always_agree }
 import ./narrowing { Inquiry, fits_all }
 import ./rule { Rule }
 import ./situations { Situation }
-import ./survey { agree_in_range }
-import ./ties { Tie, gives }
+import ./survey { agree_in_range, gives }
+import ./ties { Tie }
 
-spec fn is_possible_under(inquiry: Inquiry, setting: Int, reading: Rule) -> Bool {
+spec fn is_in_play_under(inquiry: Inquiry, setting: Int, reading: Rule) -> Bool {
   inquiry.settings.has(setting)
     and gives(inquiry.survey, setting, reading)
     and fits_all(reading, inquiry.answers)
@@ -26,7 +26,7 @@ spec fn is_version(tie: Tie, version: Version) -> Bool {
     and tie.settings.has(version.setting)
     and version.readings.size == tie.inquiries.size
     and every at, inquiry in tie.inquiries {
-      is_possible_under(inquiry, version.setting, version.readings[at])
+      is_in_play_under(inquiry, version.setting, version.readings[at])
     }
 }
 
@@ -189,7 +189,7 @@ fn in_play(inquiry: Inquiry) -> (List<Rule>, List<Settings>) {
     and every reading in result.0 { inquiry.standing.in_play.has(reading) }
   claim every setting in 0..most_settings {
     every reading: Rule {
-      if is_possible_under(inquiry, setting, reading) {
+      if is_in_play_under(inquiry, setting, reading) {
         any at in 0..result.0.size { result.0[at] == reading and result.1[at].has(setting) }
       }
     }
@@ -211,8 +211,8 @@ fn choose(inquiry: Inquiry, candidates: [Situation], edit alike: Pairs) -> List<
       every first: Rule {
         every second: Rule {
           if are_paired(old alike, first_setting, second_setting)
-              and is_possible_under(inquiry, first_setting, first)
-              and is_possible_under(inquiry, second_setting, second)
+              and is_in_play_under(inquiry, first_setting, first)
+              and is_in_play_under(inquiry, second_setting, second)
               and always_agree(first, second, result) {
             always_agree(first, second, candidates)
               and are_paired(alike, first_setting, second_setting)
@@ -345,7 +345,7 @@ pub fn questions(tie: Tie) -> List<List<Situation>> {
     proof narrowing.promises_follow(only)
     prove every setting: Int {
       every reading: Rule {
-        if is_possible_under(only, setting, reading) { only.standing.in_play.has(reading) }
+        if is_in_play_under(only, setting, reading) { only.standing.in_play.has(reading) }
       }
     }
 
@@ -359,12 +359,12 @@ pub fn questions(tie: Tie) -> List<List<Situation>> {
   })
 
   all = tie.inquiries.map(inquiry => inquiry.standing.questions)
-  possible = tie.inquiries.map(
+  unavoided = tie.inquiries.map(
     inquiry => inquiry.standing.questions.filter(each => not inquiry.avoids(each))
   )
   proof own_questions_settle(tie, all)
-  preferred = choose_in_turn(tie, possible, edit alike)
-  if possible == all { return preferred }
+  preferred = choose_in_turn(tie, unavoided, edit alike)
+  if unavoided == all { return preferred }
 
   // The versions that are still alike differ only in avoided situations, if at all.
   remaining = choose_in_turn(tie, all, edit alike)

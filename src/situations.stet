@@ -58,6 +58,16 @@ pub fn combinations(inputs: [Input]) -> List<Situation> {
   found
 }
 
+// Everything at its lowest, each input alone at its highest, and everything at its highest.
+pub fn range_ends(inputs: [Input]) -> List<Situation> {
+  claim every situation in result { is_in_range(inputs, situation) }
+
+  lowest = inputs.map(input => input.low)
+  var found = [lowest] + List.filled(inputs.size, lowest) + [inputs.map(input => input.high)]
+  for at, input in inputs { found[at + 1][at] = input.high }
+  found
+}
+
 pub spec fn magnitude(situation: [Int]) -> Int { situation.sum(value => max(value, -value)) }
 
 pub spec fn is_smallest_first(situations: [Situation]) -> Bool {

@@ -6,6 +6,7 @@ import ./formula { Formula }
 import ./merging { agree, always_agree, is_covered }
 import ./rule { Condition, Rule }
 import ./situations { Input, Situation, is_in_range }
+import ./ways
 
 pub spec fn agree_in_range(inputs: [Input], first: Rule, second: Rule) -> Bool {
   every situation: List<Int> {
@@ -144,6 +145,13 @@ pub type Survey {
     }
   }
 
+// Says that the formula has this reading under this setting.
+pub spec fn gives(survey: Survey, setting: Int, reading: Rule) -> Bool {
+  any at in 0..survey.readings.size {
+    survey.readings[at] == reading and survey.given_by[at].has(setting)
+  }
+}
+
 // Fails if any reading has no score somewhere in range.
 pub fn Survey.new(take formula: Formula) -> Survey {
   claim if succeeds {
@@ -175,4 +183,15 @@ pub fn Survey.new(take formula: Formula) -> Survey {
 
 pub fn Survey.situation_count(self) -> Size {
   situations.count(@formula.inputs) else panic("they've all been tried")
+}
+
+const many_readings = 100_000
+const many_scores = 50_000_000
+
+// Says whether a formula's survey may take more than a few seconds, as it will after a slip in a
+// range or with a long `any order`.
+pub fn may_be_slow(formula: Formula) -> Bool {
+  situation_count = situations.count(formula.inputs) else return true
+  way_count = ways.count(formula, many_readings) else return true
+  situation_count > many_scores / way_count
 }

@@ -49,3 +49,11 @@ test "a division by zero is found in the last part of a large range" {
   last = rulebook.parse("formula f\ninput a 0..40000\ndivide by a - 40000")[0]
   expect Survey.new(last) fails merging.Unscorable { situation: [40000], .. }
 }
+
+fn is_slow(lines: Str) -> Bool { may_be_slow(rulebook.parse("formula f\n{lines}")[0]) }
+
+test "a survey may be slow if it has many readings, or many scores to work out" {
+  expect not is_slow("input n 1..30000000\nhalve")
+  expect is_slow("input n 1..30000000\nround \{down | up}")
+  expect is_slow("any order\n{"halve\n".repeat(20)}end")
+}

@@ -4,7 +4,7 @@ import ./conventions { Settings, all_settings, most_settings }
 import ./formula { Formula }
 import ./narrowing { Inquiry, about, allows }
 import ./rule { Rule }
-import ./survey { Survey }
+import ./survey { Survey, gives }
 
 // Which tie a formula is in, and which of its members it is. Both count in the rulebook's order.
 pub data Place { tie: Size, member: Size }
@@ -127,12 +127,6 @@ pub fn Tie.restricting(self) -> List<Size> {
     at => not narrowing.allowed(@inquiries[at].survey, @inquiries[at].answers)
       .has_all(all_settings())
   )
-}
-
-pub spec fn gives(survey: Survey, setting: Int, reading: Rule) -> Bool {
-  any at in 0..survey.readings.size {
-    survey.readings[at] == reading and survey.given_by[at].has(setting)
-  }
 }
 
 // Chooses the reading to print for each member that's settled. Its readings in play only agree in

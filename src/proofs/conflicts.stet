@@ -12,9 +12,9 @@ spec fn has_same(fitted: Fitted, list: [Size]) -> Bool {
 }
 
 spec fn is_fitted_by(list: [Size], reading: Rule, answers: [Answer]) -> Bool {
-  (every at in list { at < answers.size and gives(reading, answers[at]) })
+  (every at in list { at < answers.size and fits_one(reading, answers[at]) })
     and every at in 0..answers.size {
-      if gives(reading, answers[at]) { list.has(at) }
+      if fits_one(reading, answers[at]) { list.has(at) }
     }
 }
 
@@ -22,13 +22,13 @@ spec fn is_fitted_by(list: [Size], reading: Rule, answers: [Answer]) -> Bool {
 spec fn stands_for(best: [Fitted], readings: [Rule], answers: [Answer]) -> Bool {
   (every fitted in best {
     any reading in readings {
-      every at in fitted { at < answers.size and gives(reading, answers[at]) }
+      every at in fitted { at < answers.size and fits_one(reading, answers[at]) }
     }
   })
     and every reading in readings {
       any fitted in best {
         every at in 0..answers.size {
-          if gives(reading, answers[at]) { fitted.has(at) }
+          if fits_one(reading, answers[at]) { fitted.has(at) }
         }
       }
     }
@@ -103,7 +103,7 @@ proof fn showing_more(conflicts: [Conflict], answers: [Answer], added: Conflict)
   }
 }
 
-proof fn disagreement_is_real(
+proof fn disagreement_is_valid(
   readings: [Rule],
   answers: [Answer],
   group: [Size],
@@ -111,11 +111,11 @@ proof fn disagreement_is_real(
 ) {
   require is_disagreement_at(answers, group)
   require conflict is :same_situation(chosen) and are_at(answers, group, chosen)
-  claim is_real(readings, answers, conflict)
+  claim is_valid(readings, answers, conflict)
   claim every at in group { shows(conflict, answers[at]) }
 }
 
-proof fn clash_is_real(
+proof fn clash_is_valid(
   readings: [Rule],
   answers: [Answer],
   best: [Fitted],
@@ -125,7 +125,7 @@ proof fn clash_is_real(
   require stands_for(best, readings, answers), not holds_together(best, clash)
   require every at in clash { is_needed(best, clash, at) }
   require conflict is :no_reading(chosen) and are_at(answers, clash, chosen)
-  claim is_real(readings, answers, conflict)
+  claim is_valid(readings, answers, conflict)
   claim every at in clash { at < answers.size and shows(conflict, answers[at]) }
 }
 
@@ -156,7 +156,7 @@ proof fn nothing_is_left_out(
     shown.has(at) or every fitted in best { fitted.has(at) }
   }
 
-  claim if readings.size > 0 and conflicts.size == 0 { is_possible(readings, answers) }
+  claim if readings.size > 0 and conflicts.size == 0 { some_reading_fits(readings, answers) }
   claim every clash: List<Answer> {
     if is_among(answers, clash) and is_minimal_clash(readings, clash) {
       every answer in clash {
@@ -172,7 +172,7 @@ proof fn nothing_is_left_out(
   }
 }
 
-proof fn real_conflicts_are_impossible(readings: [Rule], answers: [Answer], conflicts: [Conflict]) {
-  require every conflict in conflicts { is_real(readings, answers, conflict) }
-  claim if conflicts.size > 0 { not is_possible(readings, answers) }
+proof fn no_reading_fits_a_conflict(readings: [Rule], answers: [Answer], conflicts: [Conflict]) {
+  require every conflict in conflicts { is_valid(readings, answers, conflict) }
+  claim if conflicts.size > 0 { not some_reading_fits(readings, answers) }
 }
