@@ -1,6 +1,7 @@
 // Runs the real commands on chosen rulebooks that have `avoid` lines.
 import server/scenarios { read_file, run_command, write_file }
-import ./main { asked, printed, refused, with_tool }
+import ./testing/messages { all_avoided_warning, asked, mark, resting_warning }
+import ./testing/tool { blanks_in, printed, refused, with_tool }
 
 const majority = """
   formula majority
@@ -172,19 +173,13 @@ const capped = """
 
   """
 
-fn blanks(command: Str) -> List<Text> {
-  run_command(command).stdout
-    .lines()
-    .filter_map(line => line.strip_suffix(" => ?").map(each => copy each))
-}
-
 test "readings that differ only where it's avoided aren't merged, and are asked about last"
     with scenarios {
   with_tool(() => {
     write_file("plain", capped.replace("avoid a < 3", ""))
     write_file("rules", capped)
     expect run_command("readings rules") == run_command("readings plain")
-    expect blanks("questions rules") == ["f: a=3", "f: a=0"]
+    expect blanks_in(run_command("questions rules").stdout) == ["f: a=3 => ?", "f: a=0 => ?"]
 
     write_file("ann", "f: a=3 => 2")
     result = run_command("rule rules ann")
@@ -387,9 +382,6 @@ test "each test case says why it's there, in ranges too large to list at once" w
   })
 }
 
-pub const all_avoided_warning =
-  "f: every situation is avoided, so its rule has no test case that can come up.\n"
-
 test "a formula that's avoided everywhere still gets its rule, with a warning" with scenarios {
   with_tool(() => {
     write_file("rules", "formula f\ninput a 0..2\navoid a >= 0\nadd a")
@@ -419,11 +411,13 @@ const loan = """
 test "the sheet asks in a later tied formula, where that saves an avoided question" with scenarios {
   with_tool(() => {
     write_file("rules", loan)
-    expect blanks("questions rules") == ["loan: a=-1", "income: a=3"]
-    expect blanks("questions rules -f loan") == ["loan: a=1", "loan: a=-1"]
+    expect blanks_in(run_command("questions rules").stdout)
+      == ["loan: a=-1 => ?", "income: a=3 => ?"]
+    expect blanks_in(run_command("questions rules -f loan").stdout)
+      == ["loan: a=1 => ?", "loan: a=-1 => ?"]
 
     write_file("rules", loan.replace(" | toward_zero", ""))
-    expect blanks("questions rules") == ["income: a=3"]
+    expect blanks_in(run_command("questions rules").stdout) == ["income: a=3 => ?"]
     expect run_command("questions rules").stdout
       .ends_with("income: a=3 => ?\n\n# loan: the questions above will settle it.\n")
   })
@@ -498,8 +492,6 @@ const shared_prize = """
 
   """
 
-pub const mark = "This can't come up in play, but an answer here counts like any other."
-
 test "the sheet marks an avoided question" with scenarios {
   with_tool(() => {
     write_file("rules", shared_prize)
@@ -569,12 +561,6 @@ test "the message about an open formula marks an avoided question" with scenario
 
       """
   })
-}
-
-// The warning about a rule that rests on avoided answers. `situation` is like "f: a=1".
-pub fn resting_warning(situation: Str) -> Text {
-  "{situation.cut(':').0}: this rule rests on answers about avoided situations. Without them, the "
-    + "smallest open question is:\n  {situation} => ?\n"
 }
 
 test "rule warns when an avoided answer decides an unavoided score" with scenarios {

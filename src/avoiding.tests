@@ -1,9 +1,8 @@
-import tasks
 import ./rulebook
+import ./testing/memory { in_little_memory }
 
-// Fails if the search takes more than 16 MB.
 fn undefined_at(lines: Str) -> Situation? {
-  tasks.isolated(limits: tasks.Limits { memory: 16 << 20 }, () => {
+  in_little_memory(() => {
     formula = rulebook.parse("formula f\n{lines}\nhalve")[0]
     find_undefined(formula.avoid, formula.inputs).map(found => copy found.situation)
   })

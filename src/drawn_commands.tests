@@ -3,11 +3,13 @@
 import json { Json }
 import random
 import server/scenarios { read_file, run_command, write_file }
-import ./avoid_commands { all_avoided_warning, mark, resting_warning }
-import ./by_hand { Ratio }
-import ./drawing { Drawn, Row }
-import ./main { with_tool }
-import ./tied_commands { unlinked_warning }
+import ./testing/by_hand { Ratio }
+import ./testing/drawing { Drawn, Row }
+import ./testing/messages {
+  all_avoided_warning, mark, no_reading_headings, resting_warning, same_situation_heading,
+  unlinked_warning,
+}
+import ./testing/tool { with_tool }
 
 fn situation_text(drawn: Drawn, at: Size) -> Text {
   var text = "f:"
@@ -437,8 +439,10 @@ data PrintedConflict { is_same_situation: Bool, lines: List<Size> = [] }
 fn read_conflicts(drawn: Drawn, text: Str, given: [Case]) -> List<PrintedConflict> {
   var found = List<PrintedConflict>()
   for line in text.lines() {
-    if line.starts_with("f: ") and line.contains(" answer") and not line.contains(" rests on ") {
-      found.push(PrintedConflict { is_same_situation: line.ends_with("the same situation:") })
+    if line == "f: {same_situation_heading}" {
+      found.push(PrintedConflict { is_same_situation: true })
+    } else if no_reading_headings.any(heading => line == "f: {heading}") {
+      found.push(PrintedConflict { is_same_situation: false })
     } else if line.strip_prefix("  ann:") is some(rest) {
       at = (rest.cut(' ').0.to_int() else panic("`{line}` has no line number")) - 1
       expect case_in(drawn, line) == given[at]

@@ -3,10 +3,10 @@
 import json { Json }
 import random
 import server/scenarios { read_file, run_command, write_file }
-import ./avoid_commands { mark, resting_warning }
-import ./by_hand { Ratio }
-import ./drawing { Piece, Row, TooManyReadings, between, one_of, plain, separated, written }
-import ./main { with_tool }
+import ./testing/by_hand { Ratio }
+import ./testing/drawing { Piece, Row, TooManyReadings, between, one_of, plain, separated, written }
+import ./testing/messages { mark, resting_warning }
+import ./testing/tool { blanks_in, with_tool }
 
 const conventions: List<(Text, List<Text>)> = [
   ("usual", ["down", "up", "toward_zero"]),
@@ -292,10 +292,6 @@ test "the readings listed are those that fit and that a setting in play gives" (
       expect alone.exit_code == if words.is_empty() { 1 } else { 0 }
     }
   })
-}
-
-fn blanks_in(sheet: Str) -> List<Text> {
-  sheet.lines().filter(line => line.ends_with("=> ?")).map(line => "{line}")
 }
 
 test "the sheet asks about each two versions where they first differ" (seed: u64) with scenarios {

@@ -1,8 +1,8 @@
 // Compares the program with a plain model, on drawn rulebooks. Each `expect` has the rulebook's
 // text on both sides, so that a failure shows it.
 import random
-import ./by_hand
-import ./drawing { Drawn, Row }
+import ./testing/by_hand
+import ./testing/drawing { Drawn, Row }
 import ./formula { Formula }
 import ./rulebook
 import ./survey { Survey }

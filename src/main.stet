@@ -48,7 +48,7 @@ fn run(options: Options) -> Exit {
   }
 }
 
-fn main() -> u8 {
+pub fn main() -> u8 {
   options = cli.read<Options>("rulebook", reject_repeats: true) catch e { return cli.report(e) }
   exit = run(options) catch failure {
     return io.report(failure.exit.code, "rulebook: {system.unquoted_line(failure.message)}")

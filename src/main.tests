@@ -4,37 +4,11 @@ import server/scenarios {
   CommandResult, becomes_true, check_all_or_nothing, read_file, run_command, start_command,
   write_file,
 }
-import tasks
 import ./loading
 import ./rulebook
-
-const game = """
-  formula income
-    says "Take half your fish, and a coin for a boat."
-    input fish 0..5 "fish in your hold"
-    input boat yes/no
-    start with fish
-    any order
-      halve, round \{down | up | toward_zero}
-      if boat: add 1
-    end
-
-  formula tax
-    input coins 0..3
-    start with coins, \{double | add coins}
-  """
-
-pub fn with_tool(scene: fn()) {
-  scenarios.run(main, autostart: false, files: [("game", game)], scene)
-}
-
-pub fn printed(text: Str, exit_code: Int = 0) -> CommandResult {
-  CommandResult { exit_code, stdout: "{text}\n" }
-}
-
-pub fn refused(message: Str) -> CommandResult {
-  CommandResult { exit_code: 2, stderr: "rulebook: {message}\n" }
-}
+import ./testing/memory { in_little_memory }
+import ./testing/messages { asked, too_many_ways }
+import ./testing/tool { blanks_in, game, printed, refused, with_tool }
 
 test "readings lists each group of equivalent readings" with scenarios {
   with_tool(() => {
@@ -177,8 +151,7 @@ test "a sheet that's partly filled in leaves only the questions that still matte
     expect run_command("questions game sheet").stdout == sheet
 
     write_file("sheet", sheet.replace("fish=1 boat=no => ?", "fish=1 boat=no => 0"))
-    expect run_command("questions game sheet").stdout.lines().filter(line => line.ends_with("=> ?"))
-      == ["income: fish=0 boat=yes => ?"]
+    expect blanks_in(run_command("questions game sheet").stdout) == ["income: fish=0 boat=yes => ?"]
 
     write_file("wrong", "income: fish=3 boat=no => 2")
     result = run_command("questions game sheet wrong")
@@ -530,18 +503,13 @@ fn bonuses(count: Size) -> List<Text> { List.filled_by(count, at => "add {at + 1
 const ten_bonuses =
   "formula total\ninput base 0..3\nstart with base\n{any_order(bonuses(9) + ["double"])}"
 
-// Returns the message that a rulebook is refused with. Fails if that takes more than 16 MB.
+// Returns the message that a rulebook is refused with.
 fn refusal_in_little_memory(text: Str) -> Text? {
-  tasks.isolated(limits: tasks.Limits { memory: 16 << 20 }, () => {
+  in_little_memory(() => {
     formulas = rulebook.parse(text)
     _ = loading.survey_chosen(formulas, none) catch failure { return some(failure.message) }
     none
   })
-}
-
-fn too_many_ways(name: Str) -> Text {
-  "{name}: its choices and orders can be taken in more than 500,000 ways, which is the limit. "
-    + "Put fewer lines in an `any order`, settle some choices, or link them with a name"
 }
 
 test "ten bonuses in any order are refused, and don't use up the memory" {
@@ -602,12 +570,6 @@ test "a rule with five inputs names each of them" with scenarios {
              2     2     2      2        2      2  ends of the ranges
       """)
   })
-}
-
-// What `ask` prints for a question about one input, up to the line end after the reply.
-pub fn asked(formula: Str, distinct: Int, fact: Str, options: [Str]) -> Text {
-  "{formula}: {distinct} distinct readings are in play.\nWhat is the score in this situation?\n"
-    + "  {fact}\nIt could be:\n  {options.join("\n  ")}\nScore, skip, next or quit: \n"
 }
 
 test "once the present questions are all skipped, ask puts the smallest other one" with scenarios {

@@ -1,7 +1,7 @@
 import random
-import tasks
-import ./drawing
+import ./testing/drawing
 import ./rulebook
+import ./testing/memory { in_little_memory }
 
 test "searching by halves finds the model's smallest situation that isn't avoided" (seed: u64) {
   var rng = random.new(seed)
@@ -28,9 +28,8 @@ test "searching by halves finds the model's situations in order, ties included" 
   expect find_best(batches, formula.avoid, :separating(readings, skipped)) is none
 }
 
-// Fails if the search takes more than 16 MB.
 fn smallest_in_little_memory(lines: Str, skipped: Situation) -> Situation? {
-  tasks.isolated(limits: tasks.Limits { memory: 16 << 20 }, () => {
+  in_little_memory(() => {
     formula = rulebook.parse("formula f\n{lines}")[0]
     wanted = Wanted.separating(formula.readings(), Set.of([skipped]))
     find_best(Batches.new(formula.inputs), formula.avoid, wanted)

@@ -1,14 +1,10 @@
 import random
-import tasks
-import ./drawing
+import ./testing/drawing
 import ./rulebook
+import ./testing/memory { in_little_memory }
 
-// Fails if the survey takes more than 16 MB.
 fn telling_in_little_memory(lines: Str) -> List<Situation> {
-  tasks.isolated(
-    limits: tasks.Limits { memory: 16 << 20 },
-    () => Survey.new(rulebook.parse("formula f\n{lines}")[0]).telling,
-  )
+  in_little_memory(() => Survey.new(rulebook.parse("formula f\n{lines}")[0]).telling)
 }
 
 test "six inputs with small ranges take little memory" {

@@ -1,7 +1,8 @@
 // Runs the real commands on chosen rulebooks that have conventions.
 import json
 import server/scenarios { becomes_true, read_file, run_command, start_command, write_file }
-import ./main { asked, printed, refused, with_tool }
+import ./testing/messages { advice, asked, unlinked_warning }
+import ./testing/tool { blanks_in, printed, refused, with_tool }
 
 const money = """
   convention usual = \{down | up | toward_zero}
@@ -135,9 +136,6 @@ test "ask comes back to a formula that a correction about a tied one reopens" wi
     expect read_file("ann") == "prize: => 1\nharvest: grain=0 => 2\n"
   })
 }
-
-const advice =
-  "Ask the designer, and then correct an answer, or add the reading that the formula lacks.\n"
 
 test "answers that clash across formulas are shown together, and none wins" with scenarios {
   with_tool(() => {
@@ -370,19 +368,12 @@ test "a sheet for one formula, and the message about an open one, leave nothing 
     with scenarios {
   with_tool(() => {
     write_file("rules", money)
-    expect run_command("questions rules -f loan").stdout
-        .lines()
-        .filter(line => line.ends_with("=> ?"))
+    expect blanks_in(run_command("questions rules -f loan").stdout)
       == ["loan: balance=1 => ?", "loan: balance=-1 => ?"]
 
     open = run_command("rule rules").stderr
     expect open.contains("tax: gold=1 => ?") and open.contains("loan: balance=1 => ?")
   })
-}
-
-pub fn unlinked_warning(place: Str, name: Str) -> Text {
-  "{place}: the choice `{name}` is linked to nothing, as no convention or other choice in its "
-    + "formula has that name.\n"
 }
 
 test "a misspelled convention is warned of, and the rules are still printed" with scenarios {

@@ -1,7 +1,7 @@
 import random
-import tasks
-import ./drawing
+import ./testing/drawing
 import ./rulebook
+import ./testing/memory { in_little_memory }
 
 fn count_in(lines: Str) -> Int? { count(rulebook.parse("formula f\n{lines}")[0]) }
 
@@ -68,7 +68,7 @@ test "named roundings that use each other are counted in little memory, however 
   ways = used.ways.0 + used.ways.1
   most = 5000
 
-  tasks.isolated(limits: tasks.Limits { memory: 16 << 20 }, () => {
+  in_little_memory(() => {
     formula = rulebook.parse(text)[0]
     expect (text, count(formula, most)) == (text, if ways <= most { some(ways) } else { none })
   })
