@@ -1,8 +1,8 @@
-// Runs the real commands on chosen rulebooks that have conventions.
+// Formulas that are tied by conventions.
 import json
 import server/scenarios { becomes_true, read_file, run_command, start_command, write_file }
-import ./testing/messages { advice, asked, unlinked_warning }
-import ./testing/tool { blanks_in, printed, refused, with_tool }
+import ../testing/messages { advice, asked }
+import ../testing/tool { blanks_in, printed, refused, with_tool }
 
 const money = """
   convention usual = \{down | up | toward_zero}
@@ -40,6 +40,8 @@ const bonuses = """
     \{bonus: add 1, multiply by 3 | multiply by 3, add 1}
   """
 
+// Reading the rulebook, and narrowing.
+
 test "a mistake in a convention is refused, with its file and line" with scenarios {
   with_tool(() => {
     write_file("rules", bonuses.replace("double, add 1}", "double, add 1 | double}"))
@@ -52,6 +54,21 @@ test "a mistake in a convention is refused, with its file and line" with scenari
     expect run_command("readings rules") == refused(
       "rules:4: with `timing`, the conventions' numbers of options multiply to 1,536, and the limit is 1,024"
     )
+  })
+}
+
+test "under --formula, a run is refused if a tied formula is" with scenarios {
+  command = each("readings", "questions", "ask --save ann", "rule")
+  steps = each("divide by 0", "round ?\n".repeat(7))
+  with_tool(() => {
+    write_file("rules", "{money}formula bad\n{steps}")
+    expect run_command("{command} rules -f tax").exit_code != 2
+
+    write_file("rules", "{money}formula bad\nround usual\n{steps}")
+    result = run_command("{command} rules -f tax")
+    expect result.exit_code == 2
+      and result.stdout == ""
+      and result.stderr.starts_with("rulebook: bad: ")
   })
 }
 
@@ -75,6 +92,64 @@ test "an answer narrows the formulas that are tied to its own" with scenarios {
   })
 }
 
+test "--formula works on one formula, with the answers about those tied to it" with scenarios {
+  with_tool(() => {
+    write_file("rules", "{money}formula prize\nstart with \{1 | 2}")
+    write_file("ann", "tax: gold=2 => 0\nprize: => 7")
+    expect run_command("rule rules ann -f income").exit_code == 0
+    expect run_command("ask rules --save ann -f income")
+      == printed("income: settled, with nothing to ask.\n")
+
+    result = run_command("ask rules --save ann -f loan", input: "-1\n")
+    expect result.exit_code == 0 and result.stdout.count("What is the score") == 1
+  })
+}
+
+// The sheet.
+
+test "the sheet leaves out what the questions above will settle" with scenarios {
+  with_tool(() => {
+    write_file("rules", money)
+    expect run_command("questions rules") == printed("""
+      # Replace the ? after each => with the score, even if it isn't listed, or leave it if unsure.
+
+      # income: 2 distinct readings are in play.
+
+      # 1. What is the score in this situation?
+      #   coins:  1
+      # It could be:
+      #   0  start with coins → 1, halve → 0.5, round down → 0
+      #   1  start with coins → 1, halve → 0.5, round up → 1
+      income: coins=1 => ?
+
+      # tax: the questions above will settle it.
+
+      # loan: 3 distinct readings are in play.
+
+      # 2. What is the score in this situation?
+      #   balance:  -1
+      # It could be:
+      #   -1  start with balance → -1, halve → -0.5, round down → -1
+      #   0   start with balance → -1, halve → -0.5, round up → 0
+      loan: balance=-1 => ?
+      """)
+  })
+}
+
+test "a sheet for one formula, and the message about an open one, leave nothing out"
+    with scenarios {
+  with_tool(() => {
+    write_file("rules", money)
+    expect blanks_in(run_command("questions rules -f loan").stdout)
+      == ["loan: balance=1 => ?", "loan: balance=-1 => ?"]
+
+    open = run_command("rule rules").stderr
+    expect open.contains("tax: gold=1 => ?") and open.contains("loan: balance=1 => ?")
+  })
+}
+
+// Asking.
+
 test "one reply to ask can settle an earlier formula and a later one" with scenarios {
   with_tool(() => {
     write_file("rules", bonuses)
@@ -96,31 +171,14 @@ test "one reply to ask can settle an earlier formula and a later one" with scena
   })
 }
 
-test "--formula works on one formula, with the answers about those tied to it" with scenarios {
+test "ask doubts a score that only a tied formula's answer rules out" with scenarios {
   with_tool(() => {
-    write_file("rules", "{money}formula prize\nstart with \{1 | 2}")
-    write_file("ann", "tax: gold=2 => 0\nprize: => 7")
-    expect run_command("rule rules ann -f income").exit_code == 0
-    expect run_command("ask rules --save ann -f income")
-      == printed("income: settled, with nothing to ask.\n")
-
-    result = run_command("ask rules --save ann -f loan", input: "-1\n")
-    expect result.exit_code == 0 and result.stdout.count("What is the score") == 1
-  })
-}
-
-test "under --formula, a run is refused if a tied formula is" with scenarios {
-  command = each("readings", "questions", "ask --save ann", "rule")
-  steps = each("divide by 0", "round ?\n".repeat(7))
-  with_tool(() => {
-    write_file("rules", "{money}formula bad\n{steps}")
-    expect run_command("{command} rules -f tax").exit_code != 2
-
-    write_file("rules", "{money}formula bad\nround usual\n{steps}")
-    result = run_command("{command} rules -f tax")
-    expect result.exit_code == 2
-      and result.stdout == ""
-      and result.stderr.starts_with("rulebook: bad: ")
+    write_file("ann", "income: coins=1 => 0\n")
+    write_file("rules", "{money}formula fee\nadd \{usual: 1 | 2 | 3}")
+    result = run_command("ask rules ann --save bob -f fee", input: "2\nyes\n")
+    expect result.stdout.contains("No reading in play gives 2.") and result.exit_code == 1
+    expect result.stderr.contains("ann:1  income: coins=1 => 0\n")
+      and result.stderr.contains("bob:1  fee: => 2\n")
   })
 }
 
@@ -136,6 +194,23 @@ test "ask comes back to a formula that a correction about a tied one reopens" wi
     expect read_file("ann") == "prize: => 1\nharvest: grain=0 => 2\n"
   })
 }
+
+test "two designers who answer about tied formulas at once are both heard" with scenarios {
+  with_tool(() => {
+    write_file("rules", bonuses)
+    runs = [
+      start_command("ask rules --save both -f harvest", has_terminal: true),
+      start_command("ask rules --save both -f trade", has_terminal: true),
+    ]
+    expect becomes_true(1m, () => runs.all(each => each.terminal_output().contains("or quit:")))
+    for run in runs { run.type_text("2\n") }
+    expect runs.map(each => each.wait_for_exit(1m)).has(1)
+    expect (read_file("both") else "").lines().sorted()
+      == ["harvest: grain=0 => 2", "trade: cloth=0 => 2"]
+  })
+}
+
+// Contradictions.
 
 test "answers that clash across formulas are shown together, and none wins" with scenarios {
   with_tool(() => {
@@ -208,31 +283,7 @@ test "a clash over how options combine lists the combinations" with scenarios {
   })
 }
 
-test "ask doubts a score that only a tied formula's answer rules out" with scenarios {
-  with_tool(() => {
-    write_file("ann", "income: coins=1 => 0\n")
-    write_file("rules", "{money}formula fee\nadd \{usual: 1 | 2 | 3}")
-    result = run_command("ask rules ann --save bob -f fee", input: "2\nyes\n")
-    expect result.stdout.contains("No reading in play gives 2.") and result.exit_code == 1
-    expect result.stderr.contains("ann:1  income: coins=1 => 0\n")
-      and result.stderr.contains("bob:1  fee: => 2\n")
-  })
-}
-
-test "two designers who answer about tied formulas at once are both heard" with scenarios {
-  with_tool(() => {
-    write_file("rules", bonuses)
-    runs = [
-      start_command("ask rules --save both -f harvest", has_terminal: true),
-      start_command("ask rules --save both -f trade", has_terminal: true),
-    ]
-    expect becomes_true(1m, () => runs.all(each => each.terminal_output().contains("or quit:")))
-    for run in runs { run.type_text("2\n") }
-    expect runs.map(each => each.wait_for_exit(1m)).has(1)
-    expect (read_file("both") else "").lines().sorted()
-      == ["harvest: grain=0 => 2", "trade: cloth=0 => 2"]
-  })
-}
+// Rules.
 
 test "a rule says which options of its conventions are in play" with scenarios {
   with_tool(() => {
@@ -332,114 +383,5 @@ test "one setting gives all the printed rules, word for word" with scenarios {
     expect result.exit_code == 0 and result.stdout.count("2. round up\n") == 2
     expect result.stdout.count("The convention `usual` is down or up.") == 2
     expect result.stdout.ends_with(run_command("rule rules ann -f g").stdout)
-  })
-}
-
-test "the sheet leaves out what the questions above will settle" with scenarios {
-  with_tool(() => {
-    write_file("rules", money)
-    expect run_command("questions rules") == printed("""
-      # Replace the ? after each => with the score, even if it isn't listed, or leave it if unsure.
-
-      # income: 2 distinct readings are in play.
-
-      # 1. What is the score in this situation?
-      #   coins:  1
-      # It could be:
-      #   0  start with coins → 1, halve → 0.5, round down → 0
-      #   1  start with coins → 1, halve → 0.5, round up → 1
-      income: coins=1 => ?
-
-      # tax: the questions above will settle it.
-
-      # loan: 3 distinct readings are in play.
-
-      # 2. What is the score in this situation?
-      #   balance:  -1
-      # It could be:
-      #   -1  start with balance → -1, halve → -0.5, round down → -1
-      #   0   start with balance → -1, halve → -0.5, round up → 0
-      loan: balance=-1 => ?
-      """)
-  })
-}
-
-test "a sheet for one formula, and the message about an open one, leave nothing out"
-    with scenarios {
-  with_tool(() => {
-    write_file("rules", money)
-    expect blanks_in(run_command("questions rules -f loan").stdout)
-      == ["loan: balance=1 => ?", "loan: balance=-1 => ?"]
-
-    open = run_command("rule rules").stderr
-    expect open.contains("tax: gold=1 => ?") and open.contains("loan: balance=1 => ?")
-  })
-}
-
-test "a misspelled convention is warned of, and the rules are still printed" with scenarios {
-  with_tool(() => {
-    write_file(
-      "game.rules",
-      """
-        convention bonus = \{before | after}
-        formula a
-          input n 0..3
-          start with n
-          \{bonus: add 1, double | double, add 1}
-        formula b
-          input n 0..3
-          start with n
-          \{bonsu: add 1, double | double, add 1}
-        """,
-    )
-
-    write_file("ann.txt", "a: n=0 => 2\nb: n=0 => 1\n")
-    result = run_command("rule game.rules ann.txt")
-    expect result.exit_code == 0 and result.stdout == """
-      a, for n 0..3
-        The score begins at 0, and keeps its exact fraction unless a step rounds it.
-          1. start with n
-          2. add 1
-          3. double
-        The convention `bonus` is before.
-
-        Test cases:
-          n  score  why
-          0      2  answered at ann.txt:1
-          3      8  ends of the ranges
-
-      b, for n 0..3
-        The score begins at 0, and keeps its exact fraction unless a step rounds it.
-          1. start with n
-          2. double
-          3. add 1
-
-        Test cases:
-          n  score  why
-          0      1  answered at ann.txt:2
-          3      7  ends of the ranges
-
-      """
-
-    expect result.stderr == unlinked_warning("game.rules:9", "bonsu")
-  })
-}
-
-test "a name is linked only by being written on two choices of one formula" with scenarios {
-  (lines, unlinked) = each(
-    ("rounding r = \{up | down}\nround r, add \{r: 1 | 2}", [(3, "r")] + List<(Int, Str)>()),
-    ("rounding r = \{up | down}\nadd \{r: 1 | 2}, add \{r: 1 | 2}", []),
-    ("rounding r = \{x: up | down}\nround r, round r", [(2, "x")]),
-    ("rounding unused = \{x: up | down}\nadd \{x: 1 | 2}", []),
-    ("\{x:\nadd \{y: 1 | 2}\n| halve\n}", [(2, "x"), (3, "y")]),
-    ("\{x: add \{x: 1 | 2} | halve}", []),
-    ("\{maybe: halve | double}", []),
-    ("add \{x: 1 | 2}\nformula g\nadd \{x: 1 | 2}", [(2, "x"), (4, "x")]),
-  )
-
-  with_tool(() => {
-    write_file("rules", "formula f\n{lines}")
-    expect run_command("readings rules -f f").stderr
-      == unlinked.map(((line, name)) => unlinked_warning("rules:{line}", name)).join("")
   })
 }
