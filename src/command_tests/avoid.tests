@@ -1,7 +1,7 @@
-// Runs the real commands on chosen rulebooks that have `avoid` lines.
+// Formulas that have `avoid` lines.
 import server/scenarios { read_file, run_command, write_file }
-import ./testing/messages { all_avoided_warning, asked, mark, resting_warning }
-import ./testing/tool { blanks_in, printed, refused, with_tool }
+import ../testing/messages { all_avoided_warning, asked, mark, resting_warning }
+import ../testing/tool { blanks_in, printed, refused, with_tool }
 
 const majority = """
   formula majority
@@ -12,6 +12,48 @@ const majority = """
     start with prize / tied, round \{down | up | half_up}
 
   """
+
+// The cap only matters where it's avoided.
+const capped = """
+  formula f
+    input a 0..5
+    avoid a < 3
+    start with a, halve, round \{down | up}
+    maybe: at least 1
+
+  """
+
+// Only avoided situations of `loan` say how to round, and `income` can't tell the last two ways
+// apart.
+const loan = """
+  convention usual = \{up | down | toward_zero}
+
+  formula loan
+    input a -3..3
+    avoid a != 0
+    start with a, halve, round usual
+
+  formula income
+    input a 2..5
+    start with a, halve, round usual
+
+  """
+
+// The one situation of `loan` that says how to round is avoided.
+const small_loan = """
+  convention usual = \{down | up}
+
+  formula loan
+    input debt 0..1
+    avoid debt = 1
+    start with debt, halve, round usual
+
+  formula income
+    input coins 0..5
+    start with coins, halve, round usual
+  """
+
+// Refusals.
 
 test "an uncertain condition is refused, with its file and line" with scenarios {
   with_tool(() => {
@@ -78,6 +120,8 @@ test "the first formula that has a fault is the one that's refused" with scenari
   })
 }
 
+// The sheet, and the message about an open formula.
+
 test "the sheet has the smallest situations that aren't avoided" with scenarios {
   with_tool(() => {
     write_file("rules", majority)
@@ -114,6 +158,20 @@ test "the message about an open formula gives a situation that isn't avoided" wi
     result = run_command("rule rules ann")
     expect result.exit_code == 3 and result.stdout == ""
     expect result.stderr.ends_with("  majority: players=3 tied=3 prize=7 => ?\n")
+  })
+}
+
+test "readings that differ only where it's avoided aren't merged, and are asked about last"
+    with scenarios {
+  with_tool(() => {
+    write_file("plain", capped.replace("avoid a < 3", ""))
+    write_file("rules", capped)
+    expect run_command("readings rules") == run_command("readings plain")
+    expect blanks_in(run_command("questions rules").stdout) == ["f: a=3 => ?", "f: a=0 => ?"]
+
+    write_file("ann", "f: a=3 => 2")
+    result = run_command("rule rules ann")
+    expect result.exit_code == 3 and result.stderr.ends_with("  f: a=0 => ?\n{mark}\n")
   })
 }
 
@@ -163,42 +221,42 @@ test "each tied formula avoids its own situations" with scenarios {
   })
 }
 
-// The cap only matters where it's avoided.
-const capped = """
-  formula f
-    input a 0..5
-    avoid a < 3
-    start with a, halve, round \{down | up}
-    maybe: at least 1
-
-  """
-
-test "readings that differ only where it's avoided aren't merged, and are asked about last"
-    with scenarios {
+test "the sheet asks in a later tied formula, where that saves an avoided question" with scenarios {
   with_tool(() => {
-    write_file("plain", capped.replace("avoid a < 3", ""))
-    write_file("rules", capped)
-    expect run_command("readings rules") == run_command("readings plain")
-    expect blanks_in(run_command("questions rules").stdout) == ["f: a=3 => ?", "f: a=0 => ?"]
+    write_file("rules", loan)
+    expect blanks_in(run_command("questions rules").stdout)
+      == ["loan: a=-1 => ?", "income: a=3 => ?"]
+    expect blanks_in(run_command("questions rules -f loan").stdout)
+      == ["loan: a=1 => ?", "loan: a=-1 => ?"]
 
-    write_file("ann", "f: a=3 => 2")
-    result = run_command("rule rules ann")
-    expect result.exit_code == 3 and result.stderr.ends_with("  f: a=0 => ?\n{mark}\n")
+    write_file("rules", loan.replace(" | toward_zero", ""))
+    expect blanks_in(run_command("questions rules").stdout) == ["income: a=3 => ?"]
+    expect run_command("questions rules").stdout
+      .ends_with("income: a=3 => ?\n\n# loan: the questions above will settle it.\n")
   })
 }
 
-test "an answer about an avoided situation can contradict another" with scenarios {
+test "a formula that a later one will settle goes at the end of the sheet" with scenarios {
   with_tool(() => {
-    write_file("plain", majority.replace("avoid tied > players", ""))
-    write_file("rules", majority)
-    write_file(
-      "ann",
-      "majority: players=2 tied=3 prize=7 => 3\nmajority: players=2 tied=2 prize=7 => 3",
-    )
-    result = run_command("rule rules ann")
-    expect result.exit_code == 1 and result == run_command("rule plain ann")
+    write_file("rules", small_loan)
+    expect run_command("questions rules") == printed("""
+      # Replace the ? after each => with the score, even if it isn't listed, or leave it if unsure.
+
+      # income: 2 distinct readings are in play.
+
+      # 1. What is the score in this situation?
+      #   coins:  1
+      # It could be:
+      #   0  start with coins → 1, halve → 0.5, round down → 0
+      #   1  start with coins → 1, halve → 0.5, round up → 1
+      income: coins=1 => ?
+
+      # loan: the questions above will settle it.
+      """)
   })
 }
+
+// Asking.
 
 fn asked_about_tie(players: Int) -> Text {
   """
@@ -270,6 +328,78 @@ test "ask puts an avoided situation only once all the others are skipped" with s
   })
 }
 
+test "ask tries a tied formula before an avoided question, and comes back if it has to"
+    with scenarios {
+  (input, values, exit_code) = each(
+    ("2\n", "3", 0),
+    ("1\n-1\n", "3 -1", 0),
+    ("next\n0\n-1\n", "3 1 -1", 0),
+    ("skip\n".repeat(9), "3 5 1 -1 3 -3", 3),
+    ("quit\n", "3", 3),
+  )
+
+  with_tool(() => {
+    write_file("rules", loan)
+    result = run_command("ask rules --save ann", input: input)
+    expect values_put(result.stdout) == values and result.exit_code == exit_code
+  })
+}
+
+test "under --formula, ask doesn't wait for a tied formula" with scenarios {
+  with_tool(() => {
+    write_file("rules", loan)
+    expect run_command("ask rules --save ann -f loan", input: "1\n").exit_code == 0
+    expect read_file("ann") == "loan: a=1 => 1\n"
+  })
+}
+
+// Answers about avoided situations.
+
+test "an answer about an avoided situation can contradict another" with scenarios {
+  with_tool(() => {
+    write_file("plain", majority.replace("avoid tied > players", ""))
+    write_file("rules", majority)
+    write_file(
+      "ann",
+      "majority: players=2 tied=3 prize=7 => 3\nmajority: players=2 tied=2 prize=7 => 3",
+    )
+    result = run_command("rule rules ann")
+    expect result.exit_code == 1 and result == run_command("rule plain ann")
+  })
+}
+
+test "under --formula, rule warns when a tied formula's avoided answer decides it" with scenarios {
+  with_tool(() => {
+    write_file("rules", small_loan)
+    write_file("ann", "loan: debt=1 => 1\n")
+    result = run_command("rule rules ann --formula income")
+    expect result.stderr == resting_warning("income: coins=1")
+    expect result.exit_code == 0 and result.stdout == """
+      income, for coins 0..5
+        The score begins at 0, and keeps its exact fraction unless a step rounds it.
+          1. start with coins
+          2. halve
+          3. round up
+        `up` rounds a number to the whole number at or above it.
+        The convention `usual` is up.
+
+        Test cases:
+          coins  score  why
+              1      1  readings differ here
+              0      0  ends of the ranges
+              5      3  ends of the ranges
+
+      """
+  })
+}
+
+// Test cases.
+
+fn cases_of(command: Str) -> List<Text> {
+  table = run_command(command).stdout.cut_text("why\n").1 else panic("there's no rule")
+  table.lines().map(line => line.words().list().join(" "))
+}
+
 test "the test cases leave out what's avoided, unless it was answered" with scenarios {
   with_tool(() => {
     write_file("rules", majority)
@@ -317,11 +447,6 @@ test "the test cases leave out what's avoided, unless it was answered" with scen
   })
 }
 
-fn cases_of(command: Str) -> List<Text> {
-  table = run_command(command).stdout.cut_text("why\n").1 else panic("there's no rule")
-  table.lines().map(line => line.words().list().join(" "))
-}
-
 test "an avoided situation is tested only if a rejected reading would pass without it"
     with scenarios {
   with_tool(() => {
@@ -344,6 +469,37 @@ test "an avoided situation is tested only if a rejected reading would pass witho
 
     write_file("own", "f: a=1 => 1")
     expect cases_of("rule rules own -f f") == ["1 1 answered at own:1", "5 2 ends of the ranges"]
+  })
+}
+
+test "a rule has a test case even if every end of the ranges is avoided" with scenarios {
+  with_tool(() => {
+    write_file(
+      "rules",
+      """
+        formula m
+          input mine 0..6
+          input yours 0..6
+          avoid mine + yours != 5
+          start with mine - yours, halve, round down
+        """,
+    )
+
+    expect run_command("rule rules") == printed("""
+      m, for mine 0..6, yours 0..6
+        The score begins at 0, and keeps its exact fraction unless a step rounds it.
+          1. start with mine - yours
+          2. halve
+          3. round down
+        `down` rounds a number to the whole number at or below it.
+
+        Test cases:
+          mine  yours  score  why
+             0      5     -3  smallest situation
+      """)
+
+    write_file("ann", "m: mine=0 yours=0 => 0")
+    expect cases_of("rule rules ann") == ["0 0 0 answered at ann:1", "0 5 -3 smallest situation"]
   })
 }
 
@@ -389,262 +545,5 @@ test "a formula that's avoided everywhere still gets its rule, with a warning" w
     result = run_command("rule rules --json")
     expect result.stdout.contains(`"tests": []`)
     expect result.exit_code == 0 and result.stderr == all_avoided_warning
-  })
-}
-
-// Only avoided situations of `loan` say how to round, and `income` can't tell the last two ways
-// apart.
-const loan = """
-  convention usual = \{up | down | toward_zero}
-
-  formula loan
-    input a -3..3
-    avoid a != 0
-    start with a, halve, round usual
-
-  formula income
-    input a 2..5
-    start with a, halve, round usual
-
-  """
-
-test "the sheet asks in a later tied formula, where that saves an avoided question" with scenarios {
-  with_tool(() => {
-    write_file("rules", loan)
-    expect blanks_in(run_command("questions rules").stdout)
-      == ["loan: a=-1 => ?", "income: a=3 => ?"]
-    expect blanks_in(run_command("questions rules -f loan").stdout)
-      == ["loan: a=1 => ?", "loan: a=-1 => ?"]
-
-    write_file("rules", loan.replace(" | toward_zero", ""))
-    expect blanks_in(run_command("questions rules").stdout) == ["income: a=3 => ?"]
-    expect run_command("questions rules").stdout
-      .ends_with("income: a=3 => ?\n\n# loan: the questions above will settle it.\n")
-  })
-}
-
-// The one situation of `loan` that says how to round is avoided.
-const small_loan = """
-  convention usual = \{down | up}
-
-  formula loan
-    input debt 0..1
-    avoid debt = 1
-    start with debt, halve, round usual
-
-  formula income
-    input coins 0..5
-    start with coins, halve, round usual
-  """
-
-test "a formula that a later one will settle goes at the end of the sheet" with scenarios {
-  with_tool(() => {
-    write_file("rules", small_loan)
-    expect run_command("questions rules") == printed("""
-      # Replace the ? after each => with the score, even if it isn't listed, or leave it if unsure.
-
-      # income: 2 distinct readings are in play.
-
-      # 1. What is the score in this situation?
-      #   coins:  1
-      # It could be:
-      #   0  start with coins → 1, halve → 0.5, round down → 0
-      #   1  start with coins → 1, halve → 0.5, round up → 1
-      income: coins=1 => ?
-
-      # loan: the questions above will settle it.
-      """)
-  })
-}
-
-test "ask tries a tied formula before an avoided question, and comes back if it has to"
-    with scenarios {
-  (input, values, exit_code) = each(
-    ("2\n", "3", 0),
-    ("1\n-1\n", "3 -1", 0),
-    ("next\n0\n-1\n", "3 1 -1", 0),
-    ("skip\n".repeat(9), "3 5 1 -1 3 -3", 3),
-    ("quit\n", "3", 3),
-  )
-
-  with_tool(() => {
-    write_file("rules", loan)
-    result = run_command("ask rules --save ann", input: input)
-    expect values_put(result.stdout) == values and result.exit_code == exit_code
-  })
-}
-
-test "under --formula, ask doesn't wait for a tied formula" with scenarios {
-  with_tool(() => {
-    write_file("rules", loan)
-    expect run_command("ask rules --save ann -f loan", input: "1\n").exit_code == 0
-    expect read_file("ann") == "loan: a=1 => 1\n"
-  })
-}
-
-// Whether `tied` is capped only matters where it's avoided.
-const shared_prize = """
-  formula m
-    input players 2..4
-    input tied 1..4
-    avoid tied > players
-    start with 7 / \{tied | min(tied, players)}, round \{down | up}
-
-  """
-
-test "the sheet marks an avoided question" with scenarios {
-  with_tool(() => {
-    write_file("rules", shared_prize)
-    expect run_command("questions rules") == printed("""
-      # Replace the ? after each => with the score, even if it isn't listed, or leave it if unsure.
-
-      # m: 4 distinct readings are in play.
-
-      # 1. What is the score in this situation?
-      #   players:  2
-      #   tied:     2
-      # It could be:
-      #   3  start with 7 / tied → 3.5, round down → 3
-      #   4  start with 7 / tied → 3.5, round up → 4
-      m: players=2 tied=2 => ?
-
-      # 2. What is the score in this situation?
-      #   players:  2
-      #   tied:     3
-      # {mark}
-      # It could be:
-      #   2  start with 7 / tied → 7/3, round down → 2
-      #   3  start with 7 / tied → 7/3, round up → 3
-      #   4  start with 7 / min(tied, players) → 3.5, round up → 4
-      m: players=2 tied=3 => ?
-      """)
-  })
-}
-
-test "ask marks an avoided question" with scenarios {
-  with_tool(() => {
-    write_file("rules", shared_prize)
-    expect run_command("ask rules --save ann", input: "3\n2\n") == printed("""
-      m: 4 distinct readings are in play.
-      What is the score in this situation?
-        players:  2
-        tied:     2
-      It could be:
-        3  start with 7 / tied → 3.5, round down → 3
-        4  start with 7 / tied → 3.5, round up → 4
-      Score, skip, next or quit:\u{20}
-      m: 2 distinct readings are in play.
-      What is the score in this situation?
-        players:  2
-        tied:     3
-      {mark}
-      It could be:
-        2  start with 7 / tied → 7/3, round down → 2
-        3  start with 7 / min(tied, players) → 3.5, round down → 3
-      Score, skip, next or quit:\u{20}
-      m: settled, with nothing to ask.
-
-      """)
-  })
-}
-
-test "the message about an open formula marks an avoided question" with scenarios {
-  command = each("rule rules ann", "ask rules --save ann")
-  with_tool(() => {
-    write_file("rules", shared_prize)
-    write_file("ann", "m: players=2 tied=2 => 3\n")
-    result = run_command(command)
-    expect result.exit_code == 3 and result.stderr == """
-      m: no rule yet, as 2 distinct readings are in play. The smallest open question is:
-        m: players=2 tied=3 => ?
-      {mark}
-
-      """
-  })
-}
-
-test "rule warns when an avoided answer decides an unavoided score" with scenarios {
-  with_tool(() => {
-    write_file("rules", shared_prize)
-    write_file("ann.txt", "m: players=2 tied=3 => 4\n")
-    result = run_command("rule rules ann.txt")
-    expect result.exit_code == 0 and result.stdout == """
-      m, for players 2..4, tied 1..4
-        The score begins at 0, and keeps its exact fraction unless a step rounds it.
-          1. start with 7 / min(tied, players)
-          2. round up
-        `up` rounds a number to the whole number at or above it.
-
-        Test cases:
-          players  tied  score  why
-                2     3      4  answered at ann.txt:1
-                2     2      4  readings differ here
-                2     1      7  ends of the ranges
-                4     1      7  ends of the ranges
-                4     4      2  ends of the ranges
-
-      """
-
-    expect result.stderr == resting_warning("m: players=2 tied=2")
-    expect run_command("rule rules ann.txt --json").stderr == result.stderr
-
-    write_file("bob.txt", "m: players=2 tied=2 => 4\n")
-    expect run_command("rule rules ann.txt bob.txt").stderr == ""
-  })
-}
-
-test "under --formula, rule warns when a tied formula's avoided answer decides it" with scenarios {
-  with_tool(() => {
-    write_file("rules", small_loan)
-    write_file("ann", "loan: debt=1 => 1\n")
-    result = run_command("rule rules ann --formula income")
-    expect result.stderr == resting_warning("income: coins=1")
-    expect result.exit_code == 0 and result.stdout == """
-      income, for coins 0..5
-        The score begins at 0, and keeps its exact fraction unless a step rounds it.
-          1. start with coins
-          2. halve
-          3. round up
-        `up` rounds a number to the whole number at or above it.
-        The convention `usual` is up.
-
-        Test cases:
-          coins  score  why
-              1      1  readings differ here
-              0      0  ends of the ranges
-              5      3  ends of the ranges
-
-      """
-  })
-}
-
-test "a rule has a test case even if every end of the ranges is avoided" with scenarios {
-  with_tool(() => {
-    write_file(
-      "rules",
-      """
-        formula m
-          input mine 0..6
-          input yours 0..6
-          avoid mine + yours != 5
-          start with mine - yours, halve, round down
-        """,
-    )
-
-    expect run_command("rule rules") == printed("""
-      m, for mine 0..6, yours 0..6
-        The score begins at 0, and keeps its exact fraction unless a step rounds it.
-          1. start with mine - yours
-          2. halve
-          3. round down
-        `down` rounds a number to the whole number at or below it.
-
-        Test cases:
-          mine  yours  score  why
-             0      5     -3  smallest situation
-      """)
-
-    write_file("ann", "m: mine=0 yours=0 => 0")
-    expect cases_of("rule rules ann") == ["0 0 0 answered at ann:1", "0 5 -3 smallest situation"]
   })
 }
