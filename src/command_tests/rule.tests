@@ -1,6 +1,7 @@
 // The rule command, in text and in JSON.
 import json
 import server/scenarios { CommandResult, run_command, write_file }
+import ../testing/drawing
 import ../testing/tool { printed, with_tool }
 
 test "rule prints a settled rule and its test cases" with scenarios {
@@ -50,6 +51,24 @@ test "a rule with five inputs names each of them" with scenarios {
              0     0     0      0        2     -6  ends of the ranges
              2     2     2      2        2      2  ends of the ranges
       """)
+  })
+}
+
+test "each way of rounding is explained in the words that it's proved to follow" with scenarios {
+  with_tool(() => {
+    write_file("all", "formula f\n{drawing.roundings.words().map(way => "round {way}\n").join("")}")
+    result = run_command("rule all")
+    expect result.exit_code == 0 and result.stderr == ""
+    expect result.stdout.lines().filter(line => line.contains("` rounds")) == [
+      "  `down` rounds a number to the whole number at or below it.",
+      "  `up` rounds a number to the whole number at or above it.",
+      "  `toward_zero` rounds a number by dropping its fraction.",
+      "  `away_from_zero` rounds a number to the next whole number away from zero, unless it's whole.",
+      "  `half_up` rounds a number to the nearest whole number, and a half to the one above.",
+      "  `half_down` rounds a number to the nearest whole number, and a half to the one below.",
+      "  `half_away` rounds a number to the nearest whole number, and a half away from zero.",
+      "  `half_even` rounds a number to the nearest whole number, and a half to the even one.",
+    ]
   })
 }
 

@@ -3,13 +3,13 @@
 import json { Json }
 import random
 import server/scenarios { read_file, run_command, write_file }
-import ./testing/by_hand { Ratio }
-import ./testing/drawing { Drawn, Row }
-import ./testing/messages {
+import ../testing/by_hand { Ratio }
+import ../testing/drawing { Drawn, Row }
+import ../testing/messages {
   all_avoided_warning, mark, no_reading_headings, resting_warning, same_situation_heading,
   unlinked_warning,
 }
-import ./testing/tool { with_tool }
+import ../testing/tool { with_tool }
 
 fn situation_text(drawn: Drawn, at: Size) -> Text {
   var text = "f:"
@@ -22,6 +22,29 @@ fn situation_text(drawn: Drawn, at: Size) -> Text {
 
 fn answer_line(drawn: Drawn, at: Size, score: Ratio) -> Text {
   "{situation_text(drawn, at)} => {score.top}/{score.bottom}\n"
+}
+
+// A test case, as a position among the drawn situations and a score.
+type Case = (Size, Ratio)
+
+// Finds the situation whose values are shown by these words.
+fn situation_at(drawn: Drawn, words: [Str]) -> Size {
+  drawn.situations.find_where(values => every at in 0..values.size {
+    drawn.inputs[at].shown(values[at]) == words[at]
+  }) else panic("{words} is out of range")
+}
+
+// For each two rows, this takes the first place where they differ.
+fn smallest_questions(rows: [Row]) -> List<Size> {
+  positions: List<Size> = List.filled_by(rows[0].size, at => at)
+  var places = Set<Size>()
+  for first in rows {
+    for second in rows {
+      if positions.first_where(each => first[each] != second[each]) is some(at) { places.add(at) }
+    }
+  }
+
+  places.keys().sorted()
 }
 
 // Works out from a rulebook's text which names link nothing. The draws have just `x` and `y`.
@@ -50,6 +73,8 @@ fn output_of(command: Str, warnings: Str = "") -> Text {
   result.stdout
 }
 
+// Names that link nothing.
+
 test "every command warns of just the names that link nothing, in every formula" (seed: u64)
     with scenarios {
   var rng = random.new(seed)
@@ -71,6 +96,8 @@ test "every command warns of just the names that link nothing, in every formula"
     }
   })
 }
+
+// Readings.
 
 // Returns the text after the number, if the line is like "  12. halve".
 fn numbered(line: Str) -> Text? {
@@ -99,15 +126,7 @@ test "the listed readings give the model's scores, and are grouped by them" (see
   })
 }
 
-// A test case, as a position among the drawn situations and a score.
-type Case = (Size, Ratio)
-
-// Finds the situation whose values are shown by these words.
-fn situation_at(drawn: Drawn, words: [Str]) -> Size {
-  drawn.situations.find_where(values => every at in 0..values.size {
-    drawn.inputs[at].shown(values[at]) == words[at]
-  }) else panic("{words} is out of range")
-}
+// Rules and their test cases.
 
 data PrintedRule { steps: List<Text>, meanings: List<Text>, merged_with: Int, cases: List<Case> }
 
@@ -200,35 +219,6 @@ test "a developer who builds from the printed rule gets the designer's scores" (
   })
 }
 
-test "each way of rounding is explained in the words that it's proved to follow" with scenarios {
-  with_tool(() => {
-    write_file("all", "formula f\n{drawing.roundings.words().map(way => "round {way}\n").join("")}")
-    expect output_of("rule all").lines().filter(line => line.contains("` rounds")) == [
-      "  `down` rounds a number to the whole number at or below it.",
-      "  `up` rounds a number to the whole number at or above it.",
-      "  `toward_zero` rounds a number by dropping its fraction.",
-      "  `away_from_zero` rounds a number to the next whole number away from zero, unless it's whole.",
-      "  `half_up` rounds a number to the nearest whole number, and a half to the one above.",
-      "  `half_down` rounds a number to the nearest whole number, and a half to the one below.",
-      "  `half_away` rounds a number to the nearest whole number, and a half away from zero.",
-      "  `half_even` rounds a number to the nearest whole number, and a half to the even one.",
-    ]
-  })
-}
-
-// For each two rows, this takes the first place where they differ.
-fn smallest_questions(rows: [Row]) -> List<Size> {
-  positions: List<Size> = List.filled_by(rows[0].size, at => at)
-  var places = Set<Size>()
-  for first in rows {
-    for second in rows {
-      if positions.first_where(each => first[each] != second[each]) is some(at) { places.add(at) }
-    }
-  }
-
-  places.keys().sorted()
-}
-
 test "the test cases are the answers, and the questions and ends that aren't avoided" (seed: u64)
     with scenarios {
   var rng = random.new(seed)
@@ -282,6 +272,8 @@ test "the draws often avoid some situations, and often need one of those" {
   expect moved >= 30 and mixed >= 10
   expect untested >= 5 and all_avoided >= 5
 }
+
+// The sheet, and asking.
 
 fn scores_at(rows: [Row], at: Size) -> List<Ratio> {
   var scores = Set.of(rows.map(row => row[at])).keys()
@@ -395,6 +387,8 @@ test "ask leaves a formula open only when all that could narrow it is skipped" (
     expect result.exit_code == if rows.size == 1 { 0 } else { 3 }
   })
 }
+
+// Contradictions.
 
 fn some_reading_fits(rows: [Row], cases: [Case]) -> Bool {
   rows.any(row => cases.all(((at, score)) => row[at] == score))

@@ -3,10 +3,12 @@
 import json { Json }
 import random
 import server/scenarios { read_file, run_command, write_file }
-import ./testing/by_hand { Ratio }
-import ./testing/drawing { Piece, Row, TooManyReadings, between, one_of, plain, separated, written }
-import ./testing/messages { mark, resting_warning }
-import ./testing/tool { blanks_in, with_tool }
+import ../testing/by_hand { Ratio }
+import ../testing/drawing {
+  Piece, Row, TooManyReadings, between, one_of, plain, separated, written,
+}
+import ../testing/messages { mark, resting_warning }
+import ../testing/tool { blanks_in, with_tool }
 
 const conventions: List<(Text, List<Text>)> = [
   ("usual", ["down", "up", "toward_zero"]),
@@ -275,6 +277,25 @@ fn draw_fitting_game(edit rng: random.Rng) -> Game {
   }
 }
 
+test "the drawn games often have several ties, a shorter sheet, or a clash across formulas" {
+  var rng = random.new(1)
+  games = List.filled_by(200, _ => draw_early_game(edit rng))
+  expect games.count(game => game.tied_to(0).size < game.formulas.size) >= 20
+  expect games.count(
+    game => game.sheet() != game.positions().flat_map(at => game.own_questions(at))
+  ) >= 50
+
+  expect games.count(game => game.sheet().any(each => game.is_avoided(each))) >= 20
+  expect games.count(game => game.is_spared_a_question()) >= 10
+
+  answered = List.filled_by(200, _ => draw_game(edit rng, 8))
+  expect answered.count(
+    game => game.exit_code() == 1 and game.positions().all(at => not game.allowed([at]).is_empty())
+  ) >= 10
+}
+
+// Readings.
+
 test "the readings listed are those that fit and that a setting in play gives" (seed: u64)
     with scenarios {
   var rng = random.new(seed)
@@ -293,6 +314,8 @@ test "the readings listed are those that fit and that a setting in play gives" (
     }
   })
 }
+
+// The sheet, and asking.
 
 test "the sheet asks about each two versions where they first differ" (seed: u64) with scenarios {
   var rng = random.new(seed)
@@ -392,6 +415,8 @@ test "ask puts each formula's smallest open question, given the replies about al
     expect (read_file("bob") else "").lines().map(line => "{line.cut_text("=> ").0}=> ") == saved
   })
 }
+
+// Answers about avoided situations.
 
 // Returns the smallest unavoided question that a settled formula would have without avoided
 // answers.
@@ -499,6 +524,8 @@ test "README.md's advice on marked questions settles any game, with no warning" 
   })
 }
 
+// Contradictions.
+
 // Returns the formulas whose answers have to be shown together with this one's, itself included.
 fn Game.clashing(self, formula: Size) -> List<Size> {
   restricting = @tied_to(formula).filter(at => @allowed([at]).size < every_setting().size)
@@ -537,21 +564,4 @@ test "a clash across formulas shows all of their answers, and leaves them no rul
       }
     }
   })
-}
-
-test "the drawn games often have several ties, a shorter sheet, or a clash across formulas" {
-  var rng = random.new(1)
-  games = List.filled_by(200, _ => draw_early_game(edit rng))
-  expect games.count(game => game.tied_to(0).size < game.formulas.size) >= 20
-  expect games.count(
-    game => game.sheet() != game.positions().flat_map(at => game.own_questions(at))
-  ) >= 50
-
-  expect games.count(game => game.sheet().any(each => game.is_avoided(each))) >= 20
-  expect games.count(game => game.is_spared_a_question()) >= 10
-
-  answered = List.filled_by(200, _ => draw_game(edit rng, 8))
-  expect answered.count(
-    game => game.exit_code() == 1 and game.positions().all(at => not game.allowed([at]).is_empty())
-  ) >= 10
 }
