@@ -2,23 +2,13 @@
 # Runs the built program, $PROGRAM, on whole tables of scores, such as a spreadsheet would give.
 # A run takes under a second, and would take far longer if it compared every two answers.
 set -eu
+. "$(dirname "$0")/helpers.sh"
 
 printf 'formula f\ninput a 0..99999\nstart with a, halve, round {down | up}\n' > game
 
 # Takes a number of lines, and awk statements that set `a` and `score` for line `n`.
 write_table() {
   awk "BEGIN { for (n = 0; n < $1; n++) { $2; print \"f: a=\" a \" => \" score } }" > table
-}
-
-expect_exit() {
-  expected_code=$1
-  shift
-  code=0
-  timeout 20 "$PROGRAM" "$@" < /dev/null > out 2> err || code=$?
-  if [ "$code" != "$expected_code" ]; then
-    echo "$*, ending in '$(tail -n 1 table)': expected exit code $expected_code, but got $code"
-    exit 1
-  fi
 }
 
 every_command_exits() {

@@ -2,6 +2,7 @@
 # Runs each command of the built program, $PROGRAM, on a million situations, most of them avoided.
 # Two of the readings differ only in the very last one, which is avoided too.
 set -eu
+. "$(dirname "$0")/helpers.sh"
 
 cat > game <<'END'
 formula f
@@ -13,8 +14,6 @@ formula f
   start with prize / tied, round {down | up}
   maybe: if players + tied + prize = 299: add 5
 END
-
-run() { timeout 60 "$PROGRAM" "$@"; }
 
 run readings game | grep -q '^f: 4 readings, 4 distinct over 1,000,000 situations$'
 

@@ -3,6 +3,7 @@
 # readings and 1,000 situations. Their conventions have 1,024 settings, and the versions are far too
 # many to list. The designer's answers come from the shell's own arithmetic.
 set -eu
+. "$(dirname "$0")/helpers.sh"
 
 {
   printf 'convention usual = ?\nconvention money = ?\n'
@@ -27,8 +28,6 @@ designer_score() {
   if [ $(($1 % 2)) = 1 ] && [ "$score" -gt "$1" ]; then score=$1; fi
   echo "$score"
 }
-
-run() { timeout 60 "$PROGRAM" "$@"; }
 
 run readings game > listed
 [ "$(grep -c '^f[0-9]*: 256 readings, .* over 1,000 situations$' listed)" = 20 ]

@@ -2,17 +2,16 @@
 # Runs the built program, $PROGRAM, on formulas at and over the limit of 500,000 ways. A refusal
 # takes under a second, and would take minutes if every step were visited once for each way.
 set -eu
+. "$(dirname "$0")/helpers.sh"
 
 repeat() { awk -v line="$2" "BEGIN { for (n = 0; n < $1; n++) print line }"; }
 
 every_command_refuses() {
   for command in readings questions 'ask --save saved' rule 'rule --json'; do
-    code=0
-    timeout 20 "$PROGRAM" $command game < /dev/null > out 2> err || code=$?
-    if [ "$code" != 2 ] || [ -s out ] || [ -e saved ] || ! grep -q "$1: .*500,000" err; then
-      echo "$command: expected $1 to be refused, but got exit code $code: $(cat err)"
-      exit 1
-    fi
+    expect_exit 2 $command game
+    expect_text err "$1: .*500,000"
+    [ ! -s out ]
+    [ ! -e saved ]
   done
 }
 
