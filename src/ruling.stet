@@ -165,11 +165,10 @@ pub fn test_cases(survey: Survey, answers: [Answer], rule: Rule) -> List<TestCas
     choose(edit chosen, [smallest], :smallest)
   }
 
-  cases = chosen.map((situation, reason) => TestCase {
-    situation,
-    score: merging.known_score(rule, situation),
-    reason,
-  })
+  var cases = List<TestCase>()
+  for situation, reason in take chosen {
+    cases.push(TestCase { score: merging.known_score(rule, situation), situation, reason })
+  }
 
   prove every each in tested {
     any case in cases { case.situation == each }
