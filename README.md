@@ -1,41 +1,97 @@
 # Rulebook Rounding Questions
 
-`rulebook` finds the smallest game situations in which readings of "halve", "double" and "round"
-disagree. You list each scoring formula and mark what the rulebook leaves open. It tries every
-reading in every situation, merges those that always agree, and asks the designer just about the
-rest. From the answers it prints one exact rule and its test cases.
+A board game's rulebook often says "halve" or "double" without saying how to round, or which bonus comes
+first. `rulebook` is a command for the developer who has to turn such words into code. You write down
+each scoring formula, and mark what the words leave open. It finds the smallest game situations in which
+the readings disagree, for you to ask the game's designer about. From the answers, it prints one exact
+rule and its test cases.
 
-## Running it
+## A first example
+
+The file examples/income.rules has one formula. Its braces list three ways to round, so it has three
+*readings*. A *situation* is a value for each input, such as `fish=2`.
+
+    formula income
+      says "Take a third of your fish as coins."
+      input fish 0..9
+      start with fish / 3, round {down | up | half_up}
+
+Build the program, and have it write a sheet of questions:
 
     stet build && cp tmp/main rulebook
+    ./rulebook questions examples/income.rules > sheet.txt
 
-    ./rulebook readings examples/harbor.rules                 # lists the readings, merged
-    ./rulebook questions examples/harbor.rules > sheet.txt    # writes a sheet for the designer
-    ./rulebook ask examples/harbor.rules --save sheet.txt     # or asks one question at a time
-    ./rulebook rule examples/harbor.rules examples/harbor.answers
+The file sheet.txt now holds this:
+
+    # Replace the ? after each => with the score, even if it isn't listed, or leave it if unsure.
+
+    # income: 3 distinct readings are in play.
+    # The rulebook says: "Take a third of your fish as coins."
+
+    # 1. What is the score in this situation?
+    #   fish:  1
+    # It could be:
+    #   0  start with fish / 3 → 1/3, round down → 0
+    #   1  start with fish / 3 → 1/3, round up → 1
+    income: fish=1 => ?
+
+    # 2. What is the score in this situation?
+    #   fish:  2
+    # It could be:
+    #   0  start with fish / 3 → 2/3, round down → 0
+    #   1  start with fish / 3 → 2/3, round up → 1
+    income: fish=2 => ?
+
+The designer replaces each `?` in sheet.txt with a score. Say that the two lines become these:
+
+    income: fish=1 => 0
+    income: fish=2 => 1
+
+Now pass the same file back:
+
+    ./rulebook rule examples/income.rules sheet.txt
+
+Only one reading fits both answers, so it's printed as the rule:
+
+    income, for fish 0..9
+      The score begins at 0, and keeps its exact fraction unless a step rounds it.
+        1. start with fish / 3
+        2. round half_up
+      `half_up` rounds a number to the nearest whole number, and a half to the one above.
+
+      Test cases:
+        fish  score  why
+           1      0  answered at sheet.txt:11
+           2      1  answered at sheet.txt:18
+           0      0  ends of the ranges
+           9      3  ends of the ranges
+
+There's a larger game in examples/harbor.rules, and its answers are in examples/harbor.answers.
+
+## The commands
+
+| Command | What it does |
+|-|-|
+| `readings RULEBOOK` | Lists the readings that are *in play*, which are those that fit the answers so far. It merges any that agree on every input in range |
+| `questions RULEBOOK` | Prints a sheet, which has enough questions to settle every formula in one round |
+| `ask RULEBOOK --save FILE` | Puts one question at a time, and adds each answer to FILE. It usually needs fewer questions than a sheet, since it chooses each one by the answers so far |
+| `rule RULEBOOK` | Prints the rule and the test cases of each formula that's settled, and a question about each that's still open |
 
 Every command takes any number of answer files after the rulebook, and `--formula NAME` to work on
 one formula. Giving `--formula` or `--save` twice is refused, even with the same value.
+
+The *smallest* situation is the one whose inputs add up to the least, ignoring signs, with yes counted
+as 1. A rule's test cases are the situations that were answered, the smallest one where each two readings
+differ, and the ends of the ranges.
 
 `rule --json` prints for a test suite, with yes and no as 1 and 0, and scores as text. Each `formula`
 comes with its `inputs` and their ranges, its `steps`, what its `roundings` mean, how many other
 readings in play it's `merged_with`, the options in play of its `conventions` if it names any, and its
 `tests`.
 
-A sheet has enough questions to settle every formula in one round. `ask` usually needs fewer, since
-it chooses each one by the answers so far. The designer replaces each `?`:
-
-    # 12. What is the score in this situation?
-    #   points:    1
-    #   lanterns:  2
-    # It could be:
-    #   3  start with points → 1, {if lanterns >= 1: double} → 2, {if lanterns >= 2: add points} → 3
-    #   4  start with points → 1, {if lanterns >= 1: double} → 2, {if lanterns >= 2: double} → 4
-    festival: points=1 lanterns=2 => ?
-
-`ask` also takes three words as a reply, and saves none of them. `skip` brings another situation, for
-as long as there's one that could narrow the readings. `next` leaves the formula open and goes on to
-the next one, and `quit` ends the run.
+Besides a score, `ask` takes three words as a reply, and saves none of them. `skip` brings another
+situation, for as long as there's one that could narrow the readings. `next` leaves the formula open and
+goes on to the next one, and `quit` ends the run.
 
 A filled-in sheet is an answer file. You can add a line for any situation in range, with a score
 such as `3`, `-2.5` or `7/3`. If no reading fits all the answers, the ones that clash are shown
@@ -45,7 +101,7 @@ together, and that formula gets no rule until you correct an answer or add the m
       ann.txt:1  catch: fish=1 bonus=0 storm=no => 1  (the readings give 0 or 1)
       bob.txt:1  catch: fish=3 bonus=0 storm=no => 1  (the readings give 1 or 2)
 
-It exits with 1 if answers contradict each other, 2 for a mistake in a file or the command line or
+A command exits with 1 if answers contradict each other, 2 for a mistake in a file or the command line or
 a formula that's refused, 3 if `rule` or `ask` leaves a formula open, and 4 if it couldn't print or
 save. A closed pipe, as with `| head`, ends it quietly with 141.
 
@@ -66,8 +122,9 @@ save. A closed pipe, as with `| head`, ends it quietly with 141.
       end
       round usual
 
-Steps change a running score, which begins at 0 and is an exact fraction. Put them on separate
-lines, or commas between them. Text in quotes is optional, and is shown to the designer.
+Steps change a running score, which begins at 0 and is an exact fraction. So a formula whose score has
+to be whole ends with a `round` step. Put the steps on separate lines, or put commas between them. Text
+in quotes is optional, and is shown to the designer.
 
 | | |
 |-|-|
@@ -92,7 +149,12 @@ line, of each choice in the rulebook whose name is neither a convention's nor wr
 in its formula. Sharing a named rounding's name doesn't link a choice. The same slip made twice in one
 formula goes unnoticed, as those two choices are then linked to each other.
 
-A formula is refused if its choices and orders can be taken in more than 500,000 ways, as ten lines in
+## Limits
+
+A formula is refused if any of its readings divides by zero, or needs a number that doesn't fit in 64
+bits, anywhere in range. The message names the reading and the situation.
+
+It's also refused if its choices and orders can be taken in more than 500,000 ways, as ten lines in
 one `any order` can. Ways that come out as the same steps each count. To get under the limit, put
 fewer lines in an `any order`, settle some choices, or link them with a name. Under `--formula`, only
 that formula and those tied to it count.
@@ -134,15 +196,16 @@ On the sheet, in `ask` and in the message about an open formula, an avoided ques
 
     This can't come up in play, but an answer here counts like any other.
 
-A made-up score can clash with the real answers, or decide a real question that was left open. So leave
-the marked questions blank at first, and go on like this:
+A made-up score can clash with the other answers, or decide an unmarked question that was left open. So
+leave the marked questions blank at first, and go on like this:
 
 1. Run `questions` with all the answers so far, and without `--formula`.
 2. If any question isn't marked, have the designer answer just those, and go back to 1.
 3. Otherwise give just one marked question any score that it lists, and go back to 1. Scores that are
    listed for two questions on one sheet can clash.
 
-Once the sheet has no questions, every formula is settled, and no made-up score has decided a real one.
+Once the sheet has no questions, every formula is settled, and no made-up score has decided the
+score in a situation that can come up.
 
 `rule` warns on standard error if a rule that it prints rests on answers about avoided situations. That
 is, without every formula's answers of that kind, two of its readings in play would differ in a
@@ -202,119 +265,43 @@ shown, and if one of them is refused, so is the run. Twenty tied formulas, each 
 
 ## What's proved and what's tested
 
-The proofs cover the reasoning in the middle. What goes into it is only tested: reading the files,
-listing and scoring the readings, and finding which situations are avoided, which formulas are tied and
-which settings give a reading. So is each command's part in passing these on, and printing the results.
+The reasoning behind the three promises in SPEC.md is proved:
 
-Below, one situation is *better* than another if its inputs add up to less, ignoring signs. But any that
-isn't avoided is better than any that is.
+1. **Every question separates at least two readings still in play.** It's also in range, and hasn't been
+   answered. This holds on the sheet and in `ask`, even after a skip.
+2. **Readings are merged only when they agree on every input in range.** Readings in play that
+   always agree are never kept apart, and none is left out.
+3. **Contradictory answers are shown together and never settled by guessing.** If no reading fits the
+   answers, neither the formula nor any that's tied to it gets a rule. Every answer that takes part in a
+   clash within a formula is found, and so is every formula whose answers rule out a setting. Printing
+   them together is only tested.
 
-These are proved of the readings and the answers:
+These are proved too:
 
-- Every situation in range is tried. Readings are merged exactly when they agree in all of them, and no
-  reading in play is left out.
-- A reading with no score somewhere in range is always found, and so is an `avoid` line with no value.
-  Neither is ever reported falsely.
-- A formula's own answers are just those that name it.
-- A setting is in play exactly when each tied formula has a reading under it that fits its own answers.
-- A reading is in play exactly when it fits its formula's answers and a setting in play gives it.
-  Without conventions, it only has to fit them.
-- Every record of where a formula stands, however it's made, merges just the readings in play that
-  always agree, and is open exactly when two of them differ.
+- The sheet is enough. Two versions that give the same scores for all of its questions agree on every
+  input in range.
+- For each two readings in play that differ, a formula has a question that tells them apart. It's the one
+  with the lowest total among those that aren't avoided, and is avoided only if there's no other.
+- A formula gets a rule only if all of its readings in play agree in range. The rule is one of them, and
+  one setting gives all the rules of tied formulas.
+- The rule passes its test cases, and every reading that differs from it in range fails one. At least
+  one case can come up in play, if any situation can.
+- Sums, differences, products, quotients and comparisons are exact, and each way of rounding does what
+  its name says.
+- Only `ask`'s code for saving can change a file, and it saves an answer only after a reply that's a score.
 
-These are proved of the questions:
+The proofs take the readings and the answers as given, and say nothing about a run that panics or runs
+out of memory. All that comes before and after is only tested:
 
-- Every question, also after a skip, is in range, hasn't been answered, and separates two readings
-  that are in play when it's chosen.
-- Each formula has a list of questions, best first. For each two readings in play that differ, it has a
-  best situation that tells them apart. It has an avoided one only for two that differ in no other.
-- The sheet's questions come from those lists, and are enough: two versions that give the same scores
-  for all of them agree in every tied formula, on every input in range.
-- `ask` takes the first on the list that wasn't skipped, or else a best of the other situations that
-  would help. It passes over an avoided one until the formula has no other left that would help.
-- That a tied formula's question is preferred to an avoided one, on the sheet and in `ask`, is only
-  tested.
-- `ask` ends only when each formula has no question left or was set aside, unless there's a `quit`, the
-  input ends or there's an error.
+- Reading the files, listing the readings, carrying out their steps, and finding which situations are
+  avoided, which formulas are tied and which settings give a reading.
+- Passing the results on and printing them, with the marks, the warnings and the exit codes.
+- The order between situations with equal totals, preferring a tied formula's question to an avoided
+  one, and the advice on marked questions.
+- That `ask` saves each answer, and loses none to a crash, a failing disk or a second run.
+- The limits, the time and the memory.
 
-These are proved of contradictions:
-
-- A formula counts as contradicted exactly when no setting is in play, and then so do all that are tied
-  to it. A clash across formulas names exactly those whose answers rule out some setting.
-- A conflict is found among a formula's own answers exactly when no reading fits them all.
-- A conflict is either all the answers about a situation that was given two scores, or answers that no
-  reading fits, with none to spare. Every answer that belongs to such a set is in some conflict.
-
-These are proved of the rule and its test cases:
-
-- A formula gets a rule only if it has readings in play, and they all agree on every input in range.
-  The rule is one of them, and one setting in play gives all the rules of tied formulas.
-- The rule passes its test cases, and every reading that differs from it in range fails one.
-- Every answered situation is a test case. The other cases are in range, and one is avoided only if it
-  fails a reading that differs from the rule in avoided situations alone.
-- If any situation in range isn't avoided, a rule has a test case that isn't. A formula counts as
-  avoided everywhere exactly when there's no such situation.
-- The search behind the warning about avoided answers finds a best situation that isn't avoided and
-  where two readings in play differ, whenever there is one. That it's run without those answers, for
-  each rule that needs it, is only tested.
-
-These are proved of the arithmetic, and of saving:
-
-- Two scores count as the same exactly when their values are equal. The six comparisons, `min` and
-  `max` go by value too.
-- Each way of rounding does what its name says. A sum, difference, product or quotient is exact, and
-  is refused only for a division by zero, or if its lowest terms don't fit in 64 bits.
-- Only `ask`'s code for saving can change a file, and it saves an answer only after a reply that's a
-  score. The text that it makes is all that the file held, and then one more line. That every score is
-  saved, and that the line has the right situation and score, is only tested.
-
-The proofs stop there, and say nothing about a run that panics or runs out of memory.
-
-These are only tested, mostly on drawn rulebooks, against a plain model that shares no code with the
-program. The draws have every kind of step, and linked and nested choices in steps, Xs, conditions and
-HOWs. Each has from none to seven inputs, any of which may be yes/no, and at most 128 situations and 64
-readings.
-
-- Reading a rulebook, listing all of its readings, and carrying out a reading's steps.
-- Which situations are avoided, in the half of the draws that have `avoid` lines, and that the test
-  cases have just the answers, questions, ends of the ranges and smallest situation that they should.
-- That a question is marked exactly when it's avoided.
-- That there's a warning for just the names that link nothing, and the formulas avoided everywhere.
-- Counting the ways that a formula can be taken, for the limit, also through long chains of named
-  roundings.
-- That the printed words give the same scores as the settled rule, in text and in JSON. A separate
-  reader works them out from the output, along with the test cases and the listed readings.
-- That the JSON has the same ranges, ways to round and number of merged readings as the text.
-- That the sheet and `ask` put the questions that were chosen, and the order between equal totals.
-- That `ask` keeps track of just the situations that were skipped, and rules out no reading for them.
-- That a large range, which is searched a half at a time, gives the same questions in a tie.
-- That the conflicts are printed whole, against a search of every subset of the answers.
-
-These are tested on drawn games of two to five formulas and three conventions, against a model that
-lists every setting and version, or for the first two, on drawn rulebooks:
-
-- Which formulas are tied, and which settings give each reading.
-- That a formula alone has the same readings with a convention as with a choice of its own.
-- That the sheet has just the smallest situation for each two versions, where they first differ, and
-  an avoided one only if they differ in no other.
-- That `ask` puts off an avoided question while a tied formula has one that isn't.
-- That `rule` warns of just the rules that rest on avoided answers, with the smallest situation.
-- That the advice on marked questions settles every formula, with no clash and no such warning.
-- That the commands print what was chosen, also under `--formula`: the readings, the questions, the
-  rules, the options in play, and the answers in a clash with the options that they allow.
-
-These are tested on chosen cases:
-
-- Reading answer files, the messages for mistakes, the rest of the text, and the exit codes.
-- That `ask` keeps the whole file when it saves, and loses no saved answer to a crash, a failing disk
-  or a second run.
-- That only `next` sets a formula aside, that it goes on to the next one, and that `ask` comes back to
-  one that a correction reopens.
-- That a million situations take little memory, also after a skip, and 100,000 answers take little time.
-- That a million situations, most of them avoided, take little time.
-- That twenty tied formulas with 1,024 settings take little time.
-- That every command refuses a formula that's over the limit, quickly and in little memory.
-- That a chain of 60 named roundings takes little time and memory, whether or not it's used.
-
-Division by zero, and a number that outgrows 64 bits, are checked at run time. The formula is then
-refused, with the reading or the `avoid` line, and the situation.
+The tests in src/command_tests run the commands on chosen cases, and on small random rulebooks, where
+they're compared with plain models that share no code with the program. The scripts in test/ try large
+inputs. `stet prove --list-claims` lists every claim, and `stet test --scripts` runs the tests. To read
+the code, start at src/commands.stet.
