@@ -98,7 +98,19 @@ pub fn Tie.new(tied: [Frozen<Survey>], all_answers: [Answer]) -> Tie {
   }
 
   settings = settings_in_play(tied, all_answers)
-  inquiries = tied.map(survey => Inquiry.new(survey, all_answers, settings))
+
+  // With `map` in place of this loop, the proof fails.
+  var inquiries = List<Inquiry>()
+  for done, survey in tied {
+    invariant inquiries.size == done and every at, inquiry in inquiries {
+      identical(inquiry.survey, tied[at])
+        and identical(inquiry.settings, settings)
+        and inquiry.answers == about(tied[at], all_answers)
+    }
+
+    inquiries.push(Inquiry.new(survey, all_answers, settings))
+  }
+
   prove every inquiry in inquiries {
     (inquiry.standing.verdict == :contradicted) == is_empty(inquiry.settings)
   } by {
