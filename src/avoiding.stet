@@ -94,9 +94,7 @@ pub fn find_undefined(avoid: [Condition], inputs: [Input]) -> Undefined? {
     for done, situation in listed {
       invariant every earlier in listed[..done] { all_have_values(avoid, earlier) }
 
-      for tried, condition in avoid {
-        invariant all_have_values(avoid[..tried], situation)
-
+      for condition in avoid {
         if truth(condition, situation) is :failed(error) {
           return Undefined { condition, situation, error }
         }

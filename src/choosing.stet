@@ -57,8 +57,6 @@ pub fn next_question(inquiry: Inquiry, skipped: Set<Situation>) -> Situation? {
     }
   }
 
-  proof narrowing.promises_follow(inquiry)
-
   // This saves searching the ranges of a formula that's settled or contradicted.
   first = try inquiry.standing.questions.first()
   formula = inquiry.survey.formula

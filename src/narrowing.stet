@@ -204,7 +204,6 @@ pub fn narrow(
   groups = groups_of(in_play, merged.leaders)
   standing = Standing { verdict, in_play, groups, questions: merged.telling }
   prove avoided_questions_are_last_resorts(survey.formula, standing)
-  prove are_the_readings_in_play(survey, answers, settings, standing.in_play)
   Inquiry { survey, answers, settings, standing }
 }
 

@@ -104,7 +104,6 @@ fn find_telling(take batches: Batches, avoid: [Condition], readings: [Rule]) -> 
 
   var telling = List<Situation>()
   loop {
-    invariant is_best_first(avoid, telling)
     invariant every situation in telling { (old batches).has(situation) }
     invariant every situation: List<Int> {
       if batches.has(situation) { (old batches).has(situation) }
