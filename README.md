@@ -162,7 +162,7 @@ that formula and those tied to it count.
 The time grows with readings times situations: 1,920 readings in 10,000 situations take about three
 seconds. Ranges have no limit, but you get a warning first if a formula is much larger than that.
 Memory grows with the readings and not the situations: nine lines in `any order` make 362,880
-readings, and take nearly 2 GB. If memory runs out, it exits with 102 or the system kills it. A
+readings, and take well over 1 GB. If memory runs out, it exits with 102 or the system kills it. A
 `skip` may search the ranges again, which can take as long as it did to find the first question.
 
 ## Situations that can't come up
